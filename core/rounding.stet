@@ -1,0 +1,52 @@
+// Float arithmetic that rounds in a chosen direction.
+//
+// Stet always rounds to the nearest float. So each function here works out which way that went, and
+// steps to the next float if it was the wrong way. An exact result is never moved. A result that's
+// too large becomes an infinity on its outer side, and the largest float on its inner side.
+
+// A product that's smaller than this may have a rounding error that no float can hold.
+const underflow_zone = 1e-280
+
+pub fn next_up(x: F64) -> F64 { x.nextafter(F64.infinity()) }
+pub fn next_down(x: F64) -> F64 { x.nextafter(-F64.infinity()) }
+
+pub fn add_up(a: F64, b: F64) -> F64 { raised(a + b, sum_shortfall(a, b)) }
+pub fn add_down(a: F64, b: F64) -> F64 { lowered(a + b, sum_shortfall(a, b)) }
+
+pub fn mul_up(a: F64, b: F64) -> F64 { raised(a * b, compare_product(a, b, a * b)) }
+pub fn mul_down(a: F64, b: F64) -> F64 { lowered(a * b, compare_product(a, b, a * b)) }
+
+pub fn div_up(a: F64, b: F64) -> F64 { raised(a / b, quotient_side(a, b)) }
+pub fn div_down(a: F64, b: F64) -> F64 { lowered(a / b, quotient_side(a, b)) }
+
+pub fn sqrt_up(x: F64) -> F64 { raised(x.sqrt(), root_side(x)) }
+pub fn sqrt_down(x: F64) -> F64 { lowered(x.sqrt(), root_side(x)) }
+
+// In these two, `side` has the sign of the true result minus the rounded one.
+fn raised(rounded: F64, side: F64) -> F64 {
+  if side > 0.0 { next_up(rounded) } else { rounded }
+}
+
+fn lowered(rounded: F64, side: F64) -> F64 {
+  if side < 0.0 { next_down(rounded) } else { rounded }
+}
+
+// The true sum minus the rounded one, exactly. This is Dekker's Fast2Sum.
+fn sum_shortfall(a: F64, b: F64) -> F64 {
+  sum = a + b
+  if a.abs() >= b.abs() { b - (sum - a) } else { a - (sum - b) }
+}
+
+fn quotient_side(a: F64, b: F64) -> F64 { -compare_product(a / b, b, a) * b.sign() }
+fn root_side(x: F64) -> F64 { -compare_product(x.sqrt(), x.sqrt(), x) }
+
+// Returns a number with the sign of the true a * b - c.
+fn compare_product(a: F64, b: F64, c: F64) -> F64 {
+  difference = a.mul_add(b, -c)
+  if difference != 0.0 or c.abs() >= underflow_zone or a == 0.0 or b == 0.0 { return difference }
+
+  // The difference may have underflowed to zero, so it's worked out again at a scale near 1.
+  (a_fraction, a_exponent) = a.frexp()
+  (b_fraction, b_exponent) = b.frexp()
+  a_fraction.mul_add(b_fraction, -c.ldexp(-a_exponent - b_exponent))
+}

@@ -1,0 +1,40 @@
+import random
+import ../tests/exact { Exact, exact }
+import ../tests/floats { any_float, edge_floats }
+
+// Whether the bounds hold the truth, and no floats that are closer do.
+fn is_tightest(truth: Exact, low: F64, high: F64) -> Bool {
+  truth.is_between(low, high)
+    and not truth.is_at_least(next_up(low))
+    and not truth.is_at_most(next_down(high))
+}
+
+fn check_pair(a: F64, b: F64) {
+  expect is_tightest(exact(a).add(exact(b)), add_down(a, b), add_up(a, b))
+  expect is_tightest(exact(a).mul(exact(b)), mul_down(a, b), mul_up(a, b))
+  if b != 0.0 {
+    expect is_tightest(exact(a).div(exact(b)), div_down(a, b), div_up(a, b))
+  }
+}
+
+fn check_root(x: F64) {
+  (low, high) = (sqrt_down(x), sqrt_up(x))
+  expect exact(low).mul(exact(low)).is_at_most(x)
+  expect exact(high).mul(exact(high)).is_at_least(x)
+  expect high == if exact(low).mul(exact(low)).is_at_least(x) { low } else { next_up(low) }
+}
+
+test "results at the edges of the floats get the nearest bounds" {
+  for a in edge_floats() {
+    check_root(a.abs())
+    for b in edge_floats() { check_pair(a, b) }
+  }
+}
+
+test "any result gets the nearest bounds" (seed: u64) {
+  var rng = random.new(seed)
+  for _ in 0..20 {
+    check_pair(any_float(edit rng), any_float(edit rng))
+    check_root(any_float(edit rng).abs())
+  }
+}
