@@ -22,6 +22,35 @@ pub fn div_down(a: F64, b: F64) -> F64 { lowered(a / b, quotient_side(a, b)) }
 pub fn sqrt_up(x: F64) -> F64 { raised(x.sqrt(), root_side(x)) }
 pub fn sqrt_down(x: F64) -> F64 { lowered(x.sqrt(), root_side(x)) }
 
+// Adds up magnitudes, such as rounding errors, and gives a bound that's never below their sum.
+// Keeping what the additions lose on the side is faster than rounding each one up.
+pub data Tally { sum: F64 = 0.0, lost: F64 = 0.0 }
+
+pub fn Tally.add(edit self, x: F64) {
+  @lost += sum_shortfall(@sum, x.abs()).abs()
+  @sum += x.abs()
+}
+
+// Returns a + b, and adds its rounding error to the tally.
+pub fn Tally.sum_of(edit self, a: F64, b: F64) -> F64 {
+  @add(sum_shortfall(a, b))
+  a + b
+}
+
+// Returns a * b, and adds its rounding error to the tally.
+pub fn Tally.product_of(edit self, a: F64, b: F64) -> F64 {
+  product = a * b
+  error = a.mul_add(b, -product).abs()
+  is_error_rounded = product.abs() < underflow_zone and compare_product(a, b, product) != 0.0
+  @add(if is_error_rounded { next_up(error) } else { error })
+  product
+}
+
+// This is infinite if anything overflowed. `lost` was rounded too, but by far less than half.
+pub fn Tally.bound(self) -> F64 {
+  if @sum.is_finite() { add_up(@sum, 2.0 * @lost) } else { F64.infinity() }
+}
+
 // In these two, `side` has the sign of the true result minus the rounded one.
 fn raised(rounded: F64, side: F64) -> F64 {
   if side > 0.0 { next_up(rounded) } else { rounded }

@@ -38,3 +38,38 @@ test "any result gets the nearest bounds" (seed: u64) {
     check_root(any_float(edit rng).abs())
   }
 }
+
+fn check_tallied_errors(a: F64, b: F64) {
+  var of_sum = Tally {}, of_product = Tally {}
+  sum = of_sum.sum_of(a, b)
+  product = of_product.product_of(a, b)
+  check_error(exact(a).add(exact(b)), sum, of_sum.bound())
+  check_error(exact(a).mul(exact(b)), product, of_product.bound())
+}
+
+fn check_error(truth: Exact, rounded: F64, bound: F64) {
+  if not rounded.is_finite() {
+    expect bound == F64.infinity()
+    return
+  }
+
+  error = truth.sub(exact(rounded)).abs()
+  expect error.is_at_most(bound) and (bound == 0.0) == (error.sign() == 0)
+}
+
+test "a tally covers errors at the edges of the floats, and makes none up" {
+  for a in edge_floats() {
+    for b in edge_floats() { check_tallied_errors(a, b) }
+  }
+}
+
+test "a tally covers any rounding error, and any sum" (seed: u64) {
+  var rng = random.new(seed), tally = Tally {}, total = exact(0.0)
+  for _ in 0..12 {
+    x = any_float(edit rng)
+    check_tallied_errors(x, any_float(edit rng))
+    tally.add(x)
+    total = total.add(exact(x.abs()))
+    expect total.is_at_most(tally.bound())
+  }
+}

@@ -1,0 +1,52 @@
+// Lists of weighted unknowns. Each is in ascending order of its unknowns, with no weight of zero.
+import ./rounding { Tally }
+
+// A weight times an unknown, which is a number from -1 to 1. Terms with the same `unknown` stand
+// for the same number.
+pub data Term { unknown: Int, weight: F64 }
+
+// The farthest that the terms can add up to from zero, rounded up.
+pub fn radius(terms: [Term]) -> F64 {
+  var total = Tally {}
+  for term in terms { total.add(term.weight) }
+  total.bound()
+}
+
+// Visits each unknown of either list in order, with its two weights. A missing weight is zero.
+pub inline fn each_pair(xs: [Term], ys: [Term], visit: fn(Int, F64, F64)) {
+  var i = 0, j = 0
+  while i < xs.size or j < ys.size {
+    decreases xs.size - i + ys.size - j
+
+    if j == ys.size or (i < xs.size and xs[i].unknown < ys[j].unknown) {
+      visit(xs[i].unknown, xs[i].weight, 0.0)
+      i += 1
+    } else if i == xs.size or ys[j].unknown < xs[i].unknown {
+      visit(ys[j].unknown, 0.0, ys[j].weight)
+      j += 1
+    } else {
+      visit(xs[i].unknown, xs[i].weight, ys[j].weight)
+      i += 1
+      j += 1
+    }
+  }
+}
+
+// Returns a * xs + b * ys, and adds what was rounded off to `error`.
+pub fn combine(a: F64, xs: [Term], b: F64, ys: [Term], edit error: Tally) -> List<Term> {
+  var terms = List<Term>()
+  terms.reserve(xs.size + ys.size + 1)  // The last is for a fresh unknown.
+  each_pair(xs, ys, (unknown, x, y) => {
+    weight = if y == 0.0 {
+      error.product_of(a, x)
+    } else if x == 0.0 {
+      error.product_of(b, y)
+    } else {
+      error.sum_of(error.product_of(a, x), error.product_of(b, y))
+    }
+
+    if weight != 0.0 { terms.push(Term { unknown, weight }) }
+  })
+
+  terms
+}
