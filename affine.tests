@@ -1,0 +1,65 @@
+fn span(low: F64, high: F64) -> Range { Range { low, high } }
+fn weights(x: Form) -> List<F64> { x.terms().map(term => term.weight) }
+
+test "an input is a center and one unknown" {
+  var space = Space.new()
+  x = space.between(1.0, 4.0)
+  expect x.center() == 2.5 and weights(x) == [1.5] and x.range() == span(1, 4)
+  y = space.around(10.0, 0.5)
+  expect y.center() == 10.0 and weights(y) == [0.5] and y.range() == span(9.5, 10.5)
+  expect space.exactly(0.1).range() == span(0.1, 0.1) and weights(space.exactly(0.1)).is_empty()
+}
+
+test "a rounded constant reaches the floats on both sides" {
+  var space = Space.new()
+  expect space.nearly(0.1).range() == span(0.09999999999999999, 0.10000000000000002)
+  expect space.nearly(0.0).range() == span(-5e-324, 5e-324)
+
+  // The gap is half as wide below a power of two, and still covers all that rounds to it.
+  expect space.nearly(-1.0).range() == span(-1.0000000000000002, -0.9999999999999999)
+}
+
+test "bad inputs are refused" {
+  var space = Space.new()
+  bad = each(F64.nan(), F64.infinity(), -F64.infinity())
+  expect space.between(bad, 1.0) fails :not_finite
+  expect space.between(1.0, bad) fails :not_finite
+  expect space.around(bad, 1.0) fails :not_finite
+  expect space.around(1.0, bad) fails :not_finite
+  expect space.exactly(bad) fails :not_finite
+  expect space.nearly(bad) fails :not_finite
+  expect space.between(2.0, 1.0) fails :empty_range
+  expect space.around(2.0, -1e-30) fails :empty_range
+  expect space.around(1e308, 1e308) fails :overflow
+}
+
+test "a shared unknown cancels, and a separate one doesn't" {
+  var space = Space.new()
+  x = space.between(1.0, 2.0)
+  y = space.between(10.0, 20.0)
+  expect space.sub(x, x).range() == span(0, 0)
+  expect space.sub(space.add(x, y), y).range() == span(1, 2)
+  expect space.sub(x, space.between(1.0, 2.0)).range() == span(-1, 1)
+}
+
+test "a sum gets a fresh unknown only if it rounds" {
+  var space = Space.new()
+  x = space.between(1.0, 2.0)
+  expect weights(space.add(x, space.exactly(1.0))) == [0.5]
+  expect weights(space.add(x, space.exactly(1e-30))) == [0.5, 1e-30]
+}
+
+test "a result that's too large is refused, unless it cancels" {
+  var space = Space.new()
+  x = space.between(-F64.max_value(), F64.max_value())
+  expect space.add(x, x) fails :overflow
+  expect space.sub(x, x).range() == span(0, 0)
+}
+
+test "forms from another space are refused" {
+  var space = Space.new(), other = Space.new()
+  x = space.between(1.0, 2.0)
+  stranger = other.between(1.0, 2.0)
+  expect space.sub(x, stranger) fails :other_space
+  expect space.add(stranger, x) fails :other_space
+}

@@ -1,0 +1,57 @@
+// The arithmetic of affine forms, up to the point where a result's error gets its own unknown.
+//
+// A plain interval is worked out beside each form, and the range is what the two have in common.
+// A form alone can be the wider one: it puts the square of [1, 3] in [0, 9], which couldn't be
+// divided by.
+import ./interval { Range }
+import ./rounding { Tally, add_up }
+import ./terms { Term }
+
+// The true value is within `error` of the center plus the terms, and it's also inside `range`.
+// Every number here is finite, so a function returns none if its range would overflow.
+pub data Estimate { center: F64, terms: List<Term>, error: F64, range: Range }
+
+// An estimate that knows nothing but its range.
+pub fn of_range(range: Range) -> Estimate {
+  (center, error) = interval.center_and_radius(range)
+  Estimate { center, terms: [], error, range }
+}
+
+pub fn sum(x: Estimate, y: Estimate) -> Estimate? {
+  signed_sum(x, 1.0, y, interval.sum(x.range, y.range))
+}
+
+pub fn difference(x: Estimate, y: Estimate) -> Estimate? {
+  signed_sum(x, -1.0, y, interval.sum(x.range, interval.negation(y.range)))
+}
+
+fn signed_sum(x: Estimate, sign: F64, y: Estimate, plain: Range) -> Estimate? {
+  var error = Tally {}
+  error.add(x.error)
+  error.add(y.error)
+  center = error.sum_of(x.center, sign * y.center)
+  linear = terms.combine(1.0, x.terms, sign, y.terms, edit error)
+  tightened(center, linear, error.bound(), plain)
+}
+
+// Makes one estimate from an affine form and a plain interval that both hold the true value.
+// Either of them may have overflowed.
+fn tightened(center: F64, take linear: List<Term>, error: F64, plain: Range) -> Estimate? {
+  radius = add_up(terms.radius(linear), error)
+  is_form_finite = center.is_finite() and radius.is_finite()
+  range = if is_form_finite {
+    interval.intersection(plain, interval.around(center, radius))
+  } else {
+    plain
+  }
+
+  if not range.is_finite() { return none }
+
+  // A form whose error alone is as wide as the range would only feed larger errors from here on.
+  restart = of_range(range)
+  if is_form_finite and error < restart.error {
+    Estimate { center, terms: linear, error, range }
+  } else {
+    restart
+  }
+}
