@@ -19,6 +19,11 @@ import ./core/terms
 pub type Range = interval.Range
 pub type Term = terms.Term
 
+// The most terms that a form keeps. It takes at least one to hold any uncertainty.
+pub type Limit = Int where it >= 1
+
+pub const default_limit = 32
+
 pub type Problem = not_finite | empty_range | overflow | other_space
 
 pub Problem is Shown {
@@ -34,7 +39,7 @@ pub Problem is Shown {
 
 // A number that's only known within bounds. The estimate's error is always zero, since it has been
 // given an unknown.
-pub type Form { space_id: Int, estimate: Estimate }
+pub type Form { space_id: Int, pub readonly limit: Limit, estimate: Estimate }
 
 // The true value is always inside this range. It's never wider than the center and the terms allow,
 // and may be narrower.
@@ -47,18 +52,19 @@ pub fn Form.terms(self) -> [Term] { @estimate.terms }
 
 // Hands out unknowns. If two unrelated errors got the same one they could cancel, and a range would
 // be too narrow. So a space can't be copied, and it refuses the forms of any other.
-pub unique type Space { id: Int, next_unknown: Int }
+pub unique type Space { id: Int, input_limit: Limit, next_unknown: Int }
 
-// The id is random because a package has no global counter. It has no effect on any result.
-pub fn Space.new() -> Space uses Random {
-  Space { id: Random.below(Int.max_value()), next_unknown: 0 }
+// Each input gets this limit, and a result gets the smaller of its operands' limits.
+pub fn Space.new(limit: Limit = default_limit) -> Space uses Random {
+  // The id is random because a package has no global counter. It has no effect on any result.
+  Space { id: Random.below(Int.max_value()), input_limit: limit, next_unknown: 0 }
 }
 
 // An input that's somewhere from `low` to `high`, independently of every other input.
 pub fn Space.between(edit self, low: F64, high: F64) -> Form fails Problem {
   if not low.is_finite() or not high.is_finite() { fail Problem.not_finite }
   if low > high { fail Problem.empty_range }
-  @finish(estimate.of_range(Range { low, high }))
+  @finish(estimate.of_range(Range { low, high }), @input_limit)
 }
 
 // An input that's within `tolerance` of `center`.
@@ -67,7 +73,7 @@ pub fn Space.around(edit self, center: F64, tolerance: F64) -> Form fails Proble
   if tolerance < 0.0 { fail Problem.empty_range }
   range = interval.around(center, tolerance)
   if not range.is_finite() { fail Problem.overflow }
-  @finish(Estimate { center, terms: [], error: tolerance, range })
+  @finish(Estimate { center, terms: [], error: tolerance, range }, @input_limit)
 }
 
 // A constant that's exactly this float.
@@ -80,12 +86,19 @@ pub fn Space.nearly(edit self, value: F64) -> Form fails Problem {
 
 pub fn Space.add(edit self, x: Form, y: Form) -> Form fails Problem {
   @check_owns(x, y)
-  @finish(estimate.sum(x.estimate, y.estimate))
+  @finish(estimate.sum(x.estimate, y.estimate), min(x.limit, y.limit))
 }
 
 pub fn Space.sub(edit self, x: Form, y: Form) -> Form fails Problem {
   @check_owns(x, y)
-  @finish(estimate.difference(x.estimate, y.estimate))
+  @finish(estimate.difference(x.estimate, y.estimate), min(x.limit, y.limit))
+}
+
+// The same value with another limit. If it has too many terms, the smallest are folded into one
+// fresh unknown. That keeps its range, but the folded part can no longer cancel.
+pub fn Space.with_limit(edit self, x: Form, limit: Limit) -> Form fails Problem {
+  @check_owns(x, x)
+  @finish(x.estimate, limit)
 }
 
 fn Space.check_owns(self, x: Form, y: Form) {
@@ -93,13 +106,14 @@ fn Space.check_owns(self, x: Form, y: Form) {
 }
 
 // Makes a form from an estimate, by giving its error a fresh unknown.
-fn Space.finish(edit self, take outcome: Estimate?) -> Form {
-  var value = outcome else fail Problem.overflow
+fn Space.finish(edit self, take outcome: Estimate?, limit: Limit) -> Form {
+  unfolded = outcome else fail Problem.overflow
+  var value = estimate.folded(unfolded, limit)
   if value.error != 0.0 {
     value.terms.push(Term { unknown: @next_unknown, weight: value.error })
     value.error = 0.0
     @next_unknown += 1
   }
 
-  Form { space_id: @id, estimate: value }
+  Form { space_id: @id, limit, estimate: value }
 }

@@ -62,4 +62,43 @@ test "forms from another space are refused" {
   stranger = other.between(1.0, 2.0)
   expect space.sub(x, stranger) fails :other_space
   expect space.add(stranger, x) fails :other_space
+  expect space.with_limit(stranger, 1) fails :other_space
+}
+
+fn sum_of_inputs(edit space: Space, tolerances: [F64]) -> Form {
+  var total = space.exactly(0.0)
+  for tolerance in tolerances { total = space.add(total, space.around(0.0, tolerance)) }
+  total
+}
+
+test "the smallest terms are folded together, and the range stays" {
+  var space = Space.new()
+  x = sum_of_inputs(edit space, [1.0, 16.0, 2.0, 8.0, 4.0])
+  expect space.with_limit(x, 5).terms() == x.terms()
+  expect weights(space.with_limit(x, 4)) == [16.0, 8.0, 4.0, 3.0]
+  expect weights(space.with_limit(x, 2)) == [16.0, 15.0]
+  expect weights(space.with_limit(x, 1)) == [31.0]
+  expect space.with_limit(x, each(1..6)).range() == span(-31, 31)
+}
+
+test "the terms that are kept still cancel, and the folded ones don't" {
+  var space = Space.new()
+  x = sum_of_inputs(edit space, [16.0, 1.0, 2.0])
+  expect space.sub(x, space.with_limit(x, 2)).range() == span(-6, 6)
+  expect space.sub(space.with_limit(x, 2), space.with_limit(x, 2)).range() == span(-6, 6)
+}
+
+test "a result keeps to the smaller limit of its operands" {
+  var space = Space.new(limit: 3)
+  x = sum_of_inputs(edit space, [8.0, 1.0, 2.0, 4.0])
+  expect x.limit == 3 and weights(x) == [8.0, 4.0, 3.0]
+  total = space.add(space.with_limit(x, 100), space.with_limit(space.around(0.0, 16.0), 2))
+  expect total.limit == 2 and weights(total) == [16.0, 15.0]
+}
+
+test "a fresh unknown counts toward the limit" {
+  var space = Space.new(limit: 2)
+  x = sum_of_inputs(edit space, [8.0, 1.0])
+  rounded = space.add(space.add(x, space.exactly(1e16)), space.exactly(0.5))
+  expect weights(rounded) == [8.0, 1.5]
 }

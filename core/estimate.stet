@@ -17,6 +17,18 @@ pub fn of_range(range: Range) -> Estimate {
   Estimate { center, terms: [], error, range }
 }
 
+// Folds the smallest terms into the error, until they and the error fit in `limit` terms.
+pub fn folded(take x: Estimate, limit: Int) -> Estimate {
+  require limit >= 1
+
+  if x.terms.size + Int(x.error != 0.0) <= limit { return x }
+  var error = Tally {}
+  error.add(x.error)
+  kept = terms.keep_largest(x.terms, limit - 1, edit error)
+  if not error.bound().is_finite() { return of_range(x.range) }
+  Estimate { center: x.center, terms: kept, error: error.bound(), range: x.range }
+}
+
 pub fn sum(x: Estimate, y: Estimate) -> Estimate? {
   signed_sum(x, 1.0, y, interval.sum(x.range, y.range))
 }

@@ -1,4 +1,5 @@
 // Lists of weighted unknowns. Each is in ascending order of its unknowns, with no weight of zero.
+import sorted
 import ./rounding { Tally }
 
 // A weight times an unknown, which is a number from -1 to 1. Terms with the same `unknown` stand
@@ -49,4 +50,31 @@ pub fn combine(a: F64, xs: [Term], b: F64, ys: [Term], edit error: Tally) -> Lis
   })
 
   terms
+}
+
+// Keeps the `count` largest terms, and adds the weights of the rest to `error`. Of those that tie,
+// it keeps the oldest, since inputs are older than the errors that come from them.
+pub fn keep_largest(terms: [Term], count: Size, edit error: Tally) -> List<Term> {
+  require count < terms.size
+
+  // Only the cutoff is needed, which takes linear time, where a sort would take n log n.
+  var sizes = terms.map(term => term.weight.abs())
+  sorted.select_nth(edit sizes, count, (a, b) => a > b)
+  cutoff = sizes[count]
+
+  var room_for_ties = Size(count - terms.count(term => term.weight.abs() > cutoff))
+  var kept = List<Term>()
+  kept.reserve(count + 1)  // The last is for a fresh unknown.
+  for term in terms {
+    if term.weight.abs() > cutoff {
+      kept.push(term)
+    } else if term.weight.abs() == cutoff and room_for_ties > 0 {
+      kept.push(term)
+      room_for_ties -= 1
+    } else {
+      error.add(term.weight)
+    }
+  }
+
+  kept
 }

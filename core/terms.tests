@@ -20,3 +20,15 @@ test "a weight that's rounded away goes into the error" {
     == terms_of([(0, 1.0)])
   expect error.bound() == 1e-30
 }
+
+// There are few different weights, so that many tie.
+test "the terms that are kept are the first of a stable sort" (picks: List<u8>, wanted: u8) {
+  all = List.filled_by(picks.size, i => Term { unknown: i, weight: F64(picks[i] % 8) - 3.5 })
+  if all.is_empty() { return }
+  count = Int(wanted) % all.size
+  by_size = all.sorted_by(term => -term.weight.abs())
+
+  var error = Tally {}
+  expect keep_largest(all, count, edit error) == by_size[..count].sorted_by(term => term.unknown)
+  expect error.bound() == by_size[count..].sum(term => term.weight.abs())
+}
