@@ -94,11 +94,34 @@ pub fn Space.sub(edit self, x: Form, y: Form) -> Form fails Problem {
   @finish(estimate.difference(x.estimate, y.estimate), min(x.limit, y.limit))
 }
 
+// The fresh unknown covers curvature and rounding. A value times itself is never negative.
+pub fn Space.mul(edit self, x: Form, y: Form) -> Form fails Problem {
+  @check_owns(x, y)
+  @finish(estimate.product(x.estimate, y.estimate), min(x.limit, y.limit))
+}
+
+// x plus a constant.
+pub fn Space.shift(edit self, x: Form, amount: F64) -> Form fails Problem {
+  @check_owns(x, x)
+  @finish(estimate.sum(x.estimate, constant(amount)), x.limit)
+}
+
+// x times a constant.
+pub fn Space.scale(edit self, x: Form, factor: F64) -> Form fails Problem {
+  @check_owns(x, x)
+  @finish(estimate.product(x.estimate, constant(factor)), x.limit)
+}
+
 // The same value with another limit. If it has too many terms, the smallest are folded into one
 // fresh unknown. That keeps its range, but the folded part can no longer cancel.
 pub fn Space.with_limit(edit self, x: Form, limit: Limit) -> Form fails Problem {
   @check_owns(x, x)
   @finish(x.estimate, limit)
+}
+
+fn constant(value: F64) -> Estimate {
+  if not value.is_finite() { fail Problem.not_finite }
+  estimate.of_range(interval.point(value))
 }
 
 fn Space.check_owns(self, x: Form, y: Form) {

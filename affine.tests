@@ -28,6 +28,8 @@ test "bad inputs are refused" {
   expect space.around(1.0, bad) fails :not_finite
   expect space.exactly(bad) fails :not_finite
   expect space.nearly(bad) fails :not_finite
+  expect space.shift(space.exactly(1.0), bad) fails :not_finite
+  expect space.scale(space.exactly(1.0), bad) fails :not_finite
   expect space.between(2.0, 1.0) fails :empty_range
   expect space.around(2.0, -1e-30) fails :empty_range
   expect space.around(1e308, 1e308) fails :overflow
@@ -62,6 +64,9 @@ test "forms from another space are refused" {
   stranger = other.between(1.0, 2.0)
   expect space.sub(x, stranger) fails :other_space
   expect space.add(stranger, x) fails :other_space
+  expect space.mul(x, stranger) fails :other_space
+  expect space.shift(stranger, 1.0) fails :other_space
+  expect space.scale(stranger, 1.0) fails :other_space
   expect space.with_limit(stranger, 1) fails :other_space
 }
 
@@ -101,4 +106,37 @@ test "a fresh unknown counts toward the limit" {
   x = sum_of_inputs(edit space, [8.0, 1.0])
   rounded = space.add(space.add(x, space.exactly(1e16)), space.exactly(0.5))
   expect weights(rounded) == [8.0, 1.5]
+}
+
+test "a product keeps both unknowns, and adds one for curvature" {
+  var space = Space.new()
+  product = space.mul(space.around(10.0, 1.0), space.around(20.0, 3.0))
+  expect product.center() == 200.0 and weights(product) == [20.0, 30.0, 3.0]
+  expect product.range() == span(153, 253)
+}
+
+test "x * (1 - x) gets its true range, where plain intervals give [0, 1]" {
+  var space = Space.new()
+  x = space.between(0.0, 1.0)
+  expect space.mul(x, space.shift(space.scale(x, -1.0), 1.0)).range() == span(0, 0.25)
+}
+
+test "a square is never negative, but the product of two look-alikes can be" {
+  var space = Space.new()
+  x = space.between(-1.0, 3.0)
+  expect space.mul(x, x).range() == span(0, 9)
+  expect space.mul(x, space.between(-1.0, 3.0)).range() == span(-3, 9)
+}
+
+test "a constant keeps a form's limit, and adds no unknown when it's exact" {
+  var space = Space.new(limit: 2)
+  x = space.shift(space.scale(space.with_limit(space.between(1.0, 2.0), 9), -4.0), 1.0)
+  expect x.limit == 9 and weights(x) == [-2.0] and x.range() == span(-7, -3)
+  expect weights(space.scale(x, 0.0)).is_empty()
+}
+
+test "a product that underflows or overflows isn't passed off as exact" {
+  var space = Space.new()
+  expect space.scale(space.exactly(1e-200), 1e-200).range() == span(0, 5e-324)
+  expect space.scale(space.exactly(1e200), 1e200) fails :overflow
 }

@@ -4,7 +4,7 @@
 // A form alone can be the wider one: it puts the square of [1, 3] in [0, 9], which couldn't be
 // divided by.
 import ./interval { Range }
-import ./rounding { Tally, add_up }
+import ./rounding { Tally, add_up, mul_up }
 import ./terms { Term }
 
 // The true value is within `error` of the center plus the terms, and it's also inside `range`.
@@ -46,13 +46,60 @@ fn signed_sum(x: Estimate, sign: F64, y: Estimate, plain: Range) -> Estimate? {
   tightened(center, linear, error.bound(), plain)
 }
 
+pub fn product(x: Estimate, y: Estimate) -> Estimate? {
+  product_within(x, y, multiply(x.range, y.range, is_one_value(x, y)))
+}
+
+// With dx and dy for the distances from the centers, x * y = cx * cy + cy * dx + cx * dy + dx * dy.
+// Only the last part isn't linear.
+fn product_within(x: Estimate, y: Estimate, plain: Range) -> Estimate? {
+  (curvature, curvature_error) = interval.center_and_radius(distance_product(x, y))
+  var error = Tally {}
+  error.add(curvature_error)
+  error.add(mul_up(y.center.abs(), x.error))
+  error.add(mul_up(x.center.abs(), y.error))
+  center = error.sum_of(error.product_of(x.center, y.center), curvature)
+  linear = terms.combine(y.center, x.terms, x.center, y.terms, edit error)
+  tightened(center, linear, error.bound(), plain)
+}
+
+// The range of dx * dy. A shared unknown times itself is never negative, so it pushes only one way.
+fn distance_product(x: Estimate, y: Estimate) -> Range {
+  var agreeing = 0.0, opposing = 0.0, error = Tally {}
+  terms.each_pair(x.terms, y.terms, (_, a, b) => {
+    if a == 0.0 or b == 0.0 { return }
+    both = error.product_of(a, b)
+    if both > 0.0 {
+      agreeing = error.sum_of(agreeing, both)
+    } else {
+      opposing = error.sum_of(opposing, both)
+    }
+  })
+
+  reach = add_up(mul_up(radius(x.terms, x.error), radius(y.terms, y.error)), error.bound())
+  by_terms = Range { low: -add_up(reach, -agreeing), high: add_up(reach, opposing) }
+  by_ranges = multiply(distance(x), distance(y), is_one_value(x, y))
+  interval.intersection(by_terms, by_ranges)
+}
+
+fn distance(x: Estimate) -> Range { interval.sum(x.range, interval.point(-x.center)) }
+
+// With no error, the same center and terms always add up to the same number.
+fn is_one_value(x: Estimate, y: Estimate) -> Bool { x.error == 0.0 and x == y }
+
+fn multiply(x: Range, y: Range, is_square: Bool) -> Range {
+  if is_square { interval.square(x) } else { interval.product(x, y) }
+}
+
+fn radius(linear: [Term], error: F64) -> F64 { add_up(terms.radius(linear), error) }
+
 // Makes one estimate from an affine form and a plain interval that both hold the true value.
 // Either of them may have overflowed.
 fn tightened(center: F64, take linear: List<Term>, error: F64, plain: Range) -> Estimate? {
-  radius = add_up(terms.radius(linear), error)
-  is_form_finite = center.is_finite() and radius.is_finite()
+  reach = radius(linear, error)
+  is_form_finite = center.is_finite() and reach.is_finite()
   range = if is_form_finite {
-    interval.intersection(plain, interval.around(center, radius))
+    interval.intersection(plain, interval.around(center, reach))
   } else {
     plain
   }
