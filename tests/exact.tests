@@ -1,16 +1,14 @@
 // Exact fractions, which say what the true result is. They share no code with the package.
 import big { Integer }
 
-// The denominator is positive. Fractions aren't reduced, so compare them by `compare`.
-pub type Exact { numerator: Integer, denominator: Integer }
+// This is numerator / denominator * 2^exponent, and the denominator is positive. The exponent keeps
+// sums of floats short. Fractions aren't reduced, so compare them by `compare`.
+pub type Exact { numerator: Integer, denominator: Integer, exponent: Int }
 
 pub fn exact(x: F64) -> Exact {
   (fraction, exponent) = x.frexp()
-  digits = Integer.from_float(fraction.ldexp(53)) else panic("{x} isn't finite")
-  Exact {
-    numerator: digits.shl(max(exponent - 53, 0)),
-    denominator: Integer.from_int(1).shl(max(53 - exponent, 0)),
-  }
+  numerator = Integer.from_float(fraction.ldexp(53)) else panic("{x} isn't finite")
+  Exact { numerator, denominator: Integer.from_int(1), exponent: exponent - 53 }
 }
 
 pub fn Exact.sign(self) -> Int { @numerator.sign() }
@@ -19,10 +17,22 @@ pub fn Exact.abs(self) -> Exact { Exact { ..self, numerator: @numerator.abs() } 
 pub fn Exact.sub(self, other: Exact) -> Exact { @add(other.neg()) }
 pub fn Exact.compare(self, other: Exact) -> Int { @sub(other).sign() }
 
+pub fn Exact.bit_length(self) -> Int {
+  @numerator.magnitude.bit_length() + @denominator.magnitude.bit_length() + @exponent.abs()
+}
+
 pub fn Exact.add(self, other: Exact) -> Exact {
+  exponent = min(@exponent, other.exponent)
+  a = @numerator.shl(@exponent - exponent)
+  b = other.numerator.shl(other.exponent - exponent)
+  if @denominator == other.denominator {
+    return Exact { numerator: a.add(b), denominator: @denominator, exponent }
+  }
+
   Exact {
-    numerator: @numerator.mul(other.denominator).add(other.numerator.mul(@denominator)),
+    numerator: a.mul(other.denominator).add(b.mul(@denominator)),
     denominator: @denominator.mul(other.denominator),
+    exponent,
   }
 }
 
@@ -30,6 +40,7 @@ pub fn Exact.mul(self, other: Exact) -> Exact {
   Exact {
     numerator: @numerator.mul(other.numerator),
     denominator: @denominator.mul(other.denominator),
+    exponent: @exponent + other.exponent,
   }
 }
 
@@ -39,6 +50,7 @@ pub fn Exact.div(self, other: Exact) -> Exact {
   @mul(Exact {
     numerator: other.denominator.mul_int(other.sign()),
     denominator: other.numerator.abs(),
+    exponent: -other.exponent,
   })
 }
 

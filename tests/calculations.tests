@@ -1,0 +1,88 @@
+// Random calculations, done both by the package and in exact fractions.
+import affine { Form, Space }
+import random { Rng }
+import ./exact { Exact, exact }
+import ./floats { any_float }
+
+pub type Operation = add | sub | mul | shift(F64) | scale(F64) | with_limit(affine.Limit)
+
+// A form, and the number that it really stands for.
+pub data Value { form: Form, truth: Exact }
+
+// One operation that succeeded. Those with one operand have the same x and y.
+pub data Step { operation: Operation, x: Form, y: Form, outcome: Value }
+
+// Fractions grow quickly, so a longer one isn't used again.
+const longest_operand_bits = 6000
+
+// Returns the steps of a calculation on three inputs. Each step may use any earlier result.
+pub fn calculate(edit rng: Rng) -> List<Step> {
+  var space = Space.new(1 + rng.below(8)), steps = List<Step>()
+  is_wild = rng.chance(0.4)
+  var values = List.filled_by(3, _ => any_input(edit space, edit rng, is_wild))
+  for _ in 0..16 {
+    x = values[rng.below(values.size)]
+    operation = any_operation(edit rng, is_wild)
+    y = if operation is :add | :sub | :mul { values[rng.below(values.size)] } else { x }
+    form = apply(edit space, operation, x.form, y.form) catch :overflow { continue }
+    outcome = Value { form, truth: true_result(operation, x.truth, y.truth) }
+    steps.push(Step { operation, x: x.form, y: y.form, outcome })
+    if outcome.truth.bit_length() <= longest_operand_bits { values.push(outcome) }
+  }
+
+  steps
+}
+
+pub fn true_result(operation: Operation, x: Exact, y: Exact) -> Exact {
+  match operation {
+    :add => x.add(y)
+    :sub => x.sub(y)
+    :mul => x.mul(y)
+    :shift(amount) => x.add(exact(amount))
+    :scale(factor) => x.mul(exact(factor))
+    :with_limit(_) => x
+  }
+}
+
+fn apply(edit space: Space, operation: Operation, x: Form, y: Form) -> Form {
+  match operation {
+    :add => space.add(x, y)
+    :sub => space.sub(x, y)
+    :mul => space.mul(x, y)
+    :shift(amount) => space.shift(x, amount)
+    :scale(factor) => space.scale(x, factor)
+    :with_limit(limit) => space.with_limit(x, limit)
+  }
+}
+
+fn any_operation(edit rng: Rng, is_wild: Bool) -> Operation {
+  match rng.below(9) {
+    0 | 1 => :add
+    2 | 3 => :sub
+    4 | 5 => :mul
+    6 => :shift(any_number(edit rng, is_wild))
+    7 => :scale(any_number(edit rng, is_wild))
+    else => :with_limit(1 + rng.below(8))
+  }
+}
+
+fn any_number(edit rng: Rng, is_wild: Bool) -> F64 {
+  if is_wild { any_float(edit rng) } else { 8.0 * rng.float() - 3.0 }
+}
+
+// Curvature would hide a lost rounding error, so many inputs are narrow. The truth is usually at
+// one end, where there's no room to spare.
+fn any_input(edit space: Space, edit rng: Rng, is_wild: Bool) -> Value {
+  a = any_number(edit rng, is_wild)
+  b = match rng.below(6) {
+    0 => a
+    1 | 2 => any_number(edit rng, is_wild)
+    else => a - a.ldexp(-1 - rng.below(53))
+  }
+
+  share = if rng.chance(0.7) { F64(rng.below(2)) } else { rng.float() }
+  Value {
+    form: space.between(min(a, b), max(a, b)),
+    truth: exact(a).add(exact(b).sub(exact(a)).mul(exact(share))),
+  }
+}

@@ -1,0 +1,84 @@
+// Checks the package's promises on random calculations, against exact fractions.
+import affine { Form, Term }
+import random { Rng }
+import ./calculations { Step, calculate, true_result }
+import ./exact { Exact, exact }
+
+test "the true result of every step is inside its range" (seed: u64) {
+  var rng = random.new(seed)
+  for step in calculate(edit rng) { expect is_in_range(step.outcome.truth, step.outcome.form) }
+}
+
+// A range can be right while the terms are wrong, which would only show after they've cancelled.
+test "each result's fresh unknown covers all that its other terms miss" (seed: u64) {
+  var rng = random.new(seed)
+  for step in calculate(edit rng) {
+    for _ in 0..3 { check_terms(step, any_unknowns(step, edit rng)) }
+  }
+}
+
+test "terms are in order and within the limit, and fresh unknowns are new" (seed: u64) {
+  var rng = random.new(seed), seen = Set<Int>()
+  for step in calculate(edit rng) {
+    terms = step.outcome.form.terms()
+    expect terms.size <= step.outcome.form.limit
+    expect terms.all(term => term.weight.is_finite() and term.weight != 0.0)
+    expect every i in 1..terms.size { terms[i - 1].unknown < terms[i].unknown }
+
+    inherited = Set.of(operand_terms(step).map(term => term.unknown))
+    fresh = terms.map(term => term.unknown).filter(unknown => not inherited.has(unknown))
+    seen.add_all(inherited)
+    expect fresh.size <= 1 and not fresh.any(unknown => seen.has(unknown))
+    seen.extend(fresh)
+  }
+}
+
+fn check_terms(step: Step, unknowns: Map<Int, Exact>) {
+  x = value_at(step.x, unknowns)
+  y = value_at(step.y, unknowns)
+  if not is_in_range(x, step.x) or not is_in_range(y, step.y) { return }  // The ranges rule it out.
+
+  truth = true_result(step.operation, x, y)
+  form = step.outcome.form
+  fresh = form.terms().first_where(term => not unknowns.has(term.unknown))?.weight else 0.0
+  expect is_in_range(truth, form)
+  expect truth.sub(value_at(form, unknowns)).abs().is_at_most(fresh)
+}
+
+// Values for the operands' unknowns. If they put an operand outside its range, they're all shrunk
+// until it's at the range's end.
+fn any_unknowns(step: Step, edit rng: Rng) -> Map<Int, Exact> {
+  var unknowns = Map<Int, Exact>()
+  is_corner = rng.chance(0.7)
+  for term in operand_terms(step) {
+    unknowns[term.unknown] =
+      exact(if is_corner { F64(2 * rng.below(2) - 1) } else { F64(rng.below(17) - 8) / 8.0 })
+  }
+
+  for operand in [step.x, step.y] {
+    value = value_at(operand, unknowns)
+    range = operand.range()
+    if is_in_range(value, operand) or not range.has(operand.center()) { continue }
+    end = exact(if value.is_at_least(range.high) { range.high } else { range.low })
+    center = exact(operand.center())
+    share = end.sub(center).div(value.sub(center))
+    for _, edit unknown in unknowns { unknown = unknown.mul(share) }
+  }
+
+  unknowns
+}
+
+// An unknown that has no value counts as zero.
+fn value_at(form: Form, unknowns: Map<Int, Exact>) -> Exact {
+  var total = exact(form.center())
+  for term in form.terms() {
+    if unknowns.get(term.unknown) is some(unknown) {
+      total = total.add(unknown.mul(exact(term.weight)))
+    }
+  }
+
+  total
+}
+
+fn operand_terms(step: Step) -> List<Term> { step.x.terms().list() + step.y.terms().list() }
+fn is_in_range(x: Exact, form: Form) -> Bool { x.is_between(form.range().low, form.range().high) }
