@@ -24,13 +24,14 @@ pub type Limit = Int where it >= 1
 
 pub const default_limit = 32
 
-pub type Problem = not_finite | empty_range | overflow | other_space
+pub type Problem = not_finite | empty_range | division_by_zero | overflow | other_space
 
 pub Problem is Shown {
   fn text(self) -> Text {
     match self {
       :not_finite => "an input is infinite or isn't a number"
       :empty_range => "an input's low end is above its high end"
+      :division_by_zero => "the divisor's range includes zero"
       :overflow => "the result's range doesn't fit in an F64"
       :other_space => "the values come from different spaces"
     }
@@ -98,6 +99,20 @@ pub fn Space.sub(edit self, x: Form, y: Form) -> Form fails Problem {
 pub fn Space.mul(edit self, x: Form, y: Form) -> Form fails Problem {
   @check_owns(x, y)
   @finish(estimate.product(x.estimate, y.estimate), min(x.limit, y.limit))
+}
+
+// Refuses a y whose range includes zero, even at one end.
+pub fn Space.div(edit self, x: Form, y: Form) -> Form fails Problem {
+  @check_owns(x, y)
+  if y.range().has(0.0) { fail Problem.division_by_zero }
+  @finish(estimate.quotient(x.estimate, y.estimate), min(x.limit, y.limit))
+}
+
+// 1 / x. Refuses an x whose range includes zero, even at one end.
+pub fn Space.reciprocal(edit self, x: Form) -> Form fails Problem {
+  @check_owns(x, x)
+  if x.range().has(0.0) { fail Problem.division_by_zero }
+  @finish(estimate.reciprocal(x.estimate), x.limit)
 }
 
 // x plus a constant.

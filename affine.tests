@@ -65,6 +65,8 @@ test "forms from another space are refused" {
   expect space.sub(x, stranger) fails :other_space
   expect space.add(stranger, x) fails :other_space
   expect space.mul(x, stranger) fails :other_space
+  expect space.div(x, stranger) fails :other_space
+  expect space.reciprocal(stranger) fails :other_space
   expect space.shift(stranger, 1.0) fails :other_space
   expect space.scale(stranger, 1.0) fails :other_space
   expect space.with_limit(stranger, 1) fails :other_space
@@ -139,4 +141,43 @@ test "a product that underflows or overflows isn't passed off as exact" {
   var space = Space.new()
   expect space.scale(space.exactly(1e-200), 1e-200).range() == span(0, 5e-324)
   expect space.scale(space.exactly(1e200), 1e200) fails :overflow
+}
+
+test "a reciprocal follows the chord, and keeps its true range" {
+  var space = Space.new()
+  sign = each(1.0, -1.0)
+  inverse = space.reciprocal(space.around(2.5 * sign, 1.5))
+  expect inverse.center() == 0.5 * sign and weights(inverse) == [-0.375, 0.125]
+  expect inverse.range() == if sign > 0.0 { span(0.25, 1) } else { span(-1, -0.25) }
+}
+
+test "dividing by a range that includes zero is refused" {
+  var space = Space.new()
+  (low, high) = each((-1.0, 1.0), (0.0, 1.0), (-1.0, -0.0), (0.0, 0.0), (-5e-324, 1e300))
+  y = space.between(low, high)
+  expect space.reciprocal(y) fails :division_by_zero
+  expect space.div(space.exactly(0.0), y) fails :division_by_zero
+  expect space.div(y, y) fails :division_by_zero
+}
+
+test "a divisor is accepted if either its terms or its plain interval keep it from zero" {
+  var space = Space.new()
+  x = space.between(1.0, 4.0)
+  expect space.reciprocal(space.mul(x, x)).range() == span(0.0625, 1)
+  expect space.reciprocal(space.sub(space.shift(x, 2.0), x)).range() == span(0.5, 0.5)
+}
+
+test "a quotient cancels what its two sides share" {
+  var space = Space.new()
+  x = space.around(100.0, 1.0)
+  expect space.div(x, x).range().width() < 0.0003  // Plain intervals give 0.04.
+  expect space.div(space.exactly(6.0), space.exactly(3.0)).range() == span(2, 2)
+}
+
+test "a tiny divisor overflows only if the quotient does" {
+  var space = Space.new()
+  tiny = space.between(5e-324, 1e-323)
+  expect space.reciprocal(tiny) fails :overflow
+  expect space.div(space.exactly(1.0), tiny) fails :overflow
+  expect space.div(space.exactly(2e-323), tiny).range() == span(2, 4)
 }

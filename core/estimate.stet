@@ -4,7 +4,7 @@
 // A form alone can be the wider one: it puts the square of [1, 3] in [0, 9], which couldn't be
 // divided by.
 import ./interval { Range }
-import ./rounding { Tally, add_up, mul_up }
+import ./rounding { Tally, add_up, div_up, mul_up, sqrt_down }
 import ./terms { Term }
 
 // The true value is within `error` of the center plus the terms, and it's also inside `range`.
@@ -48,6 +48,48 @@ fn signed_sum(x: Estimate, sign: F64, y: Estimate, plain: Range) -> Estimate? {
 
 pub fn product(x: Estimate, y: Estimate) -> Estimate? {
   product_within(x, y, multiply(x.range, y.range, is_one_value(x, y)))
+}
+
+pub fn quotient(x: Estimate, y: Estimate) -> Estimate? {
+  require not y.range.has(0.0)
+
+  plain = interval.quotient(x.range, y.range)
+  if reciprocal(y) is some(inverse) { return product_within(x, inverse, plain) }
+
+  // A divisor can be too tiny to have a reciprocal, and still give a finite quotient.
+  if plain.is_finite() { of_range(plain) } else { none }
+}
+
+pub fn reciprocal(x: Estimate) -> Estimate? {
+  require not x.range.has(0.0)
+
+  is_negative = x.range.high < 0.0
+  sizes = if is_negative { interval.negation(x.range) } else { x.range }
+
+  // For any s >= 0, 1/t + s * t is convex. So it's greatest at an end, and never below 2 * sqrt(s).
+  // The chord's slope makes that range narrowest.
+  s = 1.0 / sizes.low / sizes.high
+  gap = Range {
+    low: 2.0 * sqrt_down(s),
+    high: max(
+      add_up(div_up(1.0, sizes.low), mul_up(s, sizes.low)),
+      add_up(div_up(1.0, sizes.high), mul_up(s, sizes.high)),
+    ),
+  }
+
+  plain = interval.quotient(interval.point(1.0), x.range)
+  along_line(x, -s, if is_negative { interval.negation(gap) } else { gap }, plain)
+}
+
+// Estimates f(x), given that f(t) - slope * t is inside `gap` for each t in x's range.
+fn along_line(x: Estimate, slope: F64, gap: Range, plain: Range) -> Estimate? {
+  (offset, curvature_error) = interval.center_and_radius(gap)
+  var error = Tally {}
+  error.add(curvature_error)
+  error.add(mul_up(slope.abs(), x.error))
+  center = error.sum_of(error.product_of(slope, x.center), offset)
+  linear = terms.combine(slope, x.terms, 0.0, [], edit error)
+  tightened(center, linear, error.bound(), plain)
 }
 
 // With dx and dy for the distances from the centers, x * y = cx * cy + cy * dx + cx * dy + dx * dy.

@@ -4,7 +4,15 @@ import random { Rng }
 import ./exact { Exact, exact }
 import ./floats { any_float }
 
-pub type Operation = add | sub | mul | shift(F64) | scale(F64) | with_limit(affine.Limit)
+pub type Operation =
+  | add
+  | sub
+  | mul
+  | div
+  | reciprocal
+  | shift(F64)
+  | scale(F64)
+  | with_limit(affine.Limit)
 
 // A form, and the number that it really stands for.
 pub data Value { form: Form, truth: Exact }
@@ -23,8 +31,13 @@ pub fn calculate(edit rng: Rng) -> List<Step> {
   for _ in 0..16 {
     x = values[rng.below(values.size)]
     operation = any_operation(edit rng, is_wild)
-    y = if operation is :add | :sub | :mul { values[rng.below(values.size)] } else { x }
-    form = apply(edit space, operation, x.form, y.form) catch :overflow { continue }
+    y = if operation is :add | :sub | :mul | :div { values[rng.below(values.size)] } else { x }
+    form = apply(edit space, operation, x.form, y.form) catch problem {
+      expect problem == (refusal(operation, y.form.range()) else :overflow)
+      continue
+    }
+
+    expect refusal(operation, y.form.range()) is none
     outcome = Value { form, truth: true_result(operation, x.truth, y.truth) }
     steps.push(Step { operation, x: x.form, y: y.form, outcome })
     if outcome.truth.bit_length() <= longest_operand_bits { values.push(outcome) }
@@ -38,10 +51,18 @@ pub fn true_result(operation: Operation, x: Exact, y: Exact) -> Exact {
     :add => x.add(y)
     :sub => x.sub(y)
     :mul => x.mul(y)
+    :div => x.div(y)
+    :reciprocal => exact(1.0).div(x)
     :shift(amount) => x.add(exact(amount))
     :scale(factor) => x.mul(exact(factor))
     :with_limit(_) => x
   }
+}
+
+// Why the operation has to be refused, given the range of its last operand.
+fn refusal(operation: Operation, range: affine.Range) -> affine.Problem? {
+  if operation is :div | :reciprocal and range.low <= 0.0 <= range.high { return :division_by_zero }
+  none
 }
 
 fn apply(edit space: Space, operation: Operation, x: Form, y: Form) -> Form {
@@ -49,6 +70,8 @@ fn apply(edit space: Space, operation: Operation, x: Form, y: Form) -> Form {
     :add => space.add(x, y)
     :sub => space.sub(x, y)
     :mul => space.mul(x, y)
+    :div => space.div(x, y)
+    :reciprocal => space.reciprocal(x)
     :shift(amount) => space.shift(x, amount)
     :scale(factor) => space.scale(x, factor)
     :with_limit(limit) => space.with_limit(x, limit)
@@ -56,12 +79,14 @@ fn apply(edit space: Space, operation: Operation, x: Form, y: Form) -> Form {
 }
 
 fn any_operation(edit rng: Rng, is_wild: Bool) -> Operation {
-  match rng.below(9) {
+  match rng.below(12) {
     0 | 1 => :add
     2 | 3 => :sub
     4 | 5 => :mul
     6 => :shift(any_number(edit rng, is_wild))
     7 => :scale(any_number(edit rng, is_wild))
+    8 | 9 => :div
+    10 => :reciprocal
     else => :with_limit(1 + rng.below(8))
   }
 }
