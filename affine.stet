@@ -24,7 +24,13 @@ pub type Limit = Int where it >= 1
 
 pub const default_limit = 32
 
-pub type Problem = not_finite | empty_range | division_by_zero | overflow | other_space
+pub type Problem =
+  | not_finite
+  | empty_range
+  | division_by_zero
+  | negative_root
+  | overflow
+  | other_space
 
 pub Problem is Shown {
   fn text(self) -> Text {
@@ -32,6 +38,7 @@ pub Problem is Shown {
       :not_finite => "an input is infinite or isn't a number"
       :empty_range => "an input's low end is above its high end"
       :division_by_zero => "the divisor's range includes zero"
+      :negative_root => "a square root's operand may be negative"
       :overflow => "the result's range doesn't fit in an F64"
       :other_space => "the values come from different spaces"
     }
@@ -113,6 +120,13 @@ pub fn Space.reciprocal(edit self, x: Form) -> Form fails Problem {
   @check_owns(x, x)
   if x.range().has(0.0) { fail Problem.division_by_zero }
   @finish(estimate.reciprocal(x.estimate), x.limit)
+}
+
+// Refuses an x whose range goes below zero.
+pub fn Space.sqrt(edit self, x: Form) -> Form fails Problem {
+  @check_owns(x, x)
+  if x.range().low < 0.0 { fail Problem.negative_root }
+  @finish(estimate.root(x.estimate), x.limit)
 }
 
 // x plus a constant.

@@ -67,6 +67,7 @@ test "forms from another space are refused" {
   expect space.mul(x, stranger) fails :other_space
   expect space.div(x, stranger) fails :other_space
   expect space.reciprocal(stranger) fails :other_space
+  expect space.sqrt(stranger) fails :other_space
   expect space.shift(stranger, 1.0) fails :other_space
   expect space.scale(stranger, 1.0) fails :other_space
   expect space.with_limit(stranger, 1) fails :other_space
@@ -180,4 +181,24 @@ test "a tiny divisor overflows only if the quotient does" {
   expect space.reciprocal(tiny) fails :overflow
   expect space.div(space.exactly(1.0), tiny) fails :overflow
   expect space.div(space.exactly(2e-323), tiny).range() == span(2, 4)
+}
+
+test "a square root follows the chord, and keeps its true range" {
+  var space = Space.new()
+  root = space.sqrt(space.between(1.0, 9.0))
+  expect root.center() == 2.125 and weights(root) == [1.0, 0.125] and root.range() == span(1, 3)
+}
+
+test "a square root accepts zero, and refuses anything below it" {
+  var space = Space.new()
+  expect space.sqrt(space.exactly(0.0)).range() == span(0, 0)
+  expect space.sqrt(space.sqrt(space.between(0.0, 16.0))).range() == span(0, 2)
+  expect space.sqrt(space.between(-5e-324, 1.0)) fails :negative_root
+}
+
+test "the length of a vector that may be zero has a root" {
+  var space = Space.new()
+  x = space.between(-0.1, 3.0)
+  y = space.between(-4.0, 0.7)
+  expect space.sqrt(space.add(space.mul(x, x), space.mul(y, y))).range() == span(0, 5)
 }

@@ -4,7 +4,7 @@
 // A form alone can be the wider one: it puts the square of [1, 3] in [0, 9], which couldn't be
 // divided by.
 import ./interval { Range }
-import ./rounding { Tally, add_up, div_up, mul_up, sqrt_down }
+import ./rounding { Tally, add_down, add_up, div_up, mul_up, sqrt_down }
 import ./terms { Term }
 
 // The true value is within `error` of the center plus the terms, and it's also inside `range`.
@@ -79,6 +79,26 @@ pub fn reciprocal(x: Estimate) -> Estimate? {
 
   plain = interval.quotient(interval.point(1.0), x.range)
   along_line(x, -s, if is_negative { interval.negation(gap) } else { gap }, plain)
+}
+
+pub fn root(x: Estimate) -> Estimate? {
+  require x.range.low >= 0.0
+
+  Range { low, high } = x.range
+  if high == 0.0 { return of_range(x.range) }
+
+  // For any s > 0, sqrt(t) - s * t is concave. So it's least at an end, and never above 1 / (4 *
+  // s). The chord's slope makes that range narrowest.
+  s = 1.0 / (low.sqrt() + high.sqrt())
+  gap = Range {
+    low: min(
+      add_down(sqrt_down(low), -mul_up(s, low)),
+      add_down(sqrt_down(high), -mul_up(s, high)),
+    ),
+    high: div_up(0.25, s),
+  }
+
+  along_line(x, s, gap, interval.root(x.range))
 }
 
 // Estimates f(x), given that f(t) - slope * t is inside `gap` for each t in x's range.

@@ -10,6 +10,7 @@ pub type Operation =
   | mul
   | div
   | reciprocal
+  | sqrt
   | shift(F64)
   | scale(F64)
   | with_limit(affine.Limit)
@@ -53,6 +54,7 @@ pub fn true_result(operation: Operation, x: Exact, y: Exact) -> Exact {
     :mul => x.mul(y)
     :div => x.div(y)
     :reciprocal => exact(1.0).div(x)
+    :sqrt => x.sqrt()
     :shift(amount) => x.add(exact(amount))
     :scale(factor) => x.mul(exact(factor))
     :with_limit(_) => x
@@ -62,6 +64,7 @@ pub fn true_result(operation: Operation, x: Exact, y: Exact) -> Exact {
 // Why the operation has to be refused, given the range of its last operand.
 fn refusal(operation: Operation, range: affine.Range) -> affine.Problem? {
   if operation is :div | :reciprocal and range.low <= 0.0 <= range.high { return :division_by_zero }
+  if operation is :sqrt and range.low < 0.0 { return :negative_root }
   none
 }
 
@@ -72,6 +75,7 @@ fn apply(edit space: Space, operation: Operation, x: Form, y: Form) -> Form {
     :mul => space.mul(x, y)
     :div => space.div(x, y)
     :reciprocal => space.reciprocal(x)
+    :sqrt => space.sqrt(x)
     :shift(amount) => space.shift(x, amount)
     :scale(factor) => space.scale(x, factor)
     :with_limit(limit) => space.with_limit(x, limit)
@@ -79,7 +83,7 @@ fn apply(edit space: Space, operation: Operation, x: Form, y: Form) -> Form {
 }
 
 fn any_operation(edit rng: Rng, is_wild: Bool) -> Operation {
-  match rng.below(12) {
+  match rng.below(14) {
     0 | 1 => :add
     2 | 3 => :sub
     4 | 5 => :mul
@@ -87,6 +91,7 @@ fn any_operation(edit rng: Rng, is_wild: Bool) -> Operation {
     7 => :scale(any_number(edit rng, is_wild))
     8 | 9 => :div
     10 => :reciprocal
+    11 | 12 => :sqrt
     else => :with_limit(1 + rng.below(8))
   }
 }

@@ -33,13 +33,38 @@ test "terms are in order and within the limit, and fresh unknowns are new" (seed
   }
 }
 
+// A curve is farthest from its line at the ends and at one point between them, which random values
+// of the unknowns would miss.
+test "a reciprocal and a root are covered at the ends, and where they bend farthest" (seed: u64) {
+  var rng = random.new(seed), space = affine.Space.new()
+  for _ in 0..20 {
+    low = (1.0 + rng.float()).ldexp(rng.between(-500, 500))
+    high = low + low.ldexp(rng.between(-40, 8)) * (1.0 + rng.float())
+    x = space.between(low, high)
+    middle_root = exact(low).sqrt().add(exact(high).sqrt()).mul(exact(0.5))
+    for t in [
+      exact(low),
+      exact(high),
+      exact(low).mul(exact(high)).sqrt(),
+      middle_root.mul(middle_root),
+    ] {
+      input = x.terms()[0]
+      unknowns = Map.of_pairs([(input.unknown, t.sub(exact(x.center())).div(exact(input.weight)))])
+      check_covers(space.reciprocal(x), exact(1.0).div(t), unknowns)
+      check_covers(space.sqrt(x), t.sqrt(), unknowns)
+    }
+  }
+}
+
 fn check_terms(step: Step, unknowns: Map<Int, Exact>) {
   x = value_at(step.x, unknowns)
   y = value_at(step.y, unknowns)
   if not is_in_range(x, step.x) or not is_in_range(y, step.y) { return }  // The ranges rule it out.
 
-  truth = true_result(step.operation, x, y)
-  form = step.outcome.form
+  check_covers(step.outcome.form, true_result(step.operation, x, y), unknowns)
+}
+
+fn check_covers(form: Form, truth: Exact, unknowns: Map<Int, Exact>) {
   fresh = form.terms().first_where(term => not unknowns.has(term.unknown))?.weight else 0.0
   expect is_in_range(truth, form)
   expect truth.sub(value_at(form, unknowns)).abs().is_at_most(fresh)

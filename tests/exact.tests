@@ -54,6 +54,19 @@ pub fn Exact.div(self, other: Exact) -> Exact {
   })
 }
 
+// This is exact if the root is a fraction. Otherwise it's right to 200 bits, and never on the wrong
+// side of a float.
+pub fn Exact.sqrt(self) -> Exact {
+  require @sign() >= 0
+
+  extra = 2 * (200 + @denominator.magnitude.bit_length()) + @exponent.floor_mod(2)
+  Exact {
+    numerator: @numerator.mul(@denominator).shl(extra).magnitude.sqrt().to_integer(),
+    denominator: @denominator,
+    exponent: (@exponent - extra) / 2,
+  }
+}
+
 // Either bound may be infinite.
 pub fn Exact.is_between(self, low: F64, high: F64) -> Bool {
   @is_at_least(low) and @is_at_most(high)
