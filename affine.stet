@@ -13,9 +13,11 @@ pub module
 
 import ./core/estimate { Estimate }
 import ./core/interval
+import ./core/joint
 import ./core/rounding
 import ./core/terms
 
+pub type Point = joint.Point
 pub type Range = interval.Range
 pub type Term = terms.Term
 
@@ -146,6 +148,14 @@ pub fn Space.scale(edit self, x: Form, factor: F64) -> Form fails Problem {
 pub fn Space.with_limit(edit self, x: Form, limit: Limit) -> Form fails Problem {
   @check_owns(x, x)
   @finish(x.estimate, limit)
+}
+
+// The convex polygon that the true pair (x, y) lies in, cut down to their ranges and rounded
+// outward. The corners go counterclockwise, from the lowest of the leftmost. There are two if the
+// pair lies on a line, and one if both are known exactly.
+pub fn polygon(x: Form, y: Form) -> List<Point> fails Problem {
+  if x.space_id != y.space_id { fail Problem.other_space }
+  joint.polygon(x.estimate, y.estimate)
 }
 
 fn constant(value: F64) -> Estimate {

@@ -68,6 +68,7 @@ test "forms from another space are refused" {
   expect space.div(x, stranger) fails :other_space
   expect space.reciprocal(stranger) fails :other_space
   expect space.sqrt(stranger) fails :other_space
+  expect polygon(x, stranger) fails :other_space
   expect space.shift(stranger, 1.0) fails :other_space
   expect space.scale(stranger, 1.0) fails :other_space
   expect space.with_limit(stranger, 1) fails :other_space
@@ -201,4 +202,33 @@ test "the length of a vector that may be zero has a root" {
   x = space.between(-0.1, 3.0)
   y = space.between(-4.0, 0.7)
   expect space.sqrt(space.add(space.mul(x, x), space.mul(y, y))).range() == span(0, 5)
+}
+
+fn corners(x: Form, y: Form) -> Text { polygon(x, y).map(corner => "{corner}").join(" ") }
+
+test "unrelated values fill a box, and related ones less" {
+  var space = Space.new()
+  x = space.between(0.0, 2.0)
+  y = space.between(0.0, 1.0)
+  expect corners(x, y) == "(0, 0) (2, 0) (2, 1) (0, 1)"
+  expect corners(space.add(x, y), space.sub(x, y)) == "(0, 0) (1, -1) (3, 1) (2, 2)"
+  expect corners(x, space.scale(x, -3.0)) == "(0, 0) (2, -6)"
+  expect corners(space.exactly(0.1), space.exactly(0.0)) == "(0.1, 0)"
+}
+
+test "a polygon is cut down to the ranges" {
+  var space = Space.new()
+  x = space.between(0.0, 2.0)
+  expect corners(x, space.mul(x, x)) == "(0, 0) (0.5, 0) (2, 3) (2, 4)"
+}
+
+test "a polygon reaches the largest floats and the smallest" {
+  var space = Space.new()
+  x = space.between(-F64.max_value(), F64.max_value())
+  expect polygon(x, space.between(5e-324, 1e-323)) == [
+    Point { x: -F64.max_value(), y: 5e-324 },
+    Point { x: F64.max_value(), y: 5e-324 },
+    Point { x: F64.max_value(), y: 1e-323 },
+    Point { x: -F64.max_value(), y: 1e-323 },
+  ]
 }

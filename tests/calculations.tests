@@ -24,9 +24,11 @@ pub data Step { operation: Operation, x: Form, y: Form, outcome: Value }
 // Fractions grow quickly, so a longer one isn't used again.
 const longest_operand_bits = 6000
 
+pub fn any_space(edit rng: Rng) -> Space { Space.new(1 + rng.below(8)) }
+
 // Returns the steps of a calculation on three inputs. Each step may use any earlier result.
-pub fn calculate(edit rng: Rng) -> List<Step> {
-  var space = Space.new(1 + rng.below(8)), steps = List<Step>()
+pub fn calculate(edit space: Space, edit rng: Rng) -> List<Step> {
+  var steps = List<Step>()
   is_wild = rng.chance(0.4)
   var values = List.filled_by(3, _ => any_input(edit space, edit rng, is_wild))
   for _ in 0..16 {

@@ -1,25 +1,27 @@
 // Checks the package's promises on random calculations, against exact fractions.
-import affine { Form, Term }
+import affine { Form, Point, Term }
 import random { Rng }
-import ./calculations { Step, calculate, true_result }
+import ./calculations { Step, any_space, calculate, true_result }
 import ./exact { Exact, exact }
 
 test "the true result of every step is inside its range" (seed: u64) {
-  var rng = random.new(seed)
-  for step in calculate(edit rng) { expect is_in_range(step.outcome.truth, step.outcome.form) }
+  var rng = random.new(seed), space = any_space(edit rng)
+  for step in calculate(edit space, edit rng) {
+    expect is_in_range(step.outcome.truth, step.outcome.form)
+  }
 }
 
 // A range can be right while the terms are wrong, which would only show after they've cancelled.
 test "each result's fresh unknown covers all that its other terms miss" (seed: u64) {
-  var rng = random.new(seed)
-  for step in calculate(edit rng) {
+  var rng = random.new(seed), space = any_space(edit rng)
+  for step in calculate(edit space, edit rng) {
     for _ in 0..3 { check_terms(step, any_unknowns(step, edit rng)) }
   }
 }
 
 test "terms are in order and within the limit, and fresh unknowns are new" (seed: u64) {
-  var rng = random.new(seed), seen = Set<Int>()
-  for step in calculate(edit rng) {
+  var rng = random.new(seed), space = any_space(edit rng), seen = Set<Int>()
+  for step in calculate(edit space, edit rng) {
     terms = step.outcome.form.terms()
     expect terms.size <= step.outcome.form.limit
     expect terms.all(term => term.weight.is_finite() and term.weight != 0.0)
@@ -30,6 +32,29 @@ test "terms are in order and within the limit, and fresh unknowns are new" (seed
     seen.add_all(inherited)
     expect fresh.size <= 1 and not fresh.any(unknown => seen.has(unknown))
     seen.extend(fresh)
+  }
+}
+
+test "the true pair of any two results is inside their polygon, which is convex" (seed: u64) {
+  var rng = random.new(seed), space = any_space(edit rng)
+  steps = calculate(edit space, edit rng)
+  for step in steps {
+    (a, b) = (step.outcome, steps[rng.below(steps.size)].outcome)
+    corners = affine.polygon(a.form, b.form)
+    expect is_in_polygon(a.truth, b.truth, corners)
+    expect corners.all(corner => is_in_polygon(exact(corner.x), exact(corner.y), corners))
+  }
+}
+
+test "a polygon holds every pair that the terms and the ranges allow" (seed: u64) {
+  var rng = random.new(seed), space = any_space(edit rng)
+  for step in calculate(edit space, edit rng) {
+    corners = affine.polygon(step.x, step.y)
+    for _ in 0..3 {
+      unknowns = any_unknowns(step, edit rng)
+      (x, y) = (value_at(step.x, unknowns), value_at(step.y, unknowns))
+      if is_in_range(x, step.x) and is_in_range(y, step.y) { expect is_in_polygon(x, y, corners) }
+    }
   }
 }
 
@@ -107,3 +132,19 @@ fn value_at(form: Form, unknowns: Map<Int, Exact>) -> Exact {
 
 fn operand_terms(step: Step) -> List<Term> { step.x.terms().list() + step.y.terms().list() }
 fn is_in_range(x: Exact, form: Form) -> Bool { x.is_between(form.range().low, form.range().high) }
+
+// The point has to be left of each edge. The box around the corners settles it for a line or a
+// point.
+fn is_in_polygon(x: Exact, y: Exact, corners: [Point]) -> Bool {
+  corners.any(corner => x.is_at_least(corner.x))
+    and corners.any(corner => x.is_at_most(corner.x))
+    and corners.any(corner => y.is_at_least(corner.y))
+    and corners.any(corner => y.is_at_most(corner.y))
+    and every i, corner in corners { is_left_of(x, y, corner, corners[(i + 1) % corners.size]) }
+}
+
+fn is_left_of(x: Exact, y: Exact, from: Point, to: Point) -> Bool {
+  run = exact(to.x).sub(exact(from.x))
+  rise = exact(to.y).sub(exact(from.y))
+  run.mul(y.sub(exact(from.y))).compare(rise.mul(x.sub(exact(from.x)))) >= 0
+}

@@ -1,0 +1,56 @@
+// The polygon that two values jointly occupy.
+//
+// Corners that were rounded one by one could cut into the true shape, or make it concave. So the
+// terms are first moved onto a grid, with what that changes covered by one more arm on each axis.
+// The geometry is then exact, and so is turning its corners back into floats.
+import ./estimate { Estimate }
+import ./grid { Spot }
+import ./rounding { Tally, div_down, div_up }
+import ./terms
+
+pub data Point { x: F64, y: F64 }
+
+pub Point is Shown {
+  fn text(self) -> Text { "({@x}, {@y})" }
+}
+
+pub fn polygon(x: Estimate, y: Estimate) -> List<Point> {
+  var across = axis_for(x), up = axis_for(y), arms = List<Spot>()
+  center = Spot { x: across.snap(x.center), y: up.snap(y.center) }
+  terms.each_pair(x.terms, y.terms, (_, a, b) => arms.push(Spot {
+    x: across.snap(a),
+    y: up.snap(b),
+  }))
+
+  arms.push(Spot { x: across.ceiling(across.error.bound()), y: 0 })
+  arms.push(Spot { x: 0, y: up.ceiling(up.error.bound()) })
+
+  low = Spot { x: across.floor(x.range.low), y: up.floor(y.range.low) }
+  high = Spot { x: across.ceiling(x.range.high), y: up.ceiling(y.range.high) }
+  grid.clipped(grid.zonotope(center, arms), low, high).map(corner => {
+    Point { x: F64(corner.x) * across.unit, y: F64(corner.y) * up.unit }
+  })
+}
+
+// `unit` is the grid's spacing, and `error` is all that the snapped numbers leave out.
+type Axis { unit: F64, error: Tally }
+
+// The unit is the gap between floats at the value's farthest reach. So each number of the value is
+// under 2^53 units, and each whole number of units in its range is a float.
+fn axis_for(value: Estimate) -> Axis {
+  reach = value.center.abs() + terms.radius(value.terms)
+  farthest = max(reach, max(value.range.low.abs(), value.range.high.abs()))
+  (_, exponent) = min(farthest, F64.max_value()).frexp()
+  var error = Tally {}
+  error.add(value.error)
+  Axis { unit: 1.0.ldexp(max(exponent - 53, -1074)), error }
+}
+
+fn Axis.snap(edit self, number: F64) -> Int {
+  units = (number / @unit).round()
+  @error.add(number - units * @unit)  // This is exact, since the unit is a power of two.
+  Int(units)
+}
+
+fn Axis.floor(self, number: F64) -> Int { Int(div_down(number, @unit).floor()) }
+fn Axis.ceiling(self, number: F64) -> Int { Int(div_up(number, @unit).ceil()) }
