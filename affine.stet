@@ -50,6 +50,7 @@ pub Problem is Shown {
 // A number that's only known within bounds. The estimate's error is always zero, since it has been
 // given an unknown.
 pub type Form { space_id: Int, pub readonly limit: Limit, estimate: Estimate }
+  claim @estimate.terms.size <= @limit
 
 // The true value is always inside this range. It's never wider than the center and the terms allow,
 // and may be narrower.
@@ -63,6 +64,7 @@ pub fn Form.terms(self) -> [Term] { @estimate.terms }
 // Hands out unknowns. If two unrelated errors got the same one they could cancel, and a range would
 // be too narrow. So a space can't be copied, and it refuses the forms of any other.
 pub unique type Space { id: Int, input_limit: Limit, next_unknown: Int }
+  claim every method { @id == old @id and @next_unknown >= old @next_unknown }
 
 // Each input gets this limit, and a result gets the smaller of its operands' limits.
 pub fn Space.new(limit: Limit = default_limit) -> Space uses Random {
@@ -95,23 +97,43 @@ pub fn Space.nearly(edit self, value: F64) -> Form fails Problem {
 }
 
 pub fn Space.add(edit self, x: Form, y: Form) -> Form fails Problem {
+  claim if succeeds {
+    x.space_id == @id and y.space_id == @id and result.limit == min(x.limit, y.limit)
+  }
+
   @check_owns(x, y)
   @finish(estimate.sum(x.estimate, y.estimate), min(x.limit, y.limit))
 }
 
 pub fn Space.sub(edit self, x: Form, y: Form) -> Form fails Problem {
+  claim if succeeds {
+    x.space_id == @id and y.space_id == @id and result.limit == min(x.limit, y.limit)
+  }
+
   @check_owns(x, y)
   @finish(estimate.difference(x.estimate, y.estimate), min(x.limit, y.limit))
 }
 
 // The fresh unknown covers curvature and rounding. A value times itself is never negative.
 pub fn Space.mul(edit self, x: Form, y: Form) -> Form fails Problem {
+  claim if succeeds {
+    x.space_id == @id and y.space_id == @id and result.limit == min(x.limit, y.limit)
+  }
+
   @check_owns(x, y)
   @finish(estimate.product(x.estimate, y.estimate), min(x.limit, y.limit))
 }
 
 // Refuses a y whose range includes zero, even at one end.
 pub fn Space.div(edit self, x: Form, y: Form) -> Form fails Problem {
+  claim if succeeds {
+    x.space_id == @id and y.space_id == @id and result.limit == min(x.limit, y.limit)
+  }
+
+  claim if x.space_id == @id and y.space_id == @id {
+    (fails :division_by_zero) == (y.range().low <= 0.0 <= y.range().high)
+  }
+
   @check_owns(x, y)
   if y.range().has(0.0) { fail Problem.division_by_zero }
   @finish(estimate.quotient(x.estimate, y.estimate), min(x.limit, y.limit))
@@ -119,6 +141,12 @@ pub fn Space.div(edit self, x: Form, y: Form) -> Form fails Problem {
 
 // 1 / x. Refuses an x whose range includes zero, even at one end.
 pub fn Space.reciprocal(edit self, x: Form) -> Form fails Problem {
+  claim if x.space_id == @id {
+    (fails :division_by_zero) == (x.range().low <= 0.0 <= x.range().high)
+  } else {
+    fails :other_space
+  }
+
   @check_owns(x, x)
   if x.range().has(0.0) { fail Problem.division_by_zero }
   @finish(estimate.reciprocal(x.estimate), x.limit)
@@ -126,6 +154,12 @@ pub fn Space.reciprocal(edit self, x: Form) -> Form fails Problem {
 
 // Refuses an x whose range goes below zero.
 pub fn Space.sqrt(edit self, x: Form) -> Form fails Problem {
+  claim if x.space_id == @id {
+    (fails :negative_root) == (x.range().low < 0.0)
+  } else {
+    fails :other_space
+  }
+
   @check_owns(x, x)
   if x.range().low < 0.0 { fail Problem.negative_root }
   @finish(estimate.root(x.estimate), x.limit)
@@ -146,6 +180,11 @@ pub fn Space.scale(edit self, x: Form, factor: F64) -> Form fails Problem {
 // The same value with another limit. If it has too many terms, the smallest are folded into one
 // fresh unknown. That keeps its range, but the folded part can no longer cancel.
 pub fn Space.with_limit(edit self, x: Form, limit: Limit) -> Form fails Problem {
+  claim succeeds == (x.space_id == @id)
+  claim if succeeds {
+    result.limit == limit and identical(result.range(), x.range())
+  }
+
   @check_owns(x, x)
   @finish(x.estimate, limit)
 }
@@ -169,6 +208,15 @@ fn Space.check_owns(self, x: Form, y: Form) {
 
 // Makes a form from an estimate, by giving its error a fresh unknown.
 fn Space.finish(edit self, take outcome: Estimate?, limit: Limit) -> Form {
+  claim if succeeds and old outcome is some(before) {
+    fresh_count = @next_unknown - old @next_unknown
+    terms.are_largest(result.terms()[..result.terms().size - fresh_count], before.terms)
+  }
+
+  claim if succeeds and @next_unknown != old @next_unknown {
+    @next_unknown == old @next_unknown + 1 and result.terms().last()?.unknown == old @next_unknown
+  }
+
   unfolded = outcome else fail Problem.overflow
   var value = estimate.folded(unfolded, limit)
   if value.error != 0.0 {

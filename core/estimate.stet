@@ -10,6 +10,7 @@ import ./terms { Term }
 // The true value is within `error` of the center plus the terms, and it's also inside `range`.
 // Every number here is finite, so a function returns none if its range would overflow.
 pub data Estimate { center: F64, terms: List<Term>, error: F64, range: Range }
+  where range.is_finite() and range.low <= range.high
 
 // An estimate that knows nothing but its range.
 pub fn of_range(range: Range) -> Estimate {
@@ -20,6 +21,10 @@ pub fn of_range(range: Range) -> Estimate {
 // Folds the smallest terms into the error, until they and the error fit in `limit` terms.
 pub fn folded(take x: Estimate, limit: Int) -> Estimate {
   require limit >= 1
+
+  claim result.terms.size + Int(result.error != 0.0) <= limit
+  claim terms.are_largest(result.terms, (old x).terms)
+  claim identical(result.range, (old x).range)
 
   if x.terms.size + Int(x.error != 0.0) <= limit { return x }
   var error = Tally {}

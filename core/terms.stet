@@ -57,6 +57,11 @@ pub fn combine(a: F64, xs: [Term], b: F64, ys: [Term], edit error: Tally) -> Lis
 pub fn keep_largest(terms: [Term], count: Size, edit error: Tally) -> List<Term> {
   require count < terms.size
 
+  claim result.size <= count
+  claim every kept in result { is_among(kept, terms) }
+
+  claim are_largest(result, terms)
+
   // Only the cutoff is needed, which takes linear time, where a sort would take n log n.
   var sizes = terms.map(term => term.weight.abs())
   sorted.select_nth(edit sizes, count, (a, b) => a > b)
@@ -65,7 +70,13 @@ pub fn keep_largest(terms: [Term], count: Size, edit error: Tally) -> List<Term>
   var room_for_ties = Size(count - terms.count(term => term.weight.abs() > cutoff))
   var kept = List<Term>()
   kept.reserve(count + 1)  // The last is for a fresh unknown.
-  for term in terms {
+  for at, term in terms {
+    invariant kept.size + room_for_ties + terms[at..].count(t => t.weight.abs() > cutoff) == count
+    invariant every other in kept { other.weight.abs() >= cutoff }
+    invariant every done in terms[..at] {
+      if done.weight.abs() > cutoff { is_among(done, kept) }
+    }
+
     if term.weight.abs() > cutoff {
       kept.push(term)
     } else if term.weight.abs() == cutoff and room_for_ties > 0 {
@@ -77,4 +88,15 @@ pub fn keep_largest(terms: [Term], count: Size, edit error: Tally) -> List<Term>
   }
 
   kept
+}
+
+// Whether no term of `all` was left out of `kept` in favor of a smaller one.
+pub spec fn are_largest(kept: [Term], all: [Term]) -> Bool {
+  every term in all {
+    is_among(term, kept) or every other in kept { not (other.weight.abs() < term.weight.abs()) }
+  }
+}
+
+spec fn is_among(term: Term, terms: [Term]) -> Bool {
+  any other in terms { identical(other, term) }
 }
