@@ -106,9 +106,10 @@ fn any_number(edit rng: Rng, is_wild: Bool) -> F64 {
 // one end, where there's no room to spare.
 fn any_input(edit space: Space, edit rng: Rng, is_wild: Bool) -> Value {
   a = any_number(edit rng, is_wild)
-  b = match rng.below(6) {
+  b = match rng.below(8) {
     0 => a
     1 | 2 => any_number(edit rng, is_wild)
+    3 | 4 => -a  // With no center, a product is all curvature.
     else => a - a.ldexp(-1 - rng.below(53))
   }
 

@@ -64,7 +64,7 @@ test "a reciprocal and a root are covered at the ends, and where they bend farth
   var rng = random.new(seed), space = affine.Space.new()
   for _ in 0..20 {
     low = (1.0 + rng.float()).ldexp(rng.between(-500, 500))
-    high = low + low.ldexp(rng.between(-40, 8)) * (1.0 + rng.float())
+    high = low + low.ldexp(rng.between(-52, 8)) * (1.0 + rng.float())
     x = space.between(low, high)
     middle_root = exact(low).sqrt().add(exact(high).sqrt()).mul(exact(0.5))
     for t in [
