@@ -24,7 +24,8 @@ pub type Term = terms.Term
 // The most terms that a form keeps. It takes at least one to hold any uncertainty.
 pub type Limit = Int where it >= 1
 
-pub const default_limit = 32
+// A higher limit stays tight for longer, and each operation takes time in proportion to it.
+pub const default_limit = 128
 
 pub type Problem =
   | not_finite
@@ -52,8 +53,8 @@ pub Problem is Shown {
 pub type Form { space_id: Int, pub readonly limit: Limit, estimate: Estimate }
   claim @estimate.terms.size <= @limit
 
-// The true value is always inside this range. It's never wider than the center and the terms allow,
-// and may be narrower.
+// The true value is always inside this range. It may be narrower than the center and the terms
+// alone would suggest.
 pub fn Form.range(self) -> Range { @estimate.range }
 
 pub fn Form.center(self) -> F64 { @estimate.center }

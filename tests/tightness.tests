@@ -1,0 +1,63 @@
+// A range of every float would be guaranteed too. These check that ranges are narrow enough to use.
+import affine { Range, Space }
+import random
+import ../core/interval
+import ./calculations { Step, any_space, calculate }
+
+test "no range is wider than plain intervals would give" (seed: u64) {
+  var rng = random.new(seed), space = any_space(edit rng)
+  for step in calculate(edit space, edit rng) {
+    (range, plain) = (step.outcome.form.range(), plain_range(step))
+    expect plain.has(range.low) and plain.has(range.high)
+  }
+}
+
+fn plain_range(step: Step) -> Range {
+  (x, y) = (step.x.range(), step.y.range())
+  match step.operation {
+    :add => interval.sum(x, y)
+    :sub => interval.sum(x, interval.negation(y))
+    :mul => interval.product(x, y)
+    :div => interval.quotient(x, y)
+    :reciprocal => interval.quotient(interval.point(1.0), x)
+    :sqrt => interval.root(x)
+    :shift(amount) => interval.sum(x, interval.point(amount))
+    :scale(factor) => interval.product(x, interval.point(factor))
+    :with_limit(_) => x
+  }
+}
+
+// Plain intervals grow by a factor of 1.4 at each turn, to 1e29.
+test "a square that's turned 200 times is no wider than its diagonal" {
+  var space = Space.new(), x = space.between(-1.0, 1.0), y = space.between(-1.0, 1.0)
+  for _ in 0..200 {
+    turned_x = space.sub(space.scale(x, 0.6), space.scale(y, 0.8))
+    y = space.add(space.scale(x, 0.8), space.scale(y, 0.6))
+    x = turned_x
+  }
+
+  expect 2.0 <= x.range().width() <= 2.83
+}
+
+// It settles at 1 - 1/rate, which varies by 0.00256. Plain intervals overflow within 30 steps.
+test "a population model stays tight for 2,000 steps, with a small limit" {
+  var space = Space.new(limit: 16), x = space.between(0.4, 0.5)
+  rate = space.between(2.79, 2.81)
+  for _ in 0..2_000 {
+    x = space.mul(rate, space.mul(x, space.shift(space.scale(x, -1.0), 1.0)))
+  }
+
+  expect x.range().has(1.0 - 1.0 / 2.79) and x.range().has(1.0 - 1.0 / 2.81)
+  expect x.range().width() < 0.003
+}
+
+test "Heron's method forgets its first guess, and agrees with the square root" {
+  var space = Space.new(), guess = space.between(1.0, 2.0)
+  square = space.between(2.0, 2.02)
+  for _ in 0..500 {
+    guess = space.scale(space.add(guess, space.div(square, guess)), 0.5)
+  }
+
+  gap = space.sub(guess, space.sqrt(square)).range()
+  expect gap.has(0.0) and gap.width() < square.range().width() / 100.0
+}
