@@ -66,15 +66,24 @@ pub fn Form.terms(self) -> [Term] { @estimate.terms }
 // be too narrow. So a space can't be copied, and it refuses the forms of any other.
 pub unique type Space { id: Int, input_limit: Limit, next_unknown: Int }
   claim every method { @id == old @id and @next_unknown >= old @next_unknown }
+  claim every method { @input_limit == old @input_limit }
 
 // Each input gets this limit, and a result gets the smaller of its operands' limits.
 pub fn Space.new(limit: Limit = default_limit) -> Space uses Random {
+  claim result.input_limit == limit
+
   // The id is random because a package has no global counter. It has no effect on any result.
   Space { id: Random.below(Int.max_value()), input_limit: limit, next_unknown: 0 }
 }
 
 // An input that's somewhere from `low` to `high`, independently of every other input.
 pub fn Space.between(edit self, low: F64, high: F64) -> Form fails Problem {
+  claim (fails :not_finite) == not (low.is_finite() and high.is_finite())
+  claim succeeds == (low.is_finite() and high.is_finite() and low <= high)
+  claim if succeeds {
+    result.limit == @input_limit and result.range() == Range { low, high }
+  }
+
   if not low.is_finite() or not high.is_finite() { fail Problem.not_finite }
   if low > high { fail Problem.empty_range }
   @finish(estimate.of_range(Range { low, high }), @input_limit)
@@ -82,6 +91,9 @@ pub fn Space.between(edit self, low: F64, high: F64) -> Form fails Problem {
 
 // An input that's within `tolerance` of `center`.
 pub fn Space.around(edit self, center: F64, tolerance: F64) -> Form fails Problem {
+  claim (fails :not_finite) == not (center.is_finite() and tolerance.is_finite())
+  claim if succeeds { tolerance >= 0.0 and result.limit == @input_limit }
+
   if not center.is_finite() or not tolerance.is_finite() { fail Problem.not_finite }
   if tolerance < 0.0 { fail Problem.empty_range }
   range = interval.around(center, tolerance)
@@ -90,10 +102,19 @@ pub fn Space.around(edit self, center: F64, tolerance: F64) -> Form fails Proble
 }
 
 // A constant that's exactly this float.
-pub fn Space.exactly(edit self, value: F64) -> Form fails Problem { @between(value, value) }
+pub fn Space.exactly(edit self, value: F64) -> Form fails Problem {
+  claim succeeds == value.is_finite()
+  claim if succeeds {
+    result.limit == @input_limit and result.range() == interval.point(value)
+  }
+
+  @between(value, value)
+}
 
 // A constant that was rounded to this float, such as the decimal 0.1 or pi.
 pub fn Space.nearly(edit self, value: F64) -> Form fails Problem {
+  claim if succeeds { value.is_finite() and result.limit == @input_limit }
+
   @around(value, value.abs() - rounding.next_down(value.abs()))
 }
 
@@ -142,6 +163,7 @@ pub fn Space.div(edit self, x: Form, y: Form) -> Form fails Problem {
 
 // 1 / x. Refuses an x whose range includes zero, even at one end.
 pub fn Space.reciprocal(edit self, x: Form) -> Form fails Problem {
+  claim if succeeds { result.limit == x.limit }
   claim if x.space_id == @id {
     (fails :division_by_zero) == (x.range().low <= 0.0 <= x.range().high)
   } else {
@@ -155,6 +177,7 @@ pub fn Space.reciprocal(edit self, x: Form) -> Form fails Problem {
 
 // Refuses an x whose range goes below zero.
 pub fn Space.sqrt(edit self, x: Form) -> Form fails Problem {
+  claim if succeeds { result.limit == x.limit }
   claim if x.space_id == @id {
     (fails :negative_root) == (x.range().low < 0.0)
   } else {
@@ -168,12 +191,26 @@ pub fn Space.sqrt(edit self, x: Form) -> Form fails Problem {
 
 // x plus a constant.
 pub fn Space.shift(edit self, x: Form, amount: F64) -> Form fails Problem {
+  claim if succeeds { result.limit == x.limit }
+  claim if x.space_id == @id {
+    (fails :not_finite) == not amount.is_finite()
+  } else {
+    fails :other_space
+  }
+
   @check_owns(x, x)
   @finish(estimate.sum(x.estimate, constant(amount)), x.limit)
 }
 
 // x times a constant.
 pub fn Space.scale(edit self, x: Form, factor: F64) -> Form fails Problem {
+  claim if succeeds { result.limit == x.limit }
+  claim if x.space_id == @id {
+    (fails :not_finite) == not factor.is_finite()
+  } else {
+    fails :other_space
+  }
+
   @check_owns(x, x)
   @finish(estimate.product(x.estimate, constant(factor)), x.limit)
 }
@@ -194,6 +231,8 @@ pub fn Space.with_limit(edit self, x: Form, limit: Limit) -> Form fails Problem 
 // outward. The corners go counterclockwise, from the lowest of the leftmost. There are two if the
 // pair lies on a line, and one if both are known exactly.
 pub fn polygon(x: Form, y: Form) -> List<Point> fails Problem {
+  claim succeeds == (x.space_id == y.space_id)
+
   if x.space_id != y.space_id { fail Problem.other_space }
   joint.polygon(x.estimate, y.estimate)
 }

@@ -105,6 +105,15 @@ test "a result keeps to the smaller limit of its operands" {
   expect total.limit == 2 and weights(total) == [16.0, 15.0]
 }
 
+test "a value that was cut down stays that way, and one that was given room keeps it" {
+  var space = Space.new(limit: 4)
+  limit = each(2, 9)
+  x = space.with_limit(space.shift(sum_of_inputs(edit space, [0.1, 0.2, 0.4, 0.8]), 3.0), limit)
+  for outcome in [space.reciprocal(x), space.sqrt(x), space.shift(x, 0.1), space.scale(x, 0.1)] {
+    expect outcome.limit == limit and outcome.terms().size == min(limit, x.terms().size + 1)
+  }
+}
+
 test "a fresh unknown counts toward the limit" {
   var space = Space.new(limit: 2)
   x = sum_of_inputs(edit space, [8.0, 1.0])
