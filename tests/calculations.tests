@@ -35,18 +35,64 @@ pub fn calculate(edit space: Space, edit rng: Rng) -> List<Step> {
     x = values[rng.below(values.size)]
     operation = any_operation(edit rng, is_wild)
     y = if operation is :add | :sub | :mul | :div { values[rng.below(values.size)] } else { x }
-    form = apply(edit space, operation, x.form, y.form) catch problem {
-      expect problem == (refusal(operation, y.form.range()) else :overflow)
-      continue
-    }
-
-    expect refusal(operation, y.form.range()) is none
-    outcome = Value { form, truth: true_result(operation, x.truth, y.truth) }
-    steps.push(Step { operation, x: x.form, y: y.form, outcome })
-    if outcome.truth.bit_length() <= longest_operand_bits { values.push(outcome) }
+    step = try_step(edit space, operation, x, y) else continue
+    steps.push(step)
+    if step.outcome.truth.bit_length() <= longest_operand_bits { values.push(step.outcome) }
   }
 
   steps
+}
+
+// Returns the steps of one long chain, which takes in new inputs until its terms are at any limit
+// up to a few hundred. Now and then it's also combined with its own past, so that both operands
+// have many terms, and share most of them.
+pub fn calculate_at_length(edit space: Space, edit rng: Rng, length: Int) -> List<Step> {
+  var steps = List<Step>(), chain = [narrow_input(edit space, edit rng)].list()
+  while steps.size < length {
+    x = chain[chain.size - 1]
+    operation = any_operation(edit rng, is_wild: false)
+    has_two_operands = operation is :add | :sub | :mul | :div
+    is_with_past = has_two_operands and rng.chance(0.2)
+    y = if is_with_past {
+      chain[rng.below(chain.size)]
+    } else if has_two_operands {
+      narrow_input(edit space, edit rng)
+    } else {
+      x
+    }
+
+    step = try_step(edit space, operation, x, y) else continue
+    steps.push(step)
+
+    // Going on from these would keep doubling the fractions' length, or cut the limit for good.
+    is_dead_end = is_with_past or operation is :reciprocal | :with_limit(_)
+    if not is_dead_end { chain.push(step.outcome) }
+  }
+
+  steps
+}
+
+// Returns none if the operation is refused, as it has to be for a reason.
+fn try_step(edit space: Space, operation: Operation, x: Value, y: Value) -> Step? {
+  form = apply(edit space, operation, x.form, y.form) catch problem {
+    expect problem == (refusal(operation, y.form.range()) else :overflow)
+    if problem == :overflow {
+      expect may_overflow(operation, x.form.range(), y.form.range())
+    }
+
+    return none
+  }
+
+  expect refusal(operation, y.form.range()) is none
+  outcome = Value { form, truth: true_result(operation, x.truth, y.truth) }
+  Step { operation, x: x.form, y: y.form, outcome }
+}
+
+// Whether some ends of the two ranges give a result that's beyond the largest float.
+fn may_overflow(operation: Operation, x: affine.Range, y: affine.Range) -> Bool {
+  [x.low, x.high].any(a => [y.low, y.high].any(b => {
+    not true_result(operation, exact(a), exact(b)).abs().is_at_most(F64.max_value())
+  }))
 }
 
 pub fn true_result(operation: Operation, x: Exact, y: Exact) -> Exact {
@@ -102,9 +148,8 @@ fn any_number(edit rng: Rng, is_wild: Bool) -> F64 {
   if is_wild { any_float(edit rng) } else { 8.0 * rng.float() - 3.0 }
 }
 
-// Curvature would hide a lost rounding error, so many inputs are narrow. The truth is usually at
-// one end, where there's no room to spare.
-fn any_input(edit space: Space, edit rng: Rng, is_wild: Bool) -> Value {
+// Curvature would hide a lost rounding error, so many inputs are narrow.
+pub fn any_input(edit space: Space, edit rng: Rng, is_wild: Bool) -> Value {
   a = any_number(edit rng, is_wild)
   b = match rng.below(8) {
     0 => a
@@ -113,9 +158,33 @@ fn any_input(edit space: Space, edit rng: Rng, is_wild: Bool) -> Value {
     else => a - a.ldexp(-1 - rng.below(53))
   }
 
-  share = if rng.chance(0.7) { F64(rng.below(2)) } else { rng.float() }
-  Value {
-    form: space.between(min(a, b), max(a, b)),
-    truth: exact(a).add(exact(b).sub(exact(a)).mul(exact(share))),
+  input_from(edit space, edit rng, a, b)
+}
+
+fn narrow_input(edit space: Space, edit rng: Rng) -> Value {
+  a = any_number(edit rng, is_wild: false)
+  input_from(edit space, edit rng, a, a - a.ldexp(-20 - rng.below(33)))
+}
+
+// An input that's made in any of the four ways, and is no wider than from `a` to `b`, apart from
+// rounding. The truth is usually at one end, where there's no room to spare.
+fn input_from(edit space: Space, edit rng: Rng, a: F64, b: F64) -> Value {
+  (form, low, high) = match rng.below(10) {
+    0 => (space.exactly(a), exact(a), exact(a))
+    1 | 2 => (space.nearly(a), halfway_to_next(a, -1.0), halfway_to_next(a, 1.0))
+    3 | 4 | 5 => {
+      (center, tolerance) = (a / 2.0 + b / 2.0, (a / 2.0 - b / 2.0).abs())
+      reach = exact(tolerance)
+      (space.around(center, tolerance), exact(center).sub(reach), exact(center).add(reach))
+    }
+    else => (space.between(min(a, b), max(a, b)), exact(a), exact(b))
   }
+
+  share = if rng.chance(0.7) { F64(rng.below(2)) } else { rng.float() }
+  Value { form, truth: low.add(high.sub(low).mul(exact(share))) }
+}
+
+// The farthest number in this direction that could have been rounded to x.
+fn halfway_to_next(x: F64, direction: F64) -> Exact {
+  exact(x).add(exact(x.nextafter(direction * F64.infinity()))).mul(exact(0.5))
 }

@@ -1,8 +1,16 @@
 // Checks the package's promises on random calculations, against exact fractions.
 import affine { Form, Point, Term }
 import random { Rng }
-import ./calculations { Step, any_space, calculate, true_result }
+import ./calculations { Step, any_input, any_space, calculate, calculate_at_length, true_result }
 import ./exact { Exact, exact }
+
+test "an input's range and its term both reach all that it may be" (seed: u64) {
+  var rng = random.new(seed), space = any_space(edit rng)
+  for _ in 0..20 {
+    input = any_input(edit space, edit rng, is_wild: true)
+    check_covers(input.form, input.truth, Map())
+  }
+}
 
 test "the true result of every step is inside its range" (seed: u64) {
   var rng = random.new(seed), space = any_space(edit rng)
@@ -20,10 +28,42 @@ test "each result's fresh unknown covers all that its other terms miss" (seed: u
 }
 
 test "terms are in order and within the limit, and fresh unknowns are new" (seed: u64) {
-  var rng = random.new(seed), space = any_space(edit rng), seen = Set<Int>()
-  for step in calculate(edit space, edit rng) {
+  var rng = random.new(seed), space = any_space(edit rng)
+  check_unknowns(calculate(edit space, edit rng))
+}
+
+test "a long calculation with many terms keeps every promise" (seed: u64) {
+  var rng = random.new(seed), space = affine.Space.new(rng.between(9, 64))
+  check_long_calculation(calculate_at_length(edit space, edit rng, 120), edit rng)
+}
+
+test "so does one that goes on folding at the default limit" {
+  var rng = random.new(each(1, 2)), space = affine.Space.new()
+  steps = calculate_at_length(edit space, edit rng, 400)
+  expect steps.count(step => step.outcome.form.terms().size == affine.default_limit) > 100
+  check_long_calculation(steps, edit rng)
+}
+
+fn check_long_calculation(steps: [Step], edit rng: Rng) {
+  check_unknowns(steps)
+  for step in steps { expect is_in_range(step.outcome.truth, step.outcome.form) }
+
+  // These take time in proportion to the terms, so they're made of a sample.
+  for _ in 0..12 {
+    step = steps[rng.below(steps.size)]
+    check_terms(step, any_unknowns(step, edit rng))
+  }
+
+  (a, b) = (steps[steps.size - 1].outcome, steps[rng.below(steps.size)].outcome)
+  expect is_in_polygon(a.truth, b.truth, affine.polygon(a.form, b.form))
+}
+
+fn check_unknowns(steps: [Step]) {
+  var seen = Set<Int>()
+  for step in steps {
     terms = step.outcome.form.terms()
-    expect terms.size <= step.outcome.form.limit
+    limit = if step.operation is :with_limit(new) { new } else { min(step.x.limit, step.y.limit) }
+    expect step.outcome.form.limit == limit and terms.size <= limit
     expect terms.all(term => term.weight.is_finite() and term.weight != 0.0)
     expect every i in 1..terms.size { terms[i - 1].unknown < terms[i].unknown }
 
