@@ -71,39 +71,46 @@ pub fn reciprocal(x: Estimate) -> Estimate? {
   is_negative = x.range.high < 0.0
   sizes = if is_negative { interval.negation(x.range) } else { x.range }
 
-  // For any s >= 0, 1/t + s * t is convex. So it's greatest at an end, and never below 2 * sqrt(s).
-  // The chord's slope makes that range narrowest.
+  // The chord's slope makes the gap narrowest.
   s = 1.0 / sizes.low / sizes.high
-  gap = Range {
+  gap = reciprocal_gap(sizes, s)
+  plain = interval.quotient(interval.point(1.0), x.range)
+  along_line(x, -s, if is_negative { interval.negation(gap) } else { gap }, plain)
+}
+
+// The range of 1/t + s * t, for t in `sizes` and any s >= 0. That's convex, so it's greatest at an
+// end, and never below 2 * sqrt(s).
+fn reciprocal_gap(sizes: Range, s: F64) -> Range {
+  Range {
     low: 2.0 * sqrt_down(s),
     high: max(
       add_up(div_up(1.0, sizes.low), mul_up(s, sizes.low)),
       add_up(div_up(1.0, sizes.high), mul_up(s, sizes.high)),
     ),
   }
-
-  plain = interval.quotient(interval.point(1.0), x.range)
-  along_line(x, -s, if is_negative { interval.negation(gap) } else { gap }, plain)
 }
 
 pub fn root(x: Estimate) -> Estimate? {
   require x.range.low >= 0.0
 
-  Range { low, high } = x.range
-  if high == 0.0 { return of_range(x.range) }
+  if x.range.high == 0.0 { return of_range(x.range) }
 
-  // For any s > 0, sqrt(t) - s * t is concave. So it's least at an end, and never above 1 / (4 *
-  // s). The chord's slope makes that range narrowest.
-  s = 1.0 / (low.sqrt() + high.sqrt())
-  gap = Range {
+  // The chord's slope makes the gap narrowest.
+  s = 1.0 / (x.range.low.sqrt() + x.range.high.sqrt())
+  along_line(x, s, root_gap(x.range, s), interval.root(x.range))
+}
+
+// The range of sqrt(t) - s * t, for t in `range` and any s > 0. That's concave, so it's least at an
+// end, and never above 1 / (4 * s).
+fn root_gap(range: Range, s: F64) -> Range {
+  Range { low, high } = range
+  Range {
     low: min(
       add_down(sqrt_down(low), -mul_up(s, low)),
       add_down(sqrt_down(high), -mul_up(s, high)),
     ),
     high: div_up(0.25, s),
   }
-
-  along_line(x, s, gap, interval.root(x.range))
 }
 
 // Estimates f(x), given that f(t) - slope * t is inside `gap` for each t in x's range.

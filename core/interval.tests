@@ -37,3 +37,13 @@ test "a center and a radius are finite, and reach both ends" {
     }
   }
 }
+
+test "a width is the first float that isn't below the distance between the ends" {
+  expect span(-1e-30, 1.0).width() == 1.0000000000000002
+  for a in edge_floats() {
+    for b in edge_floats() {
+      (distance, width) = (exact(a).sub(exact(b)).abs(), span(a, b).width())
+      expect distance.is_at_most(width) and not distance.is_at_most(width.nextafter(-1.0))
+    }
+  }
+}
