@@ -78,6 +78,7 @@ pub fn Space.new(limit: Limit = default_limit) -> Space uses Random {
 
 // An input that's somewhere from `low` to `high`, independently of every other input.
 pub fn Space.between(edit self, low: F64, high: F64) -> Form fails Problem {
+  claim if succeeds { @is_new_input(result, old self) }
   claim (fails :not_finite) == not (low.is_finite() and high.is_finite())
   claim succeeds == (low.is_finite() and high.is_finite() and low <= high)
   claim if succeeds {
@@ -91,6 +92,7 @@ pub fn Space.between(edit self, low: F64, high: F64) -> Form fails Problem {
 
 // An input that's within `tolerance` of `center`.
 pub fn Space.around(edit self, center: F64, tolerance: F64) -> Form fails Problem {
+  claim if succeeds { @is_new_input(result, old self) }
   claim (fails :not_finite) == not (center.is_finite() and tolerance.is_finite())
   claim if succeeds { tolerance >= 0.0 and result.limit == @input_limit }
 
@@ -103,6 +105,7 @@ pub fn Space.around(edit self, center: F64, tolerance: F64) -> Form fails Proble
 
 // A constant that's exactly this float.
 pub fn Space.exactly(edit self, value: F64) -> Form fails Problem {
+  claim if succeeds { @is_new_input(result, old self) }
   claim succeeds == value.is_finite()
   claim if succeeds {
     result.limit == @input_limit and result.range() == interval.point(value)
@@ -113,12 +116,14 @@ pub fn Space.exactly(edit self, value: F64) -> Form fails Problem {
 
 // A constant that was rounded to this float, such as the decimal 0.1 or pi.
 pub fn Space.nearly(edit self, value: F64) -> Form fails Problem {
+  claim if succeeds { @is_new_input(result, old self) }
   claim if succeeds { value.is_finite() and result.limit == @input_limit }
 
   @around(value, value.abs() - rounding.next_down(value.abs()))
 }
 
 pub fn Space.add(edit self, x: Form, y: Form) -> Form fails Problem {
+  claim if succeeds { @is_derived(result, x, y, old self) }
   claim if succeeds {
     x.space_id == @id and y.space_id == @id and result.limit == min(x.limit, y.limit)
   }
@@ -128,6 +133,7 @@ pub fn Space.add(edit self, x: Form, y: Form) -> Form fails Problem {
 }
 
 pub fn Space.sub(edit self, x: Form, y: Form) -> Form fails Problem {
+  claim if succeeds { @is_derived(result, x, y, old self) }
   claim if succeeds {
     x.space_id == @id and y.space_id == @id and result.limit == min(x.limit, y.limit)
   }
@@ -138,6 +144,7 @@ pub fn Space.sub(edit self, x: Form, y: Form) -> Form fails Problem {
 
 // The fresh unknown covers curvature and rounding. A value times itself is never negative.
 pub fn Space.mul(edit self, x: Form, y: Form) -> Form fails Problem {
+  claim if succeeds { @is_derived(result, x, y, old self) }
   claim if succeeds {
     x.space_id == @id and y.space_id == @id and result.limit == min(x.limit, y.limit)
   }
@@ -148,6 +155,7 @@ pub fn Space.mul(edit self, x: Form, y: Form) -> Form fails Problem {
 
 // Refuses a y whose range includes zero, even at one end.
 pub fn Space.div(edit self, x: Form, y: Form) -> Form fails Problem {
+  claim if succeeds { @is_derived(result, x, y, old self) }
   claim if succeeds {
     x.space_id == @id and y.space_id == @id and result.limit == min(x.limit, y.limit)
   }
@@ -163,6 +171,7 @@ pub fn Space.div(edit self, x: Form, y: Form) -> Form fails Problem {
 
 // 1 / x. Refuses an x whose range includes zero, even at one end.
 pub fn Space.reciprocal(edit self, x: Form) -> Form fails Problem {
+  claim if succeeds { @is_derived(result, x, x, old self) }
   claim if succeeds { result.limit == x.limit }
   claim if x.space_id == @id {
     (fails :division_by_zero) == (x.range().low <= 0.0 <= x.range().high)
@@ -177,6 +186,7 @@ pub fn Space.reciprocal(edit self, x: Form) -> Form fails Problem {
 
 // Refuses an x whose range goes below zero.
 pub fn Space.sqrt(edit self, x: Form) -> Form fails Problem {
+  claim if succeeds { @is_derived(result, x, x, old self) }
   claim if succeeds { result.limit == x.limit }
   claim if x.space_id == @id {
     (fails :negative_root) == (x.range().low < 0.0)
@@ -191,6 +201,7 @@ pub fn Space.sqrt(edit self, x: Form) -> Form fails Problem {
 
 // x plus a constant.
 pub fn Space.shift(edit self, x: Form, amount: F64) -> Form fails Problem {
+  claim if succeeds { @is_derived(result, x, x, old self) }
   claim if succeeds { result.limit == x.limit }
   claim if x.space_id == @id {
     (fails :not_finite) == not amount.is_finite()
@@ -204,6 +215,7 @@ pub fn Space.shift(edit self, x: Form, amount: F64) -> Form fails Problem {
 
 // x times a constant.
 pub fn Space.scale(edit self, x: Form, factor: F64) -> Form fails Problem {
+  claim if succeeds { @is_derived(result, x, x, old self) }
   claim if succeeds { result.limit == x.limit }
   claim if x.space_id == @id {
     (fails :not_finite) == not factor.is_finite()
@@ -218,6 +230,7 @@ pub fn Space.scale(edit self, x: Form, factor: F64) -> Form fails Problem {
 // The same value with another limit. If it has too many terms, the smallest are folded into one
 // fresh unknown. That keeps its range, but the folded part can no longer cancel.
 pub fn Space.with_limit(edit self, x: Form, limit: Limit) -> Form fails Problem {
+  claim if succeeds { @is_derived(result, x, x, old self) }
   claim succeeds == (x.space_id == @id)
   claim if succeeds {
     result.limit == limit and identical(result.range(), x.range())
@@ -257,6 +270,14 @@ fn Space.finish(edit self, take outcome: Estimate?, limit: Limit) -> Form {
     @next_unknown == old @next_unknown + 1 and result.terms().last()?.unknown == old @next_unknown
   }
 
+  claim if succeeds
+      and old outcome is some(before)
+      and are_issued(before.terms, old @next_unknown) {
+    @has_made(result) and every term in result.terms() {
+      terms.has_unknown(before.terms, term.unknown) or term.unknown == old @next_unknown
+    }
+  }
+
   unfolded = outcome else fail Problem.overflow
   var value = estimate.folded(unfolded, limit)
   if value.error != 0.0 {
@@ -266,4 +287,29 @@ fn Space.finish(edit self, take outcome: Estimate?, limit: Limit) -> Form {
   }
 
   Form { space_id: @id, limit, estimate: value }
+}
+
+// Whether the form's unknowns ascend, which merging relies on, and have all been handed out. This
+// stays true as the space goes on, since its count never goes back.
+spec fn Space.has_made(self, form: Form) -> Bool {
+  form.space_id == @id and are_issued(form.terms(), @next_unknown)
+}
+
+spec fn are_issued(linear: [Term], next_unknown: Int) -> Bool {
+  terms.are_ascending(linear) and every term in linear { term.unknown < next_unknown }
+}
+
+// Whether the form shares no unknown with any that the space had made `before`.
+spec fn Space.is_new_input(self, form: Form, before: Space) -> Bool {
+  @has_made(form) and every term in form.terms() { term.unknown == before.next_unknown }
+}
+
+// Whether each of the form's unknowns is x's or y's, or else one that no form had `before`.
+spec fn Space.is_derived(self, form: Form, x: Form, y: Form, before: Space) -> Bool {
+  if not before.has_made(x) or not before.has_made(y) { return true }
+  @has_made(form) and every term in form.terms() {
+    terms.has_unknown(x.terms(), term.unknown)
+      or terms.has_unknown(y.terms(), term.unknown)
+      or term.unknown == before.next_unknown
+  }
 }

@@ -24,6 +24,7 @@ pub fn folded(take x: Estimate, limit: Int) -> Estimate {
 
   claim result.terms.size + Int(result.error != 0.0) <= limit
   claim terms.are_largest(result.terms, (old x).terms)
+  claim terms.are_drawn_from(result.terms, (old x).terms, [])
   claim identical(result.range, (old x).range)
 
   if x.terms.size + Int(x.error != 0.0) <= limit { return x }
@@ -43,6 +44,8 @@ pub fn difference(x: Estimate, y: Estimate) -> Estimate? {
 }
 
 fn signed_sum(x: Estimate, sign: F64, y: Estimate, plain: Range) -> Estimate? {
+  claim if result is some(z) { terms.are_drawn_from(z.terms, x.terms, y.terms) }
+
   var error = Tally {}
   error.add(x.error)
   error.add(y.error)
@@ -58,6 +61,8 @@ pub fn product(x: Estimate, y: Estimate) -> Estimate? {
 pub fn quotient(x: Estimate, y: Estimate) -> Estimate? {
   require not y.range.has(0.0)
 
+  claim if result is some(z) { terms.are_drawn_from(z.terms, x.terms, y.terms) }
+
   plain = interval.quotient(x.range, y.range)
   if reciprocal(y) is some(inverse) { return product_within(x, inverse, plain) }
 
@@ -67,6 +72,8 @@ pub fn quotient(x: Estimate, y: Estimate) -> Estimate? {
 
 pub fn reciprocal(x: Estimate) -> Estimate? {
   require not x.range.has(0.0)
+
+  claim if result is some(z) { terms.are_drawn_from(z.terms, x.terms, []) }
 
   is_negative = x.range.high < 0.0
   sizes = if is_negative { interval.negation(x.range) } else { x.range }
@@ -115,6 +122,8 @@ fn root_gap(range: Range, s: F64) -> Range {
 
 // Estimates f(x), given that f(t) - slope * t is inside `gap` for each t in x's range.
 fn along_line(x: Estimate, slope: F64, gap: Range, plain: Range) -> Estimate? {
+  claim if result is some(z) { terms.are_drawn_from(z.terms, x.terms, []) }
+
   (offset, curvature_error) = interval.center_and_radius(gap)
   var error = Tally {}
   error.add(curvature_error)
@@ -127,6 +136,8 @@ fn along_line(x: Estimate, slope: F64, gap: Range, plain: Range) -> Estimate? {
 // With dx and dy for the distances from the centers, x * y = cx * cy + cy * dx + cx * dy + dx * dy.
 // Only the last part isn't linear.
 fn product_within(x: Estimate, y: Estimate, plain: Range) -> Estimate? {
+  claim if result is some(z) { terms.are_drawn_from(z.terms, x.terms, y.terms) }
+
   (curvature, curvature_error) = interval.center_and_radius(distance_product(x, y))
   var error = Tally {}
   error.add(curvature_error)
@@ -140,7 +151,7 @@ fn product_within(x: Estimate, y: Estimate, plain: Range) -> Estimate? {
 // The range of dx * dy. A shared unknown times itself is never negative, so it pushes only one way.
 fn distance_product(x: Estimate, y: Estimate) -> Range {
   var agreeing = 0.0, opposing = 0.0, error = Tally {}
-  terms.each_pair(x.terms, y.terms, (_, a, b) => {
+  terms.each_pair(x.terms, y.terms, (_, _, _, a, b) => {
     if a == 0.0 or b == 0.0 { return }
     both = error.product_of(a, b)
     if both > 0.0 {

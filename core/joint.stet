@@ -17,7 +17,7 @@ pub Point is Shown {
 pub fn polygon(x: Estimate, y: Estimate) -> List<Point> {
   var across = axis_for(x), up = axis_for(y), arms = List<Spot>()
   center = Spot { x: across.snap(x.center), y: up.snap(y.center) }
-  terms.each_pair(x.terms, y.terms, (_, a, b) => arms.push(Spot {
+  terms.each_pair(x.terms, y.terms, (_, _, _, a, b) => arms.push(Spot {
     x: across.snap(a),
     y: up.snap(b),
   }))

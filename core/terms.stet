@@ -13,20 +13,21 @@ pub fn radius(terms: [Term]) -> F64 {
   total.bound()
 }
 
-// Visits each unknown of either list in order, with its two weights. A missing weight is zero.
-pub inline fn each_pair(xs: [Term], ys: [Term], visit: fn(Int, F64, F64)) {
+// Visits each unknown of either list in order, with its two weights. A missing weight is zero. The
+// first two arguments are how many terms of each list came before, for a caller's invariants.
+pub inline fn each_pair(xs: [Term], ys: [Term], visit: fn(Int, Int, Int, F64, F64)) {
   var i = 0, j = 0
   while i < xs.size or j < ys.size {
     decreases xs.size - i + ys.size - j
 
     if j == ys.size or (i < xs.size and xs[i].unknown < ys[j].unknown) {
-      visit(xs[i].unknown, xs[i].weight, 0.0)
+      visit(i, j, xs[i].unknown, xs[i].weight, 0.0)
       i += 1
     } else if i == xs.size or ys[j].unknown < xs[i].unknown {
-      visit(ys[j].unknown, 0.0, ys[j].weight)
+      visit(i, j, ys[j].unknown, 0.0, ys[j].weight)
       j += 1
     } else {
-      visit(xs[i].unknown, xs[i].weight, ys[j].weight)
+      visit(i, j, xs[i].unknown, xs[i].weight, ys[j].weight)
       i += 1
       j += 1
     }
@@ -35,9 +36,18 @@ pub inline fn each_pair(xs: [Term], ys: [Term], visit: fn(Int, F64, F64)) {
 
 // Returns a * xs + b * ys, and adds what was rounded off to `error`.
 pub fn combine(a: F64, xs: [Term], b: F64, ys: [Term], edit error: Tally) -> List<Term> {
+  claim are_drawn_from(result, xs, ys)
+
   var terms = List<Term>()
   terms.reserve(xs.size + ys.size + 1)  // The last is for a fresh unknown.
-  each_pair(xs, ys, (unknown, x, y) => {
+  each_pair(xs, ys, (_i, _j, unknown, x, y) => {
+    invariant are_drawn_from(terms, xs, ys)
+    invariant if are_ascending(xs) and are_ascending(ys) {
+      every done in terms {
+        every later in xs[_i..] + ys[_j..] { done.unknown < later.unknown }
+      }
+    }
+
     weight = if y == 0.0 {
       error.product_of(a, x)
     } else if x == 0.0 {
@@ -61,6 +71,7 @@ pub fn keep_largest(terms: [Term], count: Size, edit error: Tally) -> List<Term>
   claim every kept in result { is_among(kept, terms) }
 
   claim are_largest(result, terms)
+  claim are_drawn_from(result, terms, [])
 
   // Only the cutoff is needed, which takes linear time, where a sort would take n log n.
   var sizes = terms.map(term => term.weight.abs())
@@ -72,6 +83,7 @@ pub fn keep_largest(terms: [Term], count: Size, edit error: Tally) -> List<Term>
   kept.reserve(count + 1)  // The last is for a fresh unknown.
   for at, term in terms {
     invariant kept.size + room_for_ties + terms[at..].count(t => t.weight.abs() > cutoff) == count
+    invariant if are_ascending(terms) { are_ascending(kept + terms[at..]) }
     invariant every other in kept { other.weight.abs() >= cutoff }
     invariant every done in terms[..at] {
       if done.weight.abs() > cutoff { is_among(done, kept) }
@@ -99,4 +111,21 @@ pub spec fn are_largest(kept: [Term], all: [Term]) -> Bool {
 
 spec fn is_among(term: Term, terms: [Term]) -> Bool {
   any other in terms { identical(other, term) }
+}
+
+// Whether `terms` only has unknowns of xs or ys, and is in order if they are.
+pub spec fn are_drawn_from(terms: [Term], xs: [Term], ys: [Term]) -> Bool {
+  (are_ascending(terms) or not are_ascending(xs) or not are_ascending(ys)) and every term in terms {
+    has_unknown(xs, term.unknown) or has_unknown(ys, term.unknown)
+  }
+}
+
+pub spec fn are_ascending(terms: [Term]) -> Bool {
+  every j in 0..terms.size {
+    every i in 0..j { terms[i].unknown < terms[j].unknown }
+  }
+}
+
+pub spec fn has_unknown(terms: [Term], unknown: Int) -> Bool {
+  any term in terms { term.unknown == unknown }
 }
