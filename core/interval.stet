@@ -1,5 +1,8 @@
 // Plain interval arithmetic, rounded outward. Operands are finite, and a result that's too large
 // has an infinite end.
+part proofs/interval
+
+import ./meaning { is_at_least, is_at_most, is_between, one, units }
 import ./rounding { add_down, add_up, div_down, div_up, mul_down, mul_up, sqrt_down, sqrt_up }
 
 // All the numbers from `low` to `high`, including both.
@@ -12,8 +15,20 @@ pub Range is Shown {
 pub fn Range.has(self, x: F64) -> Bool { @low <= x <= @high }
 pub fn Range.is_finite(self) -> Bool { @low.is_finite() and @high.is_finite() }
 
+// Whether this fraction of units is inside the range.
+pub spec fn Range.holds(self, numerator: Int, denominator: Int) -> Bool {
+  is_between(numerator, denominator, @low, @high)
+}
+
 // The distance between the ends, rounded up.
-pub fn Range.width(self) -> F64 { add_up(@high, -@low) }
+pub fn Range.width(self) -> F64 {
+  claim if rounding.is_sound() and @is_finite() {
+    is_at_most(units(@high) - units(@low), 1, result)
+  }
+
+  proof if rounding.is_sound() { rounding.sum_is_bounded(@high, -@low) }
+  add_up(@high, -@low)
+}
 
 pub fn point(x: F64) -> Range { Range { low: x, high: x } }
 

@@ -3,6 +3,9 @@
 // Stet always rounds to the nearest float. So each function here works out which way that went, and
 // steps to the next float if it was the wrong way. An exact result is never moved. A result that's
 // too large becomes an infinity on its outer side, and the largest float on its inner side.
+part proofs/rounding
+
+import ./meaning { is_at_least, is_at_most, is_between, one, units }
 
 // A product that's smaller than this may have a rounding error that no float can hold.
 const underflow_zone = 1e-280
@@ -78,4 +81,29 @@ fn compare_product(a: F64, b: F64, c: F64) -> F64 {
   (a_fraction, a_exponent) = a.frexp()
   (b_fraction, b_exponent) = b.frexp()
   a_fraction.mul_add(b_fraction, -c.ldexp(-a_exponent - b_exponent))
+}
+
+// What the proofs take for granted, and the tests check. The prover can't tie a float operation to
+// its exact result, so each claim about a true value starts with this condition.
+pub spec fn is_sound() -> Bool {
+  opaque
+
+  every a: F64 {
+    every b: F64 { is_sound_for(a, b) }
+  }
+}
+
+spec fn is_sound_for(a: F64, b: F64) -> Bool {
+  if not a.is_finite() or not b.is_finite() { return a.mul_add(b, -(a * b)).is_nan() }
+  (m, n) = (units(a), units(b))
+  is_between(m + n, 1, add_down(a, b), add_up(a, b))
+    and is_between(m * n, one(), mul_down(a, b), mul_up(a, b))
+    and (n == 0 or is_between(m * one() * n.sign(), n.abs(), div_down(a, b), div_up(a, b)))
+    and (m < 0 or are_around_root(m, sqrt_down(a), sqrt_up(a)))
+}
+
+spec fn are_around_root(square: Int, low: F64, high: F64) -> Bool {
+  0.0 <= low <= high
+    and high.is_finite()
+    and units(low) * units(low) <= square * one() <= units(high) * units(high)
 }

@@ -73,3 +73,22 @@ test "a tally covers any rounding error, and any sum" (seed: u64) {
     expect total.is_at_most(tally.bound())
   }
 }
+
+// If this were false for even one pair, the proofs that rest on it would say nothing.
+fn check_what_proofs_assume(_a: F64, _b: F64) {
+  tested claim is_sound_for(_a, _b)
+}
+
+test "what the proofs take for granted is true at the edges of the floats, and beyond them" {
+  floats = edge_floats() + [F64.infinity(), -F64.infinity(), F64.nan()]
+  for a in floats {
+    for b in floats { check_what_proofs_assume(a, b) }
+  }
+}
+
+test "what the proofs take for granted is true of any floats" (seed: u64) {
+  var rng = random.new(seed)
+  for _ in 0..20 {
+    check_what_proofs_assume(any_float(edit rng), any_float(edit rng))
+  }
+}

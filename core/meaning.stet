@@ -1,0 +1,81 @@
+// What floats mean exactly, for claims to use. Nothing here is built into a program.
+//
+// Every finite float is a whole number of the smallest one, 2^-1074, which is called a unit. Any
+// other number is written as a fraction of units, whose denominator is positive.
+
+// The number of units in a finite float.
+pub spec fn units(x: F64) -> Int {
+  opaque
+
+  claim if x.is_finite() { (result > 0) == (x > 0.0) and (result < 0) == (x < 0.0) }
+
+  bits = Int(x.abs().bits() % (1 << 63))
+  (exponent, fraction) = (bits / (1 << 52), bits % (1 << 52))
+  size = if exponent == 0 { fraction } else { (fraction + (1 << 52)) * (1 << (exponent - 1)) }
+  if x < 0.0 { -size } else { size }
+}
+
+// The number of units in 1. A product of two counts of units is too large by this factor.
+pub spec fn one() -> Int {
+  opaque
+
+  claim result > 0
+
+  units(1.0)
+}
+
+// A bound that has overflowed to infinity, or become NaN, rules nothing out.
+pub spec fn is_at_most(numerator: Int, denominator: Int, bound: F64) -> Bool {
+  if bound.is_finite() { numerator <= denominator * units(bound) } else { not (bound < 0.0) }
+}
+
+pub spec fn is_at_least(numerator: Int, denominator: Int, bound: F64) -> Bool {
+  if bound.is_finite() { numerator >= denominator * units(bound) } else { not (bound > 0.0) }
+}
+
+pub spec fn is_between(numerator: Int, denominator: Int, low: F64, high: F64) -> Bool {
+  is_at_least(numerator, denominator, low) and is_at_most(numerator, denominator, high)
+}
+
+pub proof fn units_of_negation(x: F64) {
+  about units(-x)
+
+  claim if x.is_finite() { units(-x) == -units(x) }
+}
+
+pub proof fn units_of_size(x: F64) {
+  about units(x.abs())
+
+  claim if x.is_finite() { units(x.abs()) == units(x).abs() }
+}
+
+pub proof fn units_keep_order(a: F64, b: F64) {
+  claim if a.is_finite() and b.is_finite() and a <= b { units(a) <= units(b) }
+}
+
+pub proof fn units_of_constants() {
+  claim units(1.0) == one() and units(-1.0) == -one() and 4 * units(0.25) == one()
+}
+
+// Equal fractions have the same bounds.
+pub proof fn same_fraction(n: Int, d: Int, other_n: Int, other_d: Int, low: F64, high: F64) {
+  require d > 0, other_d > 0, n * other_d == other_n * d, is_between(n, d, low, high)
+
+  claim is_between(other_n, other_d, low, high)
+}
+
+pub proof fn greater_bound(n: Int, d: Int, a: F64, b: F64) {
+  require d > 0
+
+  claim if is_at_most(n, d, a) or is_at_most(n, d, b) { is_at_most(n, d, max(a, b)) }
+  claim if is_at_least(n, d, a) or is_at_least(n, d, b) { is_at_least(n, d, min(a, b)) }
+
+  units_keep_order(a, b)
+  units_keep_order(b, a)
+}
+
+pub proof fn product_bound(a: Int, b: Int, a_limit: Int, b_limit: Int) {
+  require a.abs() <= a_limit, b.abs() <= b_limit
+
+  claim (a * b).abs() <= a_limit * b_limit
+}
