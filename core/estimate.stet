@@ -28,7 +28,7 @@ pub fn folded(take x: Estimate, limit: Int) -> Estimate {
   claim identical(result.range, (old x).range)
 
   if x.terms.size + Int(x.error != 0.0) <= limit { return x }
-  var error = Tally {}
+  var error = Tally()
   error.add(x.error)
   kept = terms.keep_largest(x.terms, limit - 1, edit error)
   if not error.bound().is_finite() { return of_range(x.range) }
@@ -46,7 +46,7 @@ pub fn difference(x: Estimate, y: Estimate) -> Estimate? {
 fn signed_sum(x: Estimate, sign: F64, y: Estimate, plain: Range) -> Estimate? {
   claim if result is some(z) { terms.are_drawn_from(z.terms, x.terms, y.terms) }
 
-  var error = Tally {}
+  var error = Tally()
   error.add(x.error)
   error.add(y.error)
   center = error.sum_of(x.center, sign * y.center)
@@ -125,7 +125,7 @@ fn along_line(x: Estimate, slope: F64, gap: Range, plain: Range) -> Estimate? {
   claim if result is some(z) { terms.are_drawn_from(z.terms, x.terms, []) }
 
   (offset, curvature_error) = interval.center_and_radius(gap)
-  var error = Tally {}
+  var error = Tally()
   error.add(curvature_error)
   error.add(mul_up(slope.abs(), x.error))
   center = error.sum_of(error.product_of(slope, x.center), offset)
@@ -139,7 +139,7 @@ fn product_within(x: Estimate, y: Estimate, plain: Range) -> Estimate? {
   claim if result is some(z) { terms.are_drawn_from(z.terms, x.terms, y.terms) }
 
   (curvature, curvature_error) = interval.center_and_radius(distance_product(x, y))
-  var error = Tally {}
+  var error = Tally()
   error.add(curvature_error)
   error.add(mul_up(y.center.abs(), x.error))
   error.add(mul_up(x.center.abs(), y.error))
@@ -150,7 +150,7 @@ fn product_within(x: Estimate, y: Estimate, plain: Range) -> Estimate? {
 
 // The range of dx * dy. A shared unknown times itself is never negative, so it pushes only one way.
 fn distance_product(x: Estimate, y: Estimate) -> Range {
-  var agreeing = 0.0, opposing = 0.0, error = Tally {}
+  var agreeing = 0.0, opposing = 0.0, error = Tally()
   terms.each_pair(x.terms, y.terms, (_, _, _, a, b) => {
     if a == 0.0 or b == 0.0 { return }
     both = error.product_of(a, b)

@@ -41,7 +41,7 @@ fn axis_for(value: Estimate) -> Axis {
   reach = value.center.abs() + terms.radius(value.terms)
   farthest = max(reach, max(value.range.low.abs(), value.range.high.abs()))
   (_, exponent) = min(farthest, F64.max_value()).frexp()
-  var error = Tally {}
+  var error = Tally()
   error.add(value.error)
   Axis { unit: 1.0.ldexp(max(exponent - 53, -1074)), error }
 }

@@ -27,32 +27,80 @@ pub fn sqrt_down(x: F64) -> F64 { lowered(x.sqrt(), root_side(x)) }
 
 // Adds up magnitudes, such as rounding errors, and gives a bound that's never below their sum.
 // Keeping what the additions lose on the side is faster than rounding each one up.
-pub data Tally { sum: F64 = 0.0, lost: F64 = 0.0 }
+pub type Tally { sum: F64, lost: F64, pub readonly added: ProofOnly<Added> }
+  claim @added.total >= 0 and @added.count >= 0
+  claim if is_sound() { keeps_up(@sum, @lost, @added) }
+
+// How many magnitudes a tally was given, and their exact sum in units.
+pub spec data Added { count: Int, total: Int }
+
+pub fn Tally.new() -> Tally {
+  claim result.added.count == 0 and result.added.total == 0 and result.is_finite()
+
+  Tally { sum: 0.0, lost: 0.0, added: proof_only(Added { count: 0, total: 0 }) }
+}
+
+// This stays false once anything has overflowed.
+pub spec fn Tally.is_finite(self) -> Bool { @sum.is_finite() and @lost.is_finite() }
 
 pub fn Tally.add(edit self, x: F64) {
+  claim @added.count == old @added.count + 1 and @added.total == old @added.total + units(x).abs()
+  claim if @is_finite() { (old self).is_finite() and x.is_finite() }
+  claim if is_sound() and (old self).is_finite() and x.is_finite() and is_moderate(@added.total) {
+    @is_finite()
+  }
+
+  proof tally_step(@sum, @lost, @added, x)
   @lost += sum_shortfall(@sum, x.abs()).abs()
   @sum += x.abs()
+  @added = proof_only(Added { count: @added.count + 1, total: @added.total + units(x).abs() })
 }
 
 // Returns a + b, and adds its rounding error to the tally.
 pub fn Tally.sum_of(edit self, a: F64, b: F64) -> F64 {
+  claim @added.count == old @added.count + 1
+  claim if is_sound() and @is_finite() {
+    (old self).is_finite()
+      and a.is_finite()
+      and b.is_finite()
+      and result.is_finite()
+      and (units(a) + units(b) - units(result)).abs() <= @added.total - old @added.total
+  }
+
+  proof sound_for(a, b)
   @add(sum_shortfall(a, b))
   a + b
 }
 
 // Returns a * b, and adds its rounding error to the tally.
 pub fn Tally.product_of(edit self, a: F64, b: F64) -> F64 {
-  product = a * b
-  error = a.mul_add(b, -product).abs()
-  is_error_rounded = product.abs() < underflow_zone and compare_product(a, b, product) != 0.0
-  @add(if is_error_rounded { next_up(error) } else { error })
-  product
+  claim @added.count == old @added.count + 1
+  claim if is_sound() and @is_finite() {
+    (old self).is_finite()
+      and a.is_finite()
+      and b.is_finite()
+      and result.is_finite()
+      and (units(a) * units(b) - one() * units(result)).abs()
+        <= one() * (@added.total - old @added.total)
+  }
+
+  proof product_error_is_bounded(a, b)
+  @add(product_error(a, b))
+  a * b
 }
 
 // This is infinite if anything overflowed. `lost` was rounded too, but by far less than half.
 pub fn Tally.bound(self) -> F64 {
+  claim if is_sound() and @added.count <= 1 << 53 { is_at_most(@added.total, 1, result) }
+  claim if result.is_finite() { @is_finite() }
+  claim if is_sound() and @is_finite() and is_moderate(@added.total) { result.is_finite() }
+
+  proof tally_bound(@sum, @lost, @added)
   if @sum.is_finite() { add_up(@sum, 2.0 * @lost) } else { F64.infinity() }
 }
+
+// Whether this many units are far enough below the largest float that a tally can't overflow.
+pub spec fn is_moderate(total: Int) -> Bool { 8 * total <= units(F64.max_value()) }
 
 // In these two, `side` has the sign of the true result minus the rounded one.
 fn raised(rounded: F64, side: F64) -> F64 {
@@ -67,6 +115,14 @@ fn lowered(rounded: F64, side: F64) -> F64 {
 fn sum_shortfall(a: F64, b: F64) -> F64 {
   sum = a + b
   if a.abs() >= b.abs() { b - (sum - a) } else { a - (sum - b) }
+}
+
+// At least the distance from the true product to the rounded one.
+fn product_error(a: F64, b: F64) -> F64 {
+  product = a * b
+  error = a.mul_add(b, -product).abs()
+  is_error_rounded = product.abs() < underflow_zone and compare_product(a, b, product) != 0.0
+  if is_error_rounded { next_up(error) } else { error }
 }
 
 fn quotient_side(a: F64, b: F64) -> F64 { -compare_product(a / b, b, a) * b.sign() }
@@ -100,6 +156,35 @@ spec fn is_sound_for(a: F64, b: F64) -> Bool {
     and is_between(m * n, one(), mul_down(a, b), mul_up(a, b))
     and (n == 0 or is_between(m * one() * n.sign(), n.abs(), div_down(a, b), div_up(a, b)))
     and (m < 0 or are_around_root(m, sqrt_down(a), sqrt_up(a)))
+    and is_sum_accounted_for(a, b)
+    and is_product_accounted_for(a, b)
+}
+
+// A sum's shortfall is exact and small, and a sum that fits doesn't overflow.
+spec fn is_sum_accounted_for(a: F64, b: F64) -> Bool {
+  if not (a + b).is_finite() or not add_up(a, b).is_finite() {
+    if (units(a) + units(b)).abs() <= units(F64.max_value()) { return false }
+  }
+
+  if not (a + b).is_finite() { return true }
+  shortfall = sum_shortfall(a, b)
+  shortfall.is_finite()
+    and units(shortfall) == units(a) + units(b) - units(a + b)
+    and units(shortfall).abs() <= units(b).abs()
+    and units(shortfall).abs() * (1 << 53) <= units(a + b).abs()
+}
+
+// A product's error is covered, and doubling is exact.
+spec fn is_product_accounted_for(a: F64, b: F64) -> Bool {
+  error = product_error(a, b)
+  (not error.is_finite()
+      or (a * b).is_finite()
+        and (units(a) * units(b) - one() * units(a * b)).abs() <= one() * units(error))
+    and if (2.0 * a).is_finite() {
+      units(2.0 * a) == 2 * units(a)
+    } else {
+      2 * units(a).abs() > units(F64.max_value())
+    }
 }
 
 spec fn are_around_root(square: Int, low: F64, high: F64) -> Bool {

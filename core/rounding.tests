@@ -40,7 +40,7 @@ test "any result gets the nearest bounds" (seed: u64) {
 }
 
 fn check_tallied_errors(a: F64, b: F64) {
-  var of_sum = Tally {}, of_product = Tally {}
+  var of_sum = Tally(), of_product = Tally()
   sum = of_sum.sum_of(a, b)
   product = of_product.product_of(a, b)
   check_error(exact(a).add(exact(b)), sum, of_sum.bound())
@@ -64,7 +64,7 @@ test "a tally covers errors at the edges of the floats, and makes none up" {
 }
 
 test "a tally covers any rounding error, and any sum" (seed: u64) {
-  var rng = random.new(seed), tally = Tally {}, total = exact(0.0)
+  var rng = random.new(seed), tally = Tally(), total = exact(0.0)
   for _ in 0..12 {
     x = any_float(edit rng)
     check_tallied_errors(x, any_float(edit rng))

@@ -8,7 +8,7 @@ pub data Term { unknown: Int, weight: F64 }
 
 // The farthest that the terms can add up to from zero, rounded up.
 pub fn radius(terms: [Term]) -> F64 {
-  var total = Tally {}
+  var total = Tally()
   for term in terms { total.add(term.weight) }
   total.bound()
 }

@@ -1,6 +1,12 @@
 // What follows from `is_sound`, one operation at a time.
 part of rounding
 
+proof fn sound_for(a: F64, b: F64) {
+  claim if is_sound() { is_sound_for(a, b) }
+
+  unfold is_sound()
+}
+
 pub proof fn sum_is_bounded(a: F64, b: F64) {
   require is_sound()
 
@@ -8,7 +14,7 @@ pub proof fn sum_is_bounded(a: F64, b: F64) {
     is_between(units(a) + units(b), 1, add_down(a, b), add_up(a, b))
   }
 
-  prove is_sound_for(a, b) by { unfold is_sound() }
+  sound_for(a, b)
 }
 
 pub proof fn product_is_bounded(a: F64, b: F64) {
@@ -18,7 +24,7 @@ pub proof fn product_is_bounded(a: F64, b: F64) {
     is_between(units(a) * units(b), one(), mul_down(a, b), mul_up(a, b))
   }
 
-  prove is_sound_for(a, b) by { unfold is_sound() }
+  sound_for(a, b)
 }
 
 // a / b is a bound on q / d, if it's on the right side.
@@ -29,7 +35,7 @@ pub proof fn bounds_divide(a: F64, b: F64, q: Int, d: Int) {
   claim if excess <= 0 { is_at_most(q, d, div_up(a, b)) }
   claim if excess >= 0 { is_at_least(q, d, div_down(a, b)) }
 
-  prove is_sound_for(a, b) by { unfold is_sound() }
+  sound_for(a, b)
   (n, size) = (units(a) * one() * units(b).sign(), units(b).abs())
   prove is_between(n, size, div_down(a, b), div_up(a, b))
   prove excess == q * size - n * d
@@ -41,7 +47,7 @@ pub proof fn root_is_bounded(x: F64) {
 
   claim are_around_root(units(x), sqrt_down(x), sqrt_up(x))
 
-  prove is_sound_for(x, x) by { unfold is_sound() }
+  sound_for(x, x)
 }
 
 // Bounds on m / d and n / d add up to bounds on their sum, even if they've overflowed.
@@ -73,7 +79,8 @@ pub proof fn product_stays_lost(a: F64, b: F64) {
   claim if mul_down(a, b) > 0.0 { (a < 0.0 and b < 0.0) or (a > 0.0 and b > 0.0) }
 
   prove not (a * b).is_finite()
-  prove is_sound_for(a, b) by { unfold is_sound() }
+
+  sound_for(a, b)
   prove compare_product(a, b, a * b).is_nan()
 }
 
@@ -109,4 +116,88 @@ pub spec fn is_product_at_most(m: Int, n: Int, d: Int, a: F64, b: F64) -> Bool {
 pub spec fn is_product_at_least(m: Int, n: Int, d: Int, a: F64, b: F64) -> Bool {
   if a.is_finite() and b.is_finite() { return m * n >= (d * units(a)) * (d * units(b)) }
   not (a < 0.0 and b < 0.0) and not (a > 0.0 and b > 0.0)
+}
+
+pub proof fn doubling_is_exact(x: F64) {
+  require is_sound(), x.is_finite()
+
+  claim if (2.0 * x).is_finite() {
+    units(2.0 * x) == 2 * units(x)
+  } else {
+    2 * units(x).abs() > units(F64.max_value())
+  }
+
+  sound_for(x, x)
+}
+
+proof fn product_error_is_bounded(a: F64, b: F64) {
+  claim if is_sound() and product_error(a, b).is_finite() {
+    a.is_finite()
+      and b.is_finite()
+      and (a * b).is_finite()
+      and (units(a) * units(b) - one() * units(a * b)).abs()
+        <= one() * units(product_error(a, b)).abs()
+  }
+
+  sound_for(a, b)
+}
+
+// Each addition to `lost` is off by at most one part in 2^53 of it. Neither part of a tally is more
+// than twice its true total.
+spec fn keeps_up(sum: F64, lost: F64, added: Added) -> Bool {
+  if sum < 0.0 or lost < 0.0 { return false }
+  if not sum.is_finite() or not lost.is_finite() { return true }
+  (added.total - units(sum) - units(lost)) * (1 << 53) <= added.count * units(lost)
+    and units(sum) <= 2 * added.total
+    and units(lost) <= 2 * added.total
+}
+
+proof fn tally_step(sum: F64, lost: F64, added: Added, x: F64) {
+  require added.count >= 0, not is_sound() or keeps_up(sum, lost, added)
+
+  shortfall = sum_shortfall(sum, x.abs()).abs()
+  after = Added { count: added.count + 1, total: added.total + units(x).abs() }
+  claim if is_sound() { keeps_up(sum + x.abs(), lost + shortfall, after) }
+  claim if is_sound()
+      and sum.is_finite()
+      and lost.is_finite()
+      and x.is_finite()
+      and is_moderate(after.total) {
+    (sum + x.abs()).is_finite() and (lost + shortfall).is_finite()
+  }
+
+  if is_sound() and sum.is_finite() and lost.is_finite() and x.is_finite() {
+    prove is_sum_accounted_for(sum, x.abs()) by { sound_for(sum, x.abs()) }
+    if (sum + x.abs()).is_finite() {
+      prove is_sum_accounted_for(lost, shortfall) by { sound_for(lost, shortfall) }
+      meaning.units_keep_order(lost, lost + shortfall)
+      prove if (lost + shortfall).is_finite() {
+        added.count * units(lost) <= added.count * units(lost + shortfall)
+      }
+    }
+  }
+}
+
+proof fn tally_bound(sum: F64, lost: F64, added: Added) {
+  require not is_sound() or keeps_up(sum, lost, added)
+
+  bound = add_up(sum, 2.0 * lost)
+  claim if is_sound() and sum.is_finite() and added.count <= 1 << 53 {
+    is_at_most(added.total, 1, bound)
+  }
+
+  claim if bound.is_finite() { lost.is_finite() }
+  claim if is_sound() and sum.is_finite() and lost.is_finite() and is_moderate(added.total) {
+    bound.is_finite()
+  }
+
+  if not sum.is_finite() or not (2.0 * lost).is_finite() { sum_stays_lost(sum, 2.0 * lost) }
+  if is_sound() and sum.is_finite() and lost.is_finite() {
+    doubling_is_exact(lost)
+    sum_is_bounded(sum, 2.0 * lost)
+    prove if added.count <= 1 << 53 { added.total <= units(sum) + 2 * units(lost) }
+    prove if (2.0 * lost).is_finite() { is_sum_accounted_for(sum, 2.0 * lost) } by {
+      sound_for(sum, 2.0 * lost)
+    }
+  }
 }
