@@ -24,6 +24,19 @@ pub spec fn one() -> Int {
   units(1.0)
 }
 
+// One choice of a value for each unknown. All the numbers in a scenario share its denominator, and
+// any fractions at all can be written that way.
+pub spec data Scenario { denominator: Int, numerators: List<Int> } where denominator > 0
+
+// The numerator of this unknown, whose value is from -1 to 1.
+pub spec fn Scenario.unknown(self, unknown: Int) -> Int {
+  opaque
+
+  claim result.abs() <= @denominator
+
+  max(-@denominator, min(@numerators.get(unknown) else 0, @denominator))
+}
+
 // A bound that has overflowed to infinity, or become NaN, rules nothing out.
 pub spec fn is_at_most(numerator: Int, denominator: Int, bound: F64) -> Bool {
   if bound.is_finite() { numerator <= denominator * units(bound) } else { not (bound < 0.0) }
@@ -78,4 +91,10 @@ pub proof fn product_bound(a: Int, b: Int, a_limit: Int, b_limit: Int) {
   require a.abs() <= a_limit, b.abs() <= b_limit
 
   claim (a * b).abs() <= a_limit * b_limit
+}
+
+pub proof fn roots_keep_order(a: Int, b: Int) {
+  require b >= 0, a * a <= b * b
+
+  claim a <= b
 }

@@ -1,5 +1,8 @@
 // Lists of weighted unknowns. Each is in ascending order of its unknowns, with no weight of zero.
+part proofs/terms
+
 import sorted
+import ./meaning { Scenario, is_at_most, one, units }
 import ./rounding { Tally }
 
 // A weight times an unknown, which is a number from -1 to 1. Terms with the same `unknown` stand
@@ -8,8 +11,15 @@ pub data Term { unknown: Int, weight: F64 }
 
 // The farthest that the terms can add up to from zero, rounded up.
 pub fn radius(terms: [Term]) -> F64 {
+  claim if rounding.is_sound() { is_at_most(total_weight(terms), 1, result) }
+
   var total = Tally()
-  for term in terms { total.add(term.weight) }
+  for at, term in terms {
+    invariant total.added.count == at and total.added.total == total_weight(terms[..at])
+
+    total.add(term.weight)
+  }
+
   total.bound()
 }
 
@@ -37,10 +47,22 @@ pub inline fn each_pair(xs: [Term], ys: [Term], visit: fn(Int, Int, Int, F64, F6
 // Returns a * xs + b * ys, and adds what was rounded off to `error`.
 pub fn combine(a: F64, xs: [Term], b: F64, ys: [Term], edit error: Tally) -> List<Term> {
   claim are_drawn_from(result, xs, ys)
+  claim error.added.count <= old error.added.count + 3 * (xs.size + ys.size)
+  claim if rounding.is_sound() and error.is_finite() {
+    (old error).is_finite()
+      and are_combined(result, a, xs, b, ys, error.added.total - old error.added.total)
+  }
 
   var terms = List<Term>()
   terms.reserve(xs.size + ys.size + 1)  // The last is for a fresh unknown.
+  proof combine_start(a, xs, b, ys)
   each_pair(xs, ys, (_i, _j, unknown, x, y) => {
+    invariant error.added.count <= old error.added.count + 3 * (_i + _j)
+    invariant if rounding.is_sound() and error.is_finite() {
+      (old error).is_finite()
+        and are_combined(terms, a, xs[.._i], b, ys[.._j], error.added.total - old error.added.total)
+    }
+
     invariant are_drawn_from(terms, xs, ys)
     invariant if are_ascending(xs) and are_ascending(ys) {
       every done in terms {
@@ -48,12 +70,18 @@ pub fn combine(a: F64, xs: [Term], b: F64, ys: [Term], edit error: Tally) -> Lis
       }
     }
 
+    spec slack = error.added.total - old error.added.total
     weight = if y == 0.0 {
       error.product_of(a, x)
     } else if x == 0.0 {
       error.product_of(b, y)
     } else {
       error.sum_of(error.product_of(a, x), error.product_of(b, y))
+    }
+
+    proof if rounding.is_sound() and error.is_finite() {
+      (term, new_slack) = (Term { unknown, weight }, error.added.total - old error.added.total)
+      combine_step(terms, a, xs, _i, x, b, ys, _j, y, term, slack, new_slack)
     }
 
     if weight != 0.0 { terms.push(Term { unknown, weight }) }
@@ -128,4 +156,39 @@ pub spec fn are_ascending(terms: [Term]) -> Bool {
 
 pub spec fn has_unknown(terms: [Term], unknown: Int) -> Bool {
   any term in terms { term.unknown == unknown }
+}
+
+// The sum of the weights' sizes, in units.
+pub spec fn total_weight(terms: [Term]) -> Int { terms.sum(term => units(term.weight).abs()) }
+
+// What the terms add up to, in units over the scenario's denominator.
+pub spec fn value(terms: [Term], scenario: Scenario) -> Int {
+  terms.sum(term => units(term.weight) * scenario.unknown(term.unknown))
+}
+
+// Whether `terms` is always within `slack` units of a * xs + b * ys.
+pub spec fn are_combined(
+  terms: [Term],
+  a: F64,
+  xs: [Term],
+  b: F64,
+  ys: [Term],
+  slack: Int,
+) -> Bool {
+  opaque
+
+  every scenario: Scenario { is_combined_in(scenario, terms, a, xs, b, ys, slack) }
+}
+
+pub spec fn is_combined_in(
+  scenario: Scenario,
+  terms: [Term],
+  a: F64,
+  xs: [Term],
+  b: F64,
+  ys: [Term],
+  slack: Int,
+) -> Bool {
+  truth = units(a) * value(xs, scenario) + units(b) * value(ys, scenario)
+  (truth - one() * value(terms, scenario)).abs() <= one() * slack * scenario.denominator
 }

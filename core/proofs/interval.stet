@@ -193,4 +193,6 @@ pub proof fn root_holds(x: Range, m: Int, r: Int, d: Int) {
   (low, high) = (d * units(sqrt_down(x.low)), d * units(sqrt_up(x.high)))
   prove low * low <= (d * d) * (units(x.low) * one()) <= r * r
   prove r * r <= (d * d) * (units(x.high) * one()) <= high * high
+  meaning.roots_keep_order(low, r)
+  meaning.roots_keep_order(r, high)
 }
