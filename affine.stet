@@ -14,6 +14,7 @@ pub module
 import ./core/estimate { Estimate }
 import ./core/interval
 import ./core/joint
+import ./core/meaning { Case, Scenario, units }
 import ./core/rounding
 import ./core/terms
 
@@ -52,6 +53,7 @@ pub Problem is Shown {
 // given an unknown.
 pub type Form { space_id: Int, pub readonly limit: Limit, estimate: Estimate }
   claim @estimate.terms.size <= @limit
+  claim @estimate.error == 0.0
 
 // The true value is always inside this range. It may be narrower than the center and the terms
 // alone would suggest.
@@ -78,6 +80,14 @@ pub fn Space.new(limit: Limit = default_limit) -> Space uses Random {
 
 // An input that's somewhere from `low` to `high`, independently of every other input.
 pub fn Space.between(edit self, low: F64, high: F64) -> Form fails Problem {
+  claim if succeeds and rounding.is_sound() {
+    every case: Case {
+      if meaning.is_between(case.z, case.scenario.denominator, low, high) {
+        result.covers(case.scenario, case.z, old @next_unknown)
+      }
+    }
+  }
+
   claim if succeeds { @is_new_input(result, old self) }
   claim (fails :not_finite) == not (low.is_finite() and high.is_finite())
   claim succeeds == (low.is_finite() and high.is_finite() and low <= high)
@@ -92,6 +102,15 @@ pub fn Space.between(edit self, low: F64, high: F64) -> Form fails Problem {
 
 // An input that's within `tolerance` of `center`.
 pub fn Space.around(edit self, center: F64, tolerance: F64) -> Form fails Problem {
+  claim if succeeds and rounding.is_sound() {
+    every case: Case {
+      d = case.scenario.denominator
+      if (case.z - d * units(center)).abs() <= d * units(tolerance) {
+        result.covers(case.scenario, case.z, old @next_unknown)
+      }
+    }
+  }
+
   claim if succeeds { @is_new_input(result, old self) }
   claim (fails :not_finite) == not (center.is_finite() and tolerance.is_finite())
   claim if succeeds { tolerance >= 0.0 and result.limit == @input_limit }
@@ -100,11 +119,20 @@ pub fn Space.around(edit self, center: F64, tolerance: F64) -> Form fails Proble
   if tolerance < 0.0 { fail Problem.empty_range }
   range = interval.around(center, tolerance)
   if not range.is_finite() { fail Problem.overflow }
+  proof if rounding.is_sound() { estimate.tolerance_is_held(center, tolerance) }
   @finish(Estimate { center, terms: [], error: tolerance, range }, @input_limit)
 }
 
 // A constant that's exactly this float.
 pub fn Space.exactly(edit self, value: F64) -> Form fails Problem {
+  claim if succeeds and rounding.is_sound() {
+    every case: Case {
+      if case.z == case.scenario.denominator * units(value) {
+        result.covers(case.scenario, case.z, old @next_unknown)
+      }
+    }
+  }
+
   claim if succeeds { @is_new_input(result, old self) }
   claim succeeds == value.is_finite()
   claim if succeeds {
@@ -278,6 +306,26 @@ fn Space.finish(edit self, take outcome: Estimate?, limit: Limit) -> Form {
     }
   }
 
+  // The fresh unknown gets all of the error, and the weight of every term that's folded.
+  claim if succeeds
+      and old outcome is some(before)
+      and rounding.is_sound()
+      and before.has_moderate_weights() {
+    result.terms().size >= min(before.terms.size, limit - 1)
+      and terms.total_weight(result.terms()) >= before.total_weight()
+  }
+
+  claim if succeeds
+      and old outcome is some(before)
+      and rounding.is_sound()
+      and are_issued(before.terms, old @next_unknown) {
+    every case: Case {
+      if before.holds(case.scenario, case.z) {
+        result.covers(case.scenario, case.z, old @next_unknown)
+      }
+    }
+  }
+
   unfolded = outcome else fail Problem.overflow
   var value = estimate.folded(unfolded, limit)
   if value.error != 0.0 {
@@ -312,4 +360,14 @@ spec fn Space.is_derived(self, form: Form, x: Form, y: Form, before: Space) -> B
       or terms.has_unknown(y.terms(), term.unknown)
       or term.unknown == before.next_unknown
   }
+}
+
+// Whether this numerator is in the form's range, and some value of the unknown `fresh` makes the
+// form equal to it, when the other unknowns are as the scenario says.
+spec fn Form.covers(self, scenario: Scenario, n: Int, fresh: Int) -> Bool {
+  (all, d) = (@terms(), scenario.denominator)
+  others = if all.last()?.unknown == fresh { all[..all.size - 1] } else { all }
+  fresh_weight = terms.total_weight(all) - terms.total_weight(others)
+  @range().holds(n, d)
+    and (n - d * units(@center()) - terms.value(others, scenario)).abs() <= d * fresh_weight
 }

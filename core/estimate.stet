@@ -3,17 +3,40 @@
 // A plain interval is worked out beside each form, and the range is what the two have in common.
 // A form alone can be the wider one: it puts the square of [1, 3] in [0, 9], which couldn't be
 // divided by.
+part proofs/estimate
+
 import ./interval { Range }
+import ./meaning { Case, Scenario, units }
 import ./rounding { Tally, add_down, add_up, div_up, mul_up, sqrt_down }
 import ./terms { Term }
 
 // The true value is within `error` of the center plus the terms, and it's also inside `range`.
 // Every number here is finite, so a function returns none if its range would overflow.
 pub data Estimate { center: F64, terms: List<Term>, error: F64, range: Range }
-  where range.is_finite() and range.low <= range.high
+  where center.is_finite() and error.is_finite() and range.is_finite() and range.low <= range.high
+
+// Whether the true value could be this numerator, when the unknowns are as the scenario says.
+pub spec fn Estimate.holds(self, scenario: Scenario, n: Int) -> Bool {
+  d = scenario.denominator
+  @range.holds(n, d)
+    and (n - d * units(@center) - terms.value(@terms, scenario)).abs() <= d * units(@error)
+}
+
+pub spec fn Estimate.total_weight(self) -> Int { terms.total_weight(@terms) + units(@error).abs() }
+
+pub spec fn Estimate.has_moderate_weights(self) -> Bool {
+  terms.are_finite(@terms) and rounding.is_moderate(@total_weight())
+}
 
 // An estimate that knows nothing but its range.
 pub fn of_range(range: Range) -> Estimate {
+  claim if rounding.is_sound() {
+    every case: Case {
+      if range.holds(case.z, case.scenario.denominator) { result.holds(case.scenario, case.z) }
+    }
+  }
+
+  proof if rounding.is_sound() { range_is_reached(range) }
   (center, error) = interval.center_and_radius(range)
   Estimate { center, terms: [], error, range }
 }
@@ -27,11 +50,25 @@ pub fn folded(take x: Estimate, limit: Int) -> Estimate {
   claim terms.are_drawn_from(result.terms, (old x).terms, [])
   claim identical(result.range, (old x).range)
 
+  // No more is folded than has to be, unless the sum of the weights is near the largest float.
+  claim if x.terms.size + Int(x.error != 0.0) <= limit {
+    identical(result, x)
+  } else if rounding.is_sound() and x.has_moderate_weights() {
+    result.terms.size == limit - 1 and result.total_weight() >= x.total_weight()
+  }
+
+  claim if rounding.is_sound() {
+    every case: Case {
+      if x.holds(case.scenario, case.z) { result.holds(case.scenario, case.z) }
+    }
+  }
+
   if x.terms.size + Int(x.error != 0.0) <= limit { return x }
   var error = Tally()
   error.add(x.error)
   kept = terms.keep_largest(x.terms, limit - 1, edit error)
   if not error.bound().is_finite() { return of_range(x.range) }
+  proof if rounding.is_sound() { fold_holds(x, kept, error.bound()) }
   Estimate { center: x.center, terms: kept, error: error.bound(), range: x.range }
 }
 

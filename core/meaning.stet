@@ -37,6 +37,9 @@ pub spec fn Scenario.unknown(self, unknown: Int) -> Int {
   max(-@denominator, min(@numerators.get(unknown) else 0, @denominator))
 }
 
+// The numerators of two operands and a result, in a scenario.
+pub spec data Case { scenario: Scenario, x: Int, y: Int, z: Int }
+
 // A bound that has overflowed to infinity, or become NaN, rules nothing out.
 pub spec fn is_at_most(numerator: Int, denominator: Int, bound: F64) -> Bool {
   if bound.is_finite() { numerator <= denominator * units(bound) } else { not (bound < 0.0) }

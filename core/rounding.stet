@@ -43,12 +43,18 @@ pub fn Tally.new() -> Tally {
 // This stays false once anything has overflowed.
 pub spec fn Tally.is_finite(self) -> Bool { @sum.is_finite() and @lost.is_finite() }
 
+// The units that have been added since the tally was as `before`.
+pub spec fn Tally.since(self, before: Tally) -> Int { @added.total - before.added.total }
+
+// Whether the tally has only overflowed since `before` if its total is near the largest float.
+pub spec fn Tally.stays_finite(self, before: Tally) -> Bool {
+  @is_finite() or not (is_sound() and before.is_finite() and is_moderate(@added.total))
+}
+
 pub fn Tally.add(edit self, x: F64) {
   claim @added.count == old @added.count + 1 and @added.total == old @added.total + units(x).abs()
   claim if @is_finite() { (old self).is_finite() and x.is_finite() }
-  claim if is_sound() and (old self).is_finite() and x.is_finite() and is_moderate(@added.total) {
-    @is_finite()
-  }
+  claim if x.is_finite() { @stays_finite(old self) }
 
   proof tally_step(@sum, @lost, @added, x)
   @lost += sum_shortfall(@sum, x.abs()).abs()
@@ -64,7 +70,7 @@ pub fn Tally.sum_of(edit self, a: F64, b: F64) -> F64 {
       and a.is_finite()
       and b.is_finite()
       and result.is_finite()
-      and (units(a) + units(b) - units(result)).abs() <= @added.total - old @added.total
+      and (units(a) + units(b) - units(result)).abs() <= @since(old self)
   }
 
   proof sound_for(a, b)
@@ -80,8 +86,7 @@ pub fn Tally.product_of(edit self, a: F64, b: F64) -> F64 {
       and a.is_finite()
       and b.is_finite()
       and result.is_finite()
-      and (units(a) * units(b) - one() * units(result)).abs()
-        <= one() * (@added.total - old @added.total)
+      and (units(a) * units(b) - one() * units(result)).abs() <= one() * @since(old self)
   }
 
   proof product_error_is_bounded(a, b)

@@ -49,8 +49,7 @@ pub fn combine(a: F64, xs: [Term], b: F64, ys: [Term], edit error: Tally) -> Lis
   claim are_drawn_from(result, xs, ys)
   claim error.added.count <= old error.added.count + 3 * (xs.size + ys.size)
   claim if rounding.is_sound() and error.is_finite() {
-    (old error).is_finite()
-      and are_combined(result, a, xs, b, ys, error.added.total - old error.added.total)
+    (old error).is_finite() and are_combined(result, a, xs, b, ys, error.since(old error))
   }
 
   var terms = List<Term>()
@@ -60,7 +59,7 @@ pub fn combine(a: F64, xs: [Term], b: F64, ys: [Term], edit error: Tally) -> Lis
     invariant error.added.count <= old error.added.count + 3 * (_i + _j)
     invariant if rounding.is_sound() and error.is_finite() {
       (old error).is_finite()
-        and are_combined(terms, a, xs[.._i], b, ys[.._j], error.added.total - old error.added.total)
+        and are_combined(terms, a, xs[.._i], b, ys[.._j], error.since(old error))
     }
 
     invariant are_drawn_from(terms, xs, ys)
@@ -70,17 +69,10 @@ pub fn combine(a: F64, xs: [Term], b: F64, ys: [Term], edit error: Tally) -> Lis
       }
     }
 
-    spec slack = error.added.total - old error.added.total
-    weight = if y == 0.0 {
-      error.product_of(a, x)
-    } else if x == 0.0 {
-      error.product_of(b, y)
-    } else {
-      error.sum_of(error.product_of(a, x), error.product_of(b, y))
-    }
-
+    spec slack = error.since(old error)
+    weight = combined_weight(a, x, b, y, edit error)
     proof if rounding.is_sound() and error.is_finite() {
-      (term, new_slack) = (Term { unknown, weight }, error.added.total - old error.added.total)
+      (term, new_slack) = (Term { unknown, weight }, error.since(old error))
       combine_step(terms, a, xs, _i, x, b, ys, _j, y, term, slack, new_slack)
     }
 
@@ -90,16 +82,34 @@ pub fn combine(a: F64, xs: [Term], b: F64, ys: [Term], edit error: Tally) -> Lis
   terms
 }
 
+inline fn combined_weight(a: F64, x: F64, b: F64, y: F64, edit error: Tally) -> F64 {
+  claim error.added.count <= old error.added.count + 3
+  claim if rounding.is_sound() and error.is_finite() {
+    miss = units(a) * units(x) + units(b) * units(y) - one() * units(result)
+    (old error).is_finite() and miss.abs() <= one() * error.since(old error)
+  }
+
+  if y == 0.0 { return error.product_of(a, x) }
+  if x == 0.0 { return error.product_of(b, y) }
+  error.sum_of(error.product_of(a, x), error.product_of(b, y))
+}
+
 // Keeps the `count` largest terms, and adds the weights of the rest to `error`. Of those that tie,
 // it keeps the oldest, since inputs are older than the errors that come from them.
 pub fn keep_largest(terms: [Term], count: Size, edit error: Tally) -> List<Term> {
   require count < terms.size
 
-  claim result.size <= count
+  claim result.size == count
   claim every kept in result { is_among(kept, terms) }
 
   claim are_largest(result, terms)
   claim are_drawn_from(result, terms, [])
+
+  // Every weight is either kept or added to the error.
+  claim total_weight(result) + error.since(old error) == total_weight(terms)
+  claim are_near(result, terms, error.since(old error))
+  claim error.added.count <= old error.added.count + terms.size
+  claim if are_finite(terms) { error.stays_finite(old error) }
 
   // Only the cutoff is needed, which takes linear time, where a sort would take n log n.
   var sizes = terms.map(term => term.weight.abs())
@@ -112,11 +122,16 @@ pub fn keep_largest(terms: [Term], count: Size, edit error: Tally) -> List<Term>
   for at, term in terms {
     invariant kept.size + room_for_ties + terms[at..].count(t => t.weight.abs() > cutoff) == count
     invariant if are_ascending(terms) { are_ascending(kept + terms[at..]) }
+    invariant total_weight(kept) + error.since(old error) == total_weight(terms[..at])
+    invariant are_near(kept, terms[..at], error.since(old error))
+    invariant error.added.count <= old error.added.count + at
+    invariant if are_finite(terms) { error.stays_finite(old error) }
     invariant every other in kept { other.weight.abs() >= cutoff }
     invariant every done in terms[..at] {
       if done.weight.abs() > cutoff { is_among(done, kept) }
     }
 
+    proof fold_step(kept, terms, at, error.since(old error))
     if term.weight.abs() > cutoff {
       kept.push(term)
     } else if term.weight.abs() == cutoff and room_for_ties > 0 {
@@ -125,6 +140,10 @@ pub fn keep_largest(terms: [Term], count: Size, edit error: Tally) -> List<Term>
     } else {
       error.add(term.weight)
     }
+  }
+
+  if room_for_ties > 0 {
+    panic("the cutoff is above the smallest term that should be kept")
   }
 
   kept
@@ -192,3 +211,12 @@ pub spec fn is_combined_in(
   truth = units(a) * value(xs, scenario) + units(b) * value(ys, scenario)
   (truth - one() * value(terms, scenario)).abs() <= one() * slack * scenario.denominator
 }
+
+// Whether `kept` is always within `slack` units of `all`.
+pub spec fn are_near(kept: [Term], all: [Term], slack: Int) -> Bool {
+  every scenario: Scenario {
+    (value(all, scenario) - value(kept, scenario)).abs() <= slack * scenario.denominator
+  }
+}
+
+pub spec fn are_finite(terms: [Term]) -> Bool { terms.all(term => term.weight.is_finite()) }

@@ -102,3 +102,19 @@ proof fn combine_step(
 
   unfold are_combined(new_terms, a, new_xs, b, new_ys, new_slack)
 }
+
+proof fn fold_step(kept: [Term], terms: [Term], at: Int, slack: Int) {
+  require 0 <= at < terms.size, are_near(kept, terms[..at], slack)
+
+  term = terms[at]
+  claim are_near(kept + [term], terms[..at + 1], slack)
+  claim are_near(kept, terms[..at + 1], slack + units(term.weight).abs())
+
+  prove every scenario: Scenario {
+    value(terms[..at + 1], scenario) == value(terms[..at], scenario) + value([term], scenario)
+      and value(kept + [term], scenario) == value(kept, scenario) + value([term], scenario)
+      and value([term], scenario).abs() <= units(term.weight).abs() * scenario.denominator
+  } by {
+    value_is_bounded([term], scenario)
+  }
+}
