@@ -14,7 +14,7 @@ pub module
 import ./core/estimate { Estimate }
 import ./core/interval
 import ./core/joint
-import ./core/meaning { Case, Scenario, units }
+import ./core/meaning { Case, Operation, Scenario, units }
 import ./core/rounding
 import ./core/terms
 
@@ -151,6 +151,7 @@ pub fn Space.nearly(edit self, value: F64) -> Form fails Problem {
 }
 
 pub fn Space.add(edit self, x: Form, y: Form) -> Form fails Problem {
+  claim if succeeds { result.encloses(:sum, x, y, old self) }
   claim if succeeds { @is_derived(result, x, y, old self) }
   claim if succeeds {
     x.space_id == @id and y.space_id == @id and result.limit == min(x.limit, y.limit)
@@ -161,6 +162,7 @@ pub fn Space.add(edit self, x: Form, y: Form) -> Form fails Problem {
 }
 
 pub fn Space.sub(edit self, x: Form, y: Form) -> Form fails Problem {
+  claim if succeeds { result.encloses(:difference, x, y, old self) }
   claim if succeeds { @is_derived(result, x, y, old self) }
   claim if succeeds {
     x.space_id == @id and y.space_id == @id and result.limit == min(x.limit, y.limit)
@@ -229,6 +231,7 @@ pub fn Space.sqrt(edit self, x: Form) -> Form fails Problem {
 
 // x plus a constant.
 pub fn Space.shift(edit self, x: Form, amount: F64) -> Form fails Problem {
+  claim if succeeds { result.encloses(:shift(amount), x, x, old self) }
   claim if succeeds { @is_derived(result, x, x, old self) }
   claim if succeeds { result.limit == x.limit }
   claim if x.space_id == @id {
@@ -238,7 +241,7 @@ pub fn Space.shift(edit self, x: Form, amount: F64) -> Form fails Problem {
   }
 
   @check_owns(x, x)
-  @finish(estimate.sum(x.estimate, constant(amount)), x.limit)
+  @finish(estimate.shifted(x.estimate, finite(amount)), x.limit)
 }
 
 // x times a constant.
@@ -252,12 +255,13 @@ pub fn Space.scale(edit self, x: Form, factor: F64) -> Form fails Problem {
   }
 
   @check_owns(x, x)
-  @finish(estimate.product(x.estimate, constant(factor)), x.limit)
+  @finish(estimate.scaled(x.estimate, finite(factor)), x.limit)
 }
 
 // The same value with another limit. If it has too many terms, the smallest are folded into one
 // fresh unknown. That keeps its range, but the folded part can no longer cancel.
 pub fn Space.with_limit(edit self, x: Form, limit: Limit) -> Form fails Problem {
+  claim if succeeds { result.encloses(:identity, x, x, old self) }
   claim if succeeds { @is_derived(result, x, x, old self) }
   claim succeeds == (x.space_id == @id)
   claim if succeeds {
@@ -278,9 +282,9 @@ pub fn polygon(x: Form, y: Form) -> List<Point> fails Problem {
   joint.polygon(x.estimate, y.estimate)
 }
 
-fn constant(value: F64) -> Estimate {
+fn finite(value: F64) -> F64 {
   if not value.is_finite() { fail Problem.not_finite }
-  estimate.of_range(interval.point(value))
+  value
 }
 
 fn Space.check_owns(self, x: Form, y: Form) {
@@ -360,6 +364,25 @@ spec fn Space.is_derived(self, form: Form, x: Form, y: Form, before: Space) -> B
       or terms.has_unknown(y.terms(), term.unknown)
       or term.unknown == before.next_unknown
   }
+}
+
+// Whether the form covers the operation's true result, whatever x and y truly are. Its fresh
+// unknown is the one that was next `before` the operation.
+spec fn Form.encloses(self, operation: Operation, x: Form, y: Form, before: Space) -> Bool {
+  if not rounding.is_sound() or not before.has_made(x) or not before.has_made(y) { return true }
+  every case: Case {
+    if x.equals_in(case.scenario, case.x)
+        and y.equals_in(case.scenario, case.y)
+        and case.follows(operation) {
+      @covers(case.scenario, case.z, before.next_unknown)
+    }
+  }
+}
+
+// Whether this numerator is in the form's range, and is what its center and terms add up to.
+spec fn Form.equals_in(self, scenario: Scenario, n: Int) -> Bool {
+  d = scenario.denominator
+  @range().holds(n, d) and n == d * units(@center()) + terms.value(@terms(), scenario)
 }
 
 // Whether this numerator is in the form's range, and some value of the unknown `fresh` makes the

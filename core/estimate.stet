@@ -6,7 +6,7 @@
 part proofs/estimate
 
 import ./interval { Range }
-import ./meaning { Case, Scenario, units }
+import ./meaning { Case, Operation, Scenario, is_at_most, one, units }
 import ./rounding { Tally, add_down, add_up, div_up, mul_up, sqrt_down }
 import ./terms { Term }
 
@@ -20,6 +20,34 @@ pub spec fn Estimate.holds(self, scenario: Scenario, n: Int) -> Bool {
   d = scenario.denominator
   @range.holds(n, d)
     and (n - d * units(@center) - terms.value(@terms, scenario)).abs() <= d * units(@error)
+}
+
+// Whether the outcome holds the operation's true result, whatever x and y truly are.
+pub spec fn encloses(outcome: Estimate?, operation: Operation, x: Estimate, y: Estimate) -> Bool {
+  z = outcome else return true
+  not rounding.is_sound() or every case: Case {
+    if is_possible(case, operation, x, y) { z.holds(case.scenario, case.z) }
+  }
+}
+
+// The same, for just the true results that are inside `plain`.
+spec fn encloses_within(
+  plain: Range,
+  outcome: Estimate?,
+  operation: Operation,
+  x: Estimate,
+  y: Estimate,
+) -> Bool {
+  z = outcome else return true
+  not rounding.is_sound() or every case: Case {
+    if is_possible(case, operation, x, y) and plain.holds(case.z, case.scenario.denominator) {
+      z.holds(case.scenario, case.z)
+    }
+  }
+}
+
+pub spec fn is_possible(case: Case, operation: Operation, x: Estimate, y: Estimate) -> Bool {
+  x.holds(case.scenario, case.x) and y.holds(case.scenario, case.y) and case.follows(operation)
 }
 
 pub spec fn Estimate.total_weight(self) -> Int { terms.total_weight(@terms) + units(@error).abs() }
@@ -73,21 +101,47 @@ pub fn folded(take x: Estimate, limit: Int) -> Estimate {
 }
 
 pub fn sum(x: Estimate, y: Estimate) -> Estimate? {
+  claim encloses(result, :sum, x, y)
+
+  proof if rounding.is_sound() { plain_sums_hold(x, y) }
   signed_sum(x, 1.0, y, interval.sum(x.range, y.range))
 }
 
 pub fn difference(x: Estimate, y: Estimate) -> Estimate? {
+  claim encloses(result, :difference, x, y)
+
+  proof if rounding.is_sound() { plain_sums_hold(x, y) }
   signed_sum(x, -1.0, y, interval.sum(x.range, interval.negation(y.range)))
 }
 
+pub fn shifted(x: Estimate, amount: F64) -> Estimate? {
+  claim encloses(result, :shift(amount), x, x)
+
+  constant = of_range(interval.point(amount))
+  outcome = sum(x, constant)
+  proof constant_is_enclosed(outcome, x, amount, constant)
+  outcome
+}
+
+pub fn scaled(x: Estimate, factor: F64) -> Estimate? {
+  product(x, of_range(interval.point(factor)))
+}
+
 fn signed_sum(x: Estimate, sign: F64, y: Estimate, plain: Range) -> Estimate? {
+  claim if sign == 1.0 { encloses_within(plain, result, :sum, x, y) }
+  claim if sign == -1.0 { encloses_within(plain, result, :difference, x, y) }
   claim if result is some(z) { terms.are_drawn_from(z.terms, x.terms, y.terms) }
 
   var error = Tally()
   error.add(x.error)
   error.add(y.error)
   center = error.sum_of(x.center, sign * y.center)
+  spec before = error
   linear = terms.combine(1.0, x.terms, sign, y.terms, edit error)
+  proof if rounding.is_sound() and error.bound().is_finite() and (sign == 1.0 or sign == -1.0) {
+    sum_is_near(x, sign, y, center, linear, error.since(before), error.bound())
+  }
+
   tightened(center, linear, error.bound(), plain)
 }
 
@@ -215,9 +269,26 @@ fn multiply(x: Range, y: Range, is_square: Bool) -> Range {
 
 fn radius(linear: [Term], error: F64) -> F64 { add_up(terms.radius(linear), error) }
 
+// Whether the case's result is within `error` of the center plus the terms, unless they overflowed.
+spec fn is_near(case: Case, center: F64, linear: [Term], error: F64) -> Bool {
+  d = case.scenario.denominator
+  not center.is_finite()
+    or not error.is_finite()
+    or (case.z - d * units(center) - terms.value(linear, case.scenario)).abs() <= d * units(error)
+}
+
 // Makes one estimate from an affine form and a plain interval that both hold the true value.
 // Either of them may have overflowed.
 fn tightened(center: F64, take linear: List<Term>, error: F64, plain: Range) -> Estimate? {
+  claim if result is some(z) and rounding.is_sound() {
+    every case: Case {
+      if plain.holds(case.z, case.scenario.denominator) and is_near(case, center, linear, error) {
+        z.holds(case.scenario, case.z)
+      }
+    }
+  }
+
+  proof if rounding.is_sound() { reach_holds(center, linear, error) }
   reach = radius(linear, error)
   is_form_finite = center.is_finite() and reach.is_finite()
   range = if is_form_finite {

@@ -40,6 +40,22 @@ pub spec fn Scenario.unknown(self, unknown: Int) -> Int {
 // The numerators of two operands and a result, in a scenario.
 pub spec data Case { scenario: Scenario, x: Int, y: Int, z: Int }
 
+// An operation with one operand ignores y.
+pub spec type Operation = sum | difference | product | shift(F64) | scale(F64) | identity
+
+// Whether z is the true result of the operation on x and y.
+pub spec fn Case.follows(self, operation: Operation) -> Bool {
+  d = @scenario.denominator
+  match operation {
+    :sum => @z == @x + @y
+    :difference => @z == @x - @y
+    :product => @z * d * one() == @x * @y
+    :shift(amount) => @z == @x + d * units(amount)
+    :scale(factor) => @z * one() == @x * units(factor)
+    :identity => @z == @x
+  }
+}
+
 // A bound that has overflowed to infinity, or become NaN, rules nothing out.
 pub spec fn is_at_most(numerator: Int, denominator: Int, bound: F64) -> Bool {
   if bound.is_finite() { numerator <= denominator * units(bound) } else { not (bound < 0.0) }
@@ -100,4 +116,19 @@ pub proof fn roots_keep_order(a: Int, b: Int) {
   require b >= 0, a * a <= b * b
 
   claim a <= b
+}
+
+pub proof fn units_of_signed(sign: F64, x: F64) {
+  require x.is_finite()
+
+  claim if sign == 1.0 { units(sign) == one() and units(sign * x) == units(x) }
+  claim if sign == -1.0 { units(sign) == -one() and units(sign * x) == -units(x) }
+
+  units_of_constants()
+  prove if sign == 1.0 { identical(sign, 1.0) and sign * x == x }
+  prove if sign == -1.0 { identical(sign, -1.0) and sign * x == -x }
+  units_keep_order(sign * x, x)
+  units_keep_order(x, sign * x)
+  units_keep_order(sign * x, -x)
+  units_keep_order(-x, sign * x)
 }
