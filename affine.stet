@@ -174,6 +174,7 @@ pub fn Space.sub(edit self, x: Form, y: Form) -> Form fails Problem {
 
 // The fresh unknown covers curvature and rounding. A value times itself is never negative.
 pub fn Space.mul(edit self, x: Form, y: Form) -> Form fails Problem {
+  claim if succeeds { result.encloses(:product, x, y, old self) }
   claim if succeeds { @is_derived(result, x, y, old self) }
   claim if succeeds {
     x.space_id == @id and y.space_id == @id and result.limit == min(x.limit, y.limit)
@@ -246,6 +247,7 @@ pub fn Space.shift(edit self, x: Form, amount: F64) -> Form fails Problem {
 
 // x times a constant.
 pub fn Space.scale(edit self, x: Form, factor: F64) -> Form fails Problem {
+  claim if succeeds { result.encloses(:scale(factor), x, x, old self) }
   claim if succeeds { @is_derived(result, x, x, old self) }
   claim if succeeds { result.limit == x.limit }
   claim if x.space_id == @id {

@@ -3,7 +3,7 @@
 // A plain interval is worked out beside each form, and the range is what the two have in common.
 // A form alone can be the wider one: it puts the square of [1, 3] in [0, 9], which couldn't be
 // divided by.
-part proofs/estimate
+part proofs/estimate, proofs/product
 
 import ./interval { Range }
 import ./meaning { Case, Operation, Scenario, is_at_most, one, units }
@@ -124,7 +124,12 @@ pub fn shifted(x: Estimate, amount: F64) -> Estimate? {
 }
 
 pub fn scaled(x: Estimate, factor: F64) -> Estimate? {
-  product(x, of_range(interval.point(factor)))
+  claim encloses(result, :scale(factor), x, x)
+
+  constant = of_range(interval.point(factor))
+  outcome = product(x, constant)
+  proof constant_is_enclosed(outcome, x, factor, constant)
+  outcome
 }
 
 fn signed_sum(x: Estimate, sign: F64, y: Estimate, plain: Range) -> Estimate? {
@@ -146,6 +151,9 @@ fn signed_sum(x: Estimate, sign: F64, y: Estimate, plain: Range) -> Estimate? {
 }
 
 pub fn product(x: Estimate, y: Estimate) -> Estimate? {
+  claim encloses(result, :product, x, y)
+
+  proof if rounding.is_sound() { plain_product_holds(x, y) }
   product_within(x, y, multiply(x.range, y.range, is_one_value(x, y)))
 }
 
@@ -227,35 +235,76 @@ fn along_line(x: Estimate, slope: F64, gap: Range, plain: Range) -> Estimate? {
 // With dx and dy for the distances from the centers, x * y = cx * cy + cy * dx + cx * dy + dx * dy.
 // Only the last part isn't linear.
 fn product_within(x: Estimate, y: Estimate, plain: Range) -> Estimate? {
+  claim encloses_within(plain, result, :product, x, y)
   claim if result is some(z) { terms.are_drawn_from(z.terms, x.terms, y.terms) }
 
-  (curvature, curvature_error) = interval.center_and_radius(distance_product(x, y))
+  bend = distance_product(x, y)
+  (curvature, curvature_error) = interval.center_and_radius(bend)
   var error = Tally()
   error.add(curvature_error)
   error.add(mul_up(y.center.abs(), x.error))
   error.add(mul_up(x.center.abs(), y.error))
   center = error.sum_of(error.product_of(x.center, y.center), curvature)
+  spec before = error
   linear = terms.combine(y.center, x.terms, x.center, y.terms, edit error)
+  proof if rounding.is_sound() and error.bound().is_finite() {
+    product_is_near(x, y, bend, center, linear, error.since(before), error.bound())
+  }
+
   tightened(center, linear, error.bound(), plain)
 }
 
 // The range of dx * dy. A shared unknown times itself is never negative, so it pushes only one way.
 fn distance_product(x: Estimate, y: Estimate) -> Range {
+  claim if rounding.is_sound() { holds_distance_product(result, x, y) }
+
   var agreeing = 0.0, opposing = 0.0, error = Tally()
-  terms.each_pair(x.terms, y.terms, (_, _, _, a, b) => {
-    if a == 0.0 or b == 0.0 { return }
-    both = error.product_of(a, b)
-    if both > 0.0 {
-      agreeing = error.sum_of(agreeing, both)
-    } else {
-      opposing = error.sum_of(opposing, both)
+  proof no_pushes_yet(x.terms, y.terms)
+  terms.each_pair(x.terms, y.terms, (_i, _j, _unknown, a, b) => {
+    invariant error.added.count <= 2 * (_i + _j)
+    invariant if rounding.is_sound() and error.is_finite() {
+      agreeing.is_finite()
+        and opposing.is_finite()
+        and limit_product(pushes(agreeing, opposing, error), x.terms[.._i], y.terms[.._j])
+    }
+
+    spec before = pushes(agreeing, opposing, error)
+    add_push(a, b, edit agreeing, edit opposing, edit error)
+    proof if rounding.is_sound() and error.is_finite() {
+      push_step(x.terms, _i, a, y.terms, _j, b, _unknown, before, pushes(agreeing, opposing, error))
     }
   })
 
   reach = add_up(mul_up(radius(x.terms, x.error), radius(y.terms, y.error)), error.bound())
   by_terms = Range { low: -add_up(reach, -agreeing), high: add_up(reach, opposing) }
   by_ranges = multiply(distance(x), distance(y), is_one_value(x, y))
+  proof if rounding.is_sound() {
+    terms_limit_distances(x, y, agreeing, opposing, error, by_terms)
+    ranges_limit_distances(x, y)
+  }
+
   interval.intersection(by_terms, by_ranges)
+}
+
+// Adds the product of one unknown's two weights to the total that has its sign.
+inline fn add_push(a: F64, b: F64, edit agreeing: F64, edit opposing: F64, edit error: Tally) {
+  claim error.added.count <= old error.added.count + 2
+  claim if rounding.is_sound() and error.is_finite() {
+    (before, after) =
+      (pushes(old agreeing, old opposing, old error), pushes(agreeing, opposing, error))
+    (old error).is_finite()
+      and allows_for(after, before, units(a) * units(b))
+      and (agreeing.is_finite() or not (old agreeing).is_finite())
+      and (opposing.is_finite() or not (old opposing).is_finite())
+  }
+
+  if a == 0.0 or b == 0.0 { return }
+  both = error.product_of(a, b)
+  if both > 0.0 {
+    agreeing = error.sum_of(agreeing, both)
+  } else {
+    opposing = error.sum_of(opposing, both)
+  }
 }
 
 fn distance(x: Estimate) -> Range { interval.sum(x.range, interval.point(-x.center)) }

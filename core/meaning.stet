@@ -132,3 +132,24 @@ pub proof fn units_of_signed(sign: F64, x: F64) {
   units_keep_order(sign * x, -x)
   units_keep_order(-x, sign * x)
 }
+
+pub proof fn equal_units(a: F64, b: F64) {
+  claim if a == b { units(a) == units(b) }
+
+  units_keep_order(a, b)
+  units_keep_order(b, a)
+  prove if a == b and not a.is_finite() { identical(a, b) }
+}
+
+pub proof fn cancel_factor(factor: Int, n: Int, limit: Int) {
+  require factor > 0, (factor * n).abs() <= factor * limit
+
+  claim n.abs() <= limit
+}
+
+// m / (k * d) is at most n / d here.
+pub proof fn smaller_fraction(m: Int, k: Int, n: Int, d: Int, bound: F64) {
+  require k > 0, m <= k * n, is_at_most(n, d, bound)
+
+  claim is_at_most(m, k * d, bound)
+}

@@ -66,6 +66,7 @@ pub proof fn sum_stays_lost(a: F64, b: F64) {
 
   claim not add_up(a, b).is_finite() and not add_down(a, b).is_finite()
   claim if add_up(a, b) < 0.0 { a == -F64.infinity() or b == -F64.infinity() }
+  claim if add_up(a, b) < 0.0 { a < F64.infinity() and b < F64.infinity() }
   claim if add_down(a, b) > 0.0 { a == F64.infinity() or b == F64.infinity() }
 
   prove sum_shortfall(a, b).is_nan()
@@ -200,4 +201,14 @@ proof fn tally_bound(sum: F64, lost: F64, added: Added) {
       sound_for(sum, 2.0 * lost)
     }
   }
+}
+
+pub proof fn sizes_multiply(a: F64, b: F64, m: Int, n: Int) {
+  require is_sound(), m >= 0, n >= 0, is_at_most(m, 1, a), is_at_most(n, 1, b)
+
+  claim is_at_most(m * n, one(), mul_up(a, b))
+
+  prove is_product_at_most(m, n, 1, a, b)
+
+  bounds_multiply(a, b, m, n, 1)
 }

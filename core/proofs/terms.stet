@@ -118,3 +118,15 @@ proof fn fold_step(kept: [Term], terms: [Term], at: Int, slack: Int) {
     value_is_bounded([term], scenario)
   }
 }
+
+pub proof fn equal_terms_agree(xs: [Term], ys: [Term], scenario: Scenario) {
+  require xs == ys
+
+  claim value(xs, scenario) == value(ys, scenario)
+
+  if xs.size > 0 {
+    last = xs.size - 1
+    meaning.equal_units(xs[last].weight, ys[last].weight)
+    equal_terms_agree(xs[..last], ys[..last], scenario)
+  }
+}
