@@ -186,6 +186,7 @@ pub fn Space.mul(edit self, x: Form, y: Form) -> Form fails Problem {
 
 // Refuses a y whose range includes zero, even at one end.
 pub fn Space.div(edit self, x: Form, y: Form) -> Form fails Problem {
+  claim if succeeds { result.encloses(:quotient, x, y, old self) }
   claim if succeeds { @is_derived(result, x, y, old self) }
   claim if succeeds {
     x.space_id == @id and y.space_id == @id and result.limit == min(x.limit, y.limit)
@@ -202,6 +203,7 @@ pub fn Space.div(edit self, x: Form, y: Form) -> Form fails Problem {
 
 // 1 / x. Refuses an x whose range includes zero, even at one end.
 pub fn Space.reciprocal(edit self, x: Form) -> Form fails Problem {
+  claim if succeeds { result.encloses(:reciprocal, x, x, old self) }
   claim if succeeds { @is_derived(result, x, x, old self) }
   claim if succeeds { result.limit == x.limit }
   claim if x.space_id == @id {
@@ -217,6 +219,7 @@ pub fn Space.reciprocal(edit self, x: Form) -> Form fails Problem {
 
 // Refuses an x whose range goes below zero.
 pub fn Space.sqrt(edit self, x: Form) -> Form fails Problem {
+  claim if succeeds { result.encloses(:root, x, x, old self) }
   claim if succeeds { @is_derived(result, x, x, old self) }
   claim if succeeds { result.limit == x.limit }
   claim if x.space_id == @id {

@@ -3,10 +3,10 @@
 // A plain interval is worked out beside each form, and the range is what the two have in common.
 // A form alone can be the wider one: it puts the square of [1, 3] in [0, 9], which couldn't be
 // divided by.
-part proofs/estimate, proofs/product
+part proofs/estimate, proofs/product, proofs/curves
 
 import ./interval { Range }
-import ./meaning { Case, Operation, Scenario, is_at_most, one, units }
+import ./meaning { Case, Operation, Scenario, is_at_least, is_at_most, one, units }
 import ./rounding { Tally, add_down, add_up, div_up, mul_up, sqrt_down }
 import ./terms { Term }
 
@@ -160,10 +160,16 @@ pub fn product(x: Estimate, y: Estimate) -> Estimate? {
 pub fn quotient(x: Estimate, y: Estimate) -> Estimate? {
   require not y.range.has(0.0)
 
+  claim encloses(result, :quotient, x, y)
   claim if result is some(z) { terms.are_drawn_from(z.terms, x.terms, y.terms) }
 
   plain = interval.quotient(x.range, y.range)
-  if reciprocal(y) is some(inverse) { return product_within(x, inverse, plain) }
+  proof if rounding.is_sound() { plain_quotient_holds(x, y) }
+  if reciprocal(y) is some(inverse) {
+    outcome = product_within(x, inverse, plain)
+    proof if rounding.is_sound() { quotient_is_enclosed(outcome, x, y, inverse, plain) }
+    return outcome
+  }
 
   // A divisor can be too tiny to have a reciprocal, and still give a finite quotient.
   if plain.is_finite() { of_range(plain) } else { none }
@@ -172,6 +178,7 @@ pub fn quotient(x: Estimate, y: Estimate) -> Estimate? {
 pub fn reciprocal(x: Estimate) -> Estimate? {
   require not x.range.has(0.0)
 
+  claim encloses(result, :reciprocal, x, x)
   claim if result is some(z) { terms.are_drawn_from(z.terms, x.terms, []) }
 
   is_negative = x.range.high < 0.0
@@ -181,6 +188,7 @@ pub fn reciprocal(x: Estimate) -> Estimate? {
   s = 1.0 / sizes.low / sizes.high
   gap = reciprocal_gap(sizes, s)
   plain = interval.quotient(interval.point(1.0), x.range)
+  proof if rounding.is_sound() { reciprocal_follows_line(x, s) }
   along_line(x, -s, if is_negative { interval.negation(gap) } else { gap }, plain)
 }
 
@@ -199,10 +207,18 @@ fn reciprocal_gap(sizes: Range, s: F64) -> Range {
 pub fn root(x: Estimate) -> Estimate? {
   require x.range.low >= 0.0
 
+  claim if result is some(z) { terms.are_drawn_from(z.terms, x.terms, []) }
+  claim encloses(result, :root, x, x)
+
   if x.range.high == 0.0 { return of_range(x.range) }
 
   // The chord's slope makes the gap narrowest.
   s = 1.0 / (x.range.low.sqrt() + x.range.high.sqrt())
+  proof if rounding.is_sound() {
+    root_slope_is_positive(x.range.low, x.range.high)
+    root_follows_line(x, s)
+  }
+
   along_line(x, s, root_gap(x.range, s), interval.root(x.range))
 }
 
@@ -221,6 +237,14 @@ fn root_gap(range: Range, s: F64) -> Range {
 
 // Estimates f(x), given that f(t) - slope * t is inside `gap` for each t in x's range.
 fn along_line(x: Estimate, slope: F64, gap: Range, plain: Range) -> Estimate? {
+  claim if result is some(z) and rounding.is_sound() {
+    every case: Case {
+      if x.holds(case.scenario, case.x) and follows_line(case, slope, gap, plain) {
+        z.holds(case.scenario, case.z)
+      }
+    }
+  }
+
   claim if result is some(z) { terms.are_drawn_from(z.terms, x.terms, []) }
 
   (offset, curvature_error) = interval.center_and_radius(gap)
@@ -228,8 +252,20 @@ fn along_line(x: Estimate, slope: F64, gap: Range, plain: Range) -> Estimate? {
   error.add(curvature_error)
   error.add(mul_up(slope.abs(), x.error))
   center = error.sum_of(error.product_of(slope, x.center), offset)
+  spec before = error
   linear = terms.combine(slope, x.terms, 0.0, [], edit error)
+  proof if rounding.is_sound() and error.bound().is_finite() {
+    line_is_near(x, slope, gap, center, linear, error.since(before), error.bound())
+  }
+
   tightened(center, linear, error.bound(), plain)
+}
+
+// Whether the case's result is inside `plain`, and is `gap` away from the slope times its operand.
+spec fn follows_line(case: Case, slope: F64, gap: Range, plain: Range) -> Bool {
+  d = case.scenario.denominator
+  plain.holds(case.z, d)
+    and (not slope.is_finite() or gap.holds(one() * case.z - units(slope) * case.x, d * one()))
 }
 
 // With dx and dy for the distances from the centers, x * y = cx * cy + cy * dx + cx * dy + dx * dy.

@@ -37,11 +37,27 @@ pub spec fn Scenario.unknown(self, unknown: Int) -> Int {
   max(-@denominator, min(@numerators.get(unknown) else 0, @denominator))
 }
 
+// The same values, over a denominator that's k times as large.
+pub spec fn Scenario.refined(self, k: Int) -> Scenario {
+  require k > 0
+
+  Scenario { denominator: k * @denominator, numerators: @numerators.map(n => k * n) }
+}
+
 // The numerators of two operands and a result, in a scenario.
 pub spec data Case { scenario: Scenario, x: Int, y: Int, z: Int }
 
 // An operation with one operand ignores y.
-pub spec type Operation = sum | difference | product | shift(F64) | scale(F64) | identity
+pub spec type Operation =
+  | sum
+  | difference
+  | product
+  | quotient
+  | reciprocal
+  | root
+  | shift(F64)
+  | scale(F64)
+  | identity
 
 // Whether z is the true result of the operation on x and y.
 pub spec fn Case.follows(self, operation: Operation) -> Bool {
@@ -50,6 +66,9 @@ pub spec fn Case.follows(self, operation: Operation) -> Bool {
     :sum => @z == @x + @y
     :difference => @z == @x - @y
     :product => @z * d * one() == @x * @y
+    :quotient => @z * @y == @x * d * one()
+    :reciprocal => @z * @x == (d * one()) * (d * one())
+    :root => @z >= 0 and @z * @z == @x * d * one()
     :shift(amount) => @z == @x + d * units(amount)
     :scale(factor) => @z * one() == @x * units(factor)
     :identity => @z == @x
@@ -87,6 +106,7 @@ pub proof fn units_keep_order(a: F64, b: F64) {
 
 pub proof fn units_of_constants() {
   claim units(1.0) == one() and units(-1.0) == -one() and 4 * units(0.25) == one()
+  claim 4 * one() <= units(F64.max_value())
 }
 
 // Equal fractions have the same bounds.
@@ -152,4 +172,13 @@ pub proof fn smaller_fraction(m: Int, k: Int, n: Int, d: Int, bound: F64) {
   require k > 0, m <= k * n, is_at_most(n, d, bound)
 
   claim is_at_most(m, k * d, bound)
+}
+
+pub proof fn refined_unknown(scenario: Scenario, k: Int, unknown: Int) {
+  require k > 0
+
+  claim scenario.refined(k).unknown(unknown) == k * scenario.unknown(unknown)
+
+  unfold scenario.refined(k).unknown(unknown)
+  unfold scenario.unknown(unknown)
 }

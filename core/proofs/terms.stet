@@ -130,3 +130,14 @@ pub proof fn equal_terms_agree(xs: [Term], ys: [Term], scenario: Scenario) {
     equal_terms_agree(xs[..last], ys[..last], scenario)
   }
 }
+
+pub proof fn refined_value(terms: [Term], scenario: Scenario, k: Int) {
+  require k > 0
+
+  claim value(terms, scenario.refined(k)) == k * value(terms, scenario)
+
+  if terms.last() is some(last) {
+    refined_value(terms[..terms.size - 1], scenario, k)
+    meaning.refined_unknown(scenario, k, last.unknown)
+  }
+}
