@@ -11,6 +11,8 @@
 
 pub module
 
+part proofs/chaining
+
 import ./core/estimate { Estimate }
 import ./core/interval
 import ./core/joint
@@ -69,10 +71,11 @@ pub fn Form.terms(self) -> [Term] { @estimate.terms }
 pub unique type Space { id: Int, input_limit: Limit, next_unknown: Int }
   claim every method { @id == old @id and @next_unknown >= old @next_unknown }
   claim every method { @input_limit == old @input_limit }
+  claim every pub method { @next_unknown <= old @next_unknown + 1 }
 
 // Each input gets this limit, and a result gets the smaller of its operands' limits.
 pub fn Space.new(limit: Limit = default_limit) -> Space uses Random {
-  claim result.input_limit == limit
+  claim result.input_limit == limit and result.next_unknown == 0
 
   // The id is random because a package has no global counter. It has no effect on any result.
   Space { id: Random.below(Int.max_value()), input_limit: limit, next_unknown: 0 }

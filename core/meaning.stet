@@ -44,6 +44,14 @@ pub spec fn Scenario.refined(self, k: Int) -> Scenario {
   Scenario { denominator: k * @denominator, numerators: @numerators.map(n => k * n) }
 }
 
+// The same for the unknowns before `fresh`, which gets this numerator.
+pub spec fn Scenario.extended(self, k: Int, fresh: Int, numerator: Int) -> Scenario {
+  require k > 0, fresh >= 0
+
+  earlier = range_list(0, fresh).map(unknown => k * @unknown(unknown))
+  Scenario { denominator: k * @denominator, numerators: earlier + [numerator] }
+}
+
 // The numerators of two operands and a result, in a scenario.
 pub spec data Case { scenario: Scenario, x: Int, y: Int, z: Int }
 
@@ -181,4 +189,22 @@ pub proof fn refined_unknown(scenario: Scenario, k: Int, unknown: Int) {
 
   unfold scenario.refined(k).unknown(unknown)
   unfold scenario.unknown(unknown)
+}
+
+pub proof fn extended_unknown(
+  scenario: Scenario,
+  k: Int,
+  fresh: Int,
+  numerator: Int,
+  unknown: Int,
+) {
+  require k > 0, fresh >= 0, numerator.abs() <= k * scenario.denominator
+
+  next = scenario.extended(k, fresh, numerator)
+  claim if unknown < fresh { next.unknown(unknown) == k * scenario.unknown(unknown) }
+  claim if unknown == fresh { next.unknown(unknown) == numerator }
+
+  product_bound(k, scenario.unknown(unknown), k, scenario.denominator)
+  unfold next.unknown(unknown)
+  prove if unknown < 0 { scenario.unknown(unknown) == 0 } by { unfold scenario.unknown(unknown) }
 }

@@ -345,13 +345,19 @@ proof fn quotient_is_enclosed(
   }
 }
 
-pub proof fn refining_keeps_values(x: Estimate, scenario: Scenario, n: Int, k: Int) {
+proof fn refining_keeps_values(x: Estimate, scenario: Scenario, n: Int, k: Int) {
   require k > 0
 
   claim x.holds(scenario.refined(k), k * n) == x.holds(scenario, n)
 
   d = scenario.denominator
-  terms.refined_value(x.terms, scenario, k)
+  prove every term in x.terms {
+    scenario.refined(k).unknown(term.unknown) == k * scenario.unknown(term.unknown)
+  } by {
+    meaning.refined_unknown(scenario, k, term.unknown)
+  }
+
+  terms.refined_value(x.terms, scenario, scenario.refined(k), k)
   miss = n - d * units(x.center) - terms.value(x.terms, scenario)
   prove x.range.holds(k * n, k * d) == x.range.holds(n, d)
   prove ((k * miss).abs() <= k * (d * units(x.error))) == (miss.abs() <= d * units(x.error))

@@ -131,13 +131,13 @@ pub proof fn equal_terms_agree(xs: [Term], ys: [Term], scenario: Scenario) {
   }
 }
 
-pub proof fn refined_value(terms: [Term], scenario: Scenario, k: Int) {
-  require k > 0
-
-  claim value(terms, scenario.refined(k)) == k * value(terms, scenario)
-
-  if terms.last() is some(last) {
-    refined_value(terms[..terms.size - 1], scenario, k)
-    meaning.refined_unknown(scenario, k, last.unknown)
+// Terms add up to the same fraction, if each of their unknowns is the same fraction.
+pub proof fn refined_value(terms: [Term], scenario: Scenario, finer: Scenario, k: Int) {
+  require every term in terms {
+    finer.unknown(term.unknown) == k * scenario.unknown(term.unknown)
   }
+
+  claim value(terms, finer) == k * value(terms, scenario)
+
+  if terms.size > 0 { refined_value(terms[..terms.size - 1], scenario, finer, k) }
 }
