@@ -16,7 +16,7 @@ part proofs/chaining
 import ./core/estimate { Estimate }
 import ./core/interval
 import ./core/joint
-import ./core/meaning { Case, Operation, Scenario, units }
+import ./core/meaning { Case, Input, Operation, Scenario, units }
 import ./core/rounding
 import ./core/terms
 
@@ -83,14 +83,7 @@ pub fn Space.new(limit: Limit = default_limit) -> Space uses Random {
 
 // An input that's somewhere from `low` to `high`, independently of every other input.
 pub fn Space.between(edit self, low: F64, high: F64) -> Form fails Problem {
-  claim if succeeds and rounding.is_sound() {
-    every case: Case {
-      if meaning.is_between(case.z, case.scenario.denominator, low, high) {
-        result.covers(case.scenario, case.z, old @next_unknown)
-      }
-    }
-  }
-
+  claim if succeeds { result.encloses_input(:between(low, high), old self) }
   claim if succeeds { @is_new_input(result, old self) }
   claim (fails :not_finite) == not (low.is_finite() and high.is_finite())
   claim succeeds == (low.is_finite() and high.is_finite() and low <= high)
@@ -105,15 +98,7 @@ pub fn Space.between(edit self, low: F64, high: F64) -> Form fails Problem {
 
 // An input that's within `tolerance` of `center`.
 pub fn Space.around(edit self, center: F64, tolerance: F64) -> Form fails Problem {
-  claim if succeeds and rounding.is_sound() {
-    every case: Case {
-      d = case.scenario.denominator
-      if (case.z - d * units(center)).abs() <= d * units(tolerance) {
-        result.covers(case.scenario, case.z, old @next_unknown)
-      }
-    }
-  }
-
+  claim if succeeds { result.encloses_input(:around(center, tolerance), old self) }
   claim if succeeds { @is_new_input(result, old self) }
   claim (fails :not_finite) == not (center.is_finite() and tolerance.is_finite())
   claim if succeeds { tolerance >= 0.0 and result.limit == @input_limit }
@@ -128,14 +113,7 @@ pub fn Space.around(edit self, center: F64, tolerance: F64) -> Form fails Proble
 
 // A constant that's exactly this float.
 pub fn Space.exactly(edit self, value: F64) -> Form fails Problem {
-  claim if succeeds and rounding.is_sound() {
-    every case: Case {
-      if case.z == case.scenario.denominator * units(value) {
-        result.covers(case.scenario, case.z, old @next_unknown)
-      }
-    }
-  }
-
+  claim if succeeds { result.encloses_input(:between(value, value), old self) }
   claim if succeeds { @is_new_input(result, old self) }
   claim succeeds == value.is_finite()
   claim if succeeds {
@@ -318,7 +296,7 @@ fn Space.finish(edit self, take outcome: Estimate?, limit: Limit) -> Form {
     }
   }
 
-  // The fresh unknown gets all of the error, and the weight of every term that's folded.
+  // No more terms are folded than have to be, and their weight goes to the fresh unknown.
   claim if succeeds
       and old outcome is some(before)
       and rounding.is_sound()
@@ -384,6 +362,13 @@ spec fn Form.encloses(self, operation: Operation, x: Form, y: Form, before: Spac
         and case.follows(operation) {
       @covers(case.scenario, case.z, before.next_unknown)
     }
+  }
+}
+
+// Whether the form covers all that the input may truly be.
+spec fn Form.encloses_input(self, input: Input, before: Space) -> Bool {
+  not rounding.is_sound() or every case: Case {
+    if case.is_allowed_by(input) { @covers(case.scenario, case.z, before.next_unknown) }
   }
 }
 

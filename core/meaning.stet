@@ -2,6 +2,7 @@
 //
 // Every finite float is a whole number of the smallest one, 2^-1074, which is called a unit. Any
 // other number is written as a fraction of units, whose denominator is positive.
+part proofs/meaning
 
 // The number of units in a finite float.
 pub spec fn units(x: F64) -> Int {
@@ -55,6 +56,17 @@ pub spec fn Scenario.extended(self, k: Int, fresh: Int, numerator: Int) -> Scena
 // The numerators of two operands and a result, in a scenario.
 pub spec data Case { scenario: Scenario, x: Int, y: Int, z: Int }
 
+pub spec type Input = between(F64, F64) | around(F64, F64)
+
+// Whether z is a value that the input may have.
+pub spec fn Case.is_allowed_by(self, input: Input) -> Bool {
+  d = @scenario.denominator
+  match input {
+    :between(low, high) => d * units(low) <= @z <= d * units(high)
+    :around(center, tolerance) => (@z - d * units(center)).abs() <= d * units(tolerance)
+  }
+}
+
 // An operation with one operand ignores y.
 pub spec type Operation =
   | sum
@@ -94,117 +106,4 @@ pub spec fn is_at_least(numerator: Int, denominator: Int, bound: F64) -> Bool {
 
 pub spec fn is_between(numerator: Int, denominator: Int, low: F64, high: F64) -> Bool {
   is_at_least(numerator, denominator, low) and is_at_most(numerator, denominator, high)
-}
-
-pub proof fn units_of_negation(x: F64) {
-  about units(-x)
-
-  claim if x.is_finite() { units(-x) == -units(x) }
-}
-
-pub proof fn units_of_size(x: F64) {
-  about units(x.abs())
-
-  claim if x.is_finite() { units(x.abs()) == units(x).abs() }
-}
-
-pub proof fn units_keep_order(a: F64, b: F64) {
-  claim if a.is_finite() and b.is_finite() and a <= b { units(a) <= units(b) }
-}
-
-pub proof fn units_of_constants() {
-  claim units(1.0) == one() and units(-1.0) == -one() and 4 * units(0.25) == one()
-  claim 4 * one() <= units(F64.max_value())
-}
-
-// Equal fractions have the same bounds.
-pub proof fn same_fraction(n: Int, d: Int, other_n: Int, other_d: Int, low: F64, high: F64) {
-  require d > 0, other_d > 0, n * other_d == other_n * d, is_between(n, d, low, high)
-
-  claim is_between(other_n, other_d, low, high)
-}
-
-pub proof fn greater_bound(n: Int, d: Int, a: F64, b: F64) {
-  require d > 0
-
-  claim if is_at_most(n, d, a) or is_at_most(n, d, b) { is_at_most(n, d, max(a, b)) }
-  claim if is_at_least(n, d, a) or is_at_least(n, d, b) { is_at_least(n, d, min(a, b)) }
-
-  units_keep_order(a, b)
-  units_keep_order(b, a)
-}
-
-pub proof fn product_bound(a: Int, b: Int, a_limit: Int, b_limit: Int) {
-  require a.abs() <= a_limit, b.abs() <= b_limit
-
-  claim (a * b).abs() <= a_limit * b_limit
-}
-
-pub proof fn roots_keep_order(a: Int, b: Int) {
-  require b >= 0, a * a <= b * b
-
-  claim a <= b
-}
-
-pub proof fn units_of_signed(sign: F64, x: F64) {
-  require x.is_finite()
-
-  claim if sign == 1.0 { units(sign) == one() and units(sign * x) == units(x) }
-  claim if sign == -1.0 { units(sign) == -one() and units(sign * x) == -units(x) }
-
-  units_of_constants()
-  prove if sign == 1.0 { identical(sign, 1.0) and sign * x == x }
-  prove if sign == -1.0 { identical(sign, -1.0) and sign * x == -x }
-  units_keep_order(sign * x, x)
-  units_keep_order(x, sign * x)
-  units_keep_order(sign * x, -x)
-  units_keep_order(-x, sign * x)
-}
-
-pub proof fn equal_units(a: F64, b: F64) {
-  claim if a == b { units(a) == units(b) }
-
-  units_keep_order(a, b)
-  units_keep_order(b, a)
-  prove if a == b and not a.is_finite() { identical(a, b) }
-}
-
-pub proof fn cancel_factor(factor: Int, n: Int, limit: Int) {
-  require factor > 0, (factor * n).abs() <= factor * limit
-
-  claim n.abs() <= limit
-}
-
-// m / (k * d) is at most n / d here.
-pub proof fn smaller_fraction(m: Int, k: Int, n: Int, d: Int, bound: F64) {
-  require k > 0, m <= k * n, is_at_most(n, d, bound)
-
-  claim is_at_most(m, k * d, bound)
-}
-
-pub proof fn refined_unknown(scenario: Scenario, k: Int, unknown: Int) {
-  require k > 0
-
-  claim scenario.refined(k).unknown(unknown) == k * scenario.unknown(unknown)
-
-  unfold scenario.refined(k).unknown(unknown)
-  unfold scenario.unknown(unknown)
-}
-
-pub proof fn extended_unknown(
-  scenario: Scenario,
-  k: Int,
-  fresh: Int,
-  numerator: Int,
-  unknown: Int,
-) {
-  require k > 0, fresh >= 0, numerator.abs() <= k * scenario.denominator
-
-  next = scenario.extended(k, fresh, numerator)
-  claim if unknown < fresh { next.unknown(unknown) == k * scenario.unknown(unknown) }
-  claim if unknown == fresh { next.unknown(unknown) == numerator }
-
-  product_bound(k, scenario.unknown(unknown), k, scenario.denominator)
-  unfold next.unknown(unknown)
-  prove if unknown < 0 { scenario.unknown(unknown) == 0 } by { unfold scenario.unknown(unknown) }
 }

@@ -163,33 +163,30 @@ spec fn is_sound_for(a: F64, b: F64) -> Bool {
     and (m < 0 or are_around_root(m, sqrt_down(a), sqrt_up(a)))
     and is_sum_accounted_for(a, b)
     and is_product_accounted_for(a, b)
+    and is_doubled_exactly(a)
 }
 
 // A sum's shortfall is exact and small, and a sum that fits doesn't overflow.
 spec fn is_sum_accounted_for(a: F64, b: F64) -> Bool {
-  if not (a + b).is_finite() or not add_up(a, b).is_finite() {
-    if (units(a) + units(b)).abs() <= units(F64.max_value()) { return false }
-  }
-
-  if not (a + b).is_finite() { return true }
+  is_too_large = (units(a) + units(b)).abs() > units(F64.max_value())
+  if not (a + b).is_finite() { return is_too_large }
   shortfall = sum_shortfall(a, b)
-  shortfall.is_finite()
+  (add_up(a, b).is_finite() or is_too_large)
+    and shortfall.is_finite()
     and units(shortfall) == units(a) + units(b) - units(a + b)
     and units(shortfall).abs() <= units(b).abs()
     and units(shortfall).abs() * (1 << 53) <= units(a + b).abs()
 }
 
-// A product's error is covered, and doubling is exact.
 spec fn is_product_accounted_for(a: F64, b: F64) -> Bool {
   error = product_error(a, b)
-  (not error.is_finite()
-      or (a * b).is_finite()
-        and (units(a) * units(b) - one() * units(a * b)).abs() <= one() * units(error))
-    and if (2.0 * a).is_finite() {
-      units(2.0 * a) == 2 * units(a)
-    } else {
-      2 * units(a).abs() > units(F64.max_value())
-    }
+  if not error.is_finite() { return true }
+  (a * b).is_finite() and (units(a) * units(b) - one() * units(a * b)).abs() <= one() * units(error)
+}
+
+spec fn is_doubled_exactly(x: F64) -> Bool {
+  if not (2.0 * x).is_finite() { return 2 * units(x).abs() > units(F64.max_value()) }
+  units(2.0 * x) == 2 * units(x)
 }
 
 spec fn are_around_root(square: Int, low: F64, high: F64) -> Bool {

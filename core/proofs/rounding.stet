@@ -122,11 +122,7 @@ pub spec fn is_product_at_least(m: Int, n: Int, d: Int, a: F64, b: F64) -> Bool 
 pub proof fn doubling_is_exact(x: F64) {
   require is_sound(), x.is_finite()
 
-  claim if (2.0 * x).is_finite() {
-    units(2.0 * x) == 2 * units(x)
-  } else {
-    2 * units(x).abs() > units(F64.max_value())
-  }
+  claim is_doubled_exactly(x)
 
   sound_for(x, x)
 }
