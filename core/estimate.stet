@@ -295,9 +295,7 @@ fn distance_product(x: Estimate, y: Estimate) -> Range {
   claim if rounding.is_sound() { holds_distance_product(result, x, y) }
 
   var agreeing = 0.0, opposing = 0.0, error = Tally()
-  proof no_pushes_yet(x.terms, y.terms)
   terms.each_pair(x.terms, y.terms, (_i, _j, _unknown, a, b) => {
-    invariant error.added.count <= 2 * (_i + _j)
     invariant if rounding.is_sound() and error.is_finite() {
       agreeing.is_finite()
         and opposing.is_finite()

@@ -26,7 +26,6 @@ pub fn Range.width(self) -> F64 {
     is_at_most(units(@high) - units(@low), 1, result)
   }
 
-  proof if rounding.is_sound() { rounding.sum_is_bounded(@high, -@low) }
   add_up(@high, -@low)
 }
 

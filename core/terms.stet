@@ -54,7 +54,6 @@ pub fn combine(a: F64, xs: [Term], b: F64, ys: [Term], edit error: Tally) -> Lis
 
   var terms = List<Term>()
   terms.reserve(xs.size + ys.size + 1)  // The last is for a fresh unknown.
-  proof combine_start(a, xs, b, ys)
   each_pair(xs, ys, (_i, _j, unknown, x, y) => {
     invariant error.added.count <= old error.added.count + 3 * (_i + _j)
     invariant if rounding.is_sound() and error.is_finite() {
@@ -62,7 +61,6 @@ pub fn combine(a: F64, xs: [Term], b: F64, ys: [Term], edit error: Tally) -> Lis
         and are_combined(terms, a, xs[.._i], b, ys[.._j], error.since(old error))
     }
 
-    invariant are_drawn_from(terms, xs, ys)
     invariant if are_ascending(xs) and are_ascending(ys) {
       every done in terms {
         every later in xs[_i..] + ys[_j..] { done.unknown < later.unknown }
@@ -123,9 +121,6 @@ pub fn keep_largest(terms: [Term], count: Size, edit error: Tally) -> List<Term>
     invariant kept.size + room_for_ties + terms[at..].count(t => t.weight.abs() > cutoff) == count
     invariant if are_ascending(terms) { are_ascending(kept + terms[at..]) }
     invariant total_weight(kept) + error.since(old error) == total_weight(terms[..at])
-    invariant are_near(kept, terms[..at], error.since(old error))
-    invariant error.added.count <= old error.added.count + at
-    invariant if are_finite(terms) { error.stays_finite(old error) }
     invariant every other in kept { other.weight.abs() >= cutoff }
     invariant every done in terms[..at] {
       if done.weight.abs() > cutoff { is_among(done, kept) }

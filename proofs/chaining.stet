@@ -72,11 +72,5 @@ proof fn earlier_terms_stay(
   next = scenario.extended(k, fresh, numerator)
   claim terms.value(linear, next) == k * terms.value(linear, scenario)
 
-  prove every term in linear {
-    next.unknown(term.unknown) == k * scenario.unknown(term.unknown)
-  } by {
-    meaning.extended_unknown(scenario, k, fresh, numerator, term.unknown)
-  }
-
   terms.refined_value(linear, scenario, next, k)
 }

@@ -27,7 +27,6 @@ proof fn line_is_near(
     }
   } by {
     (scenario, d, s) = (case.scenario, case.scenario.denominator, units(slope))
-    p = terms.value(x.terms, scenario)
     interval.radius_reaches(gap, one() * case.z - s * case.x, d * one())
     terms.combined_in(scenario, linear, slope, x.terms, 0.0, [], slack)
     scaled_error(x, scenario, case.x, slope)
@@ -35,6 +34,9 @@ proof fn line_is_near(
     bent = one() * case.z - s * case.x - d * one() * units(offset)
     prove bent.abs() <= d * one() * units(gap_error).abs()
     miss = case.z - d * units(center) - terms.value(linear, scenario)
+
+    // What's missed is the bend, the center's rounding, x's own error and the terms' rounding.
+    p = terms.value(x.terms, scenario)
     prove one() * miss
       == bent
         + d * center_miss
@@ -56,12 +58,10 @@ proof fn reciprocal_follows_line(x: Estimate, s: F64) {
     if is_possible(case, :reciprocal, x, x) { follows_line(case, -s, signed_gap, plain) }
   } by {
     d = case.scenario.denominator
-    meaning.units_of_constants()
     interval.quotient_holds(interval.point(1.0), x.range, d * one(), case.x, case.z, d)
     if s.is_finite() and is_negative {
       interval.negation_holds(x.range, case.x, d)
       reciprocal_gap_holds(sizes, s, -case.x, -case.z, d)
-      interval.negation_holds(gap, one() * -case.z + units(s) * -case.x, d * one())
     } else if s.is_finite() {
       reciprocal_gap_holds(sizes, s, case.x, case.z, d)
     }
@@ -70,12 +70,8 @@ proof fn reciprocal_follows_line(x: Estimate, s: F64) {
 
 // z / d is the reciprocal of t / d.
 proof fn reciprocal_gap_holds(sizes: Range, s: F64, t: Int, z: Int, d: Int) {
-  require rounding.is_sound(),
-    d > 0,
-    s.is_finite(),
-    s >= 0.0,
-    sizes.is_finite(),
-    0.0 < sizes.low <= sizes.high
+  require rounding.is_sound(), d > 0, s.is_finite(), s >= 0.0, sizes.is_finite()
+  require 0.0 < sizes.low <= sizes.high
   require sizes.holds(t, d), z * t == (d * one()) * (d * one())
 
   gap = reciprocal_gap(sizes, s)
@@ -96,8 +92,6 @@ proof fn reciprocal_gap_holds(sizes: Range, s: F64, t: Int, z: Int, d: Int) {
   meaning.greater_bound(cube + units(s) * high * high, high * one(), at_low, at_high)
   if gap.high.is_finite() {
     convex_is_below(low, t, high, d, cube, units(s), one() * units(gap.high))
-    prove d * d * cube == t * (one() * z)
-    prove t * (one() * z + units(s) * t) <= t * (d * one() * units(gap.high))
   }
 }
 
@@ -110,7 +104,6 @@ proof fn reciprocal_end(end: F64, s: F64) {
   meaning.units_of_constants()
   rounding.bounds_divide(1.0, end, cube, e * one())
   rounding.product_is_bounded(s, end)
-  meaning.smaller_fraction(units(s) * e * e, e, units(s) * e, one(), mul_up(s, end))
   rounding.bounds_add_up(div_up(1.0, end), mul_up(s, end), cube, units(s) * e * e, e * one())
 }
 
@@ -121,8 +114,7 @@ proof fn convex_is_below(low: Int, t: Int, high: Int, d: Int, k: Int, s: Int, to
 
   claim d * d * k + s * t * t <= d * top * t
 
-  prove (d * d) * (k + s * low * low) <= (d * d) * (top * low)
-  prove (d * d) * (k + s * high * high) <= (d * d) * (top * high)
+  // The chord is above the curve, and a line is greatest at an end.
   prove s * ((t - d * low) * (d * high - t)) >= 0
 
   rate = s * d * (low + high) - d * top
@@ -141,10 +133,7 @@ proof fn twice_root_is_below(s: F64, a: Int, b: Int, d: Int) {
   (r, largest) = (units(sqrt_down(s)), units(F64.max_value()))
   meaning.units_of_constants()
   meaning.units_keep_order(s, F64.max_value())
-  meaning.product_bound(units(s), 4 * one(), largest, largest)
   meaning.roots_keep_order(2 * r, largest)
-  prove (d * d) * (r * r) <= (d * d) * (units(s) * one())
-  prove (a - b) * (a - b) >= 0
   meaning.roots_keep_order(2 * d * r, a + b)
 }
 
@@ -178,12 +167,8 @@ proof fn root_follows_line(x: Estimate, s: F64) {
 
 // r / d is the root of t / d.
 proof fn root_gap_holds(range: Range, s: F64, t: Int, r: Int, d: Int) {
-  require rounding.is_sound(),
-    d > 0,
-    s.is_finite(),
-    s > 0.0,
-    range.is_finite(),
-    0.0 <= range.low <= range.high
+  require rounding.is_sound(), d > 0, s.is_finite(), s > 0.0, range.is_finite()
+  require 0.0 <= range.low <= range.high
   require range.holds(t, d), r >= 0, r * r == t * d * one()
 
   (gap, distance) = (root_gap(range, s), one() * r - units(s) * t)
@@ -221,8 +206,6 @@ proof fn root_peak(s: Int, t: Int, r: Int, d: Int, unit: Int) {
   claim 4 * s * (unit * r - s * t) <= d * unit * unit * unit
 
   prove (2 * s * r - d * unit * unit) * (2 * s * r - d * unit * unit) >= 0
-  prove s * s * (r * r) == s * s * (t * d * unit)
-  prove (d * unit) * (4 * s * (unit * r - s * t)) <= (d * unit) * (d * unit * unit * unit)
 }
 
 // The lower of a and b is below the gap at this end, if one of them is the end's own bound.
@@ -253,8 +236,6 @@ proof fn root_end(end: F64, s: F64, a: F64, b: F64, d: Int) {
     d * one(),
   )
   meaning.greater_bound(root - units(s) * (d * units(end)), d * one(), a, b)
-  (k, r) = (d * one(), units(sqrt_down(end)))
-  prove (k * k) * (r * r) <= (k * k) * (units(end) * one())
 }
 
 // A line that's below sqrt(c * t) at both ends is below it between them.
@@ -273,17 +254,11 @@ proof fn concave_is_above(
 
   claim start + s * t <= r
 
-  if r == 0 {
-    prove t == 0 and ends.0 == 0
-    meaning.roots_keep_order(roots.0, 0)
-  } else {
+  if r > 0 {
     // The tangent at t is above the curve, and so above the line at both ends.
     prove (roots.0 - r) * (roots.0 - r) >= 0 and (roots.1 - r) * (roots.1 - r) >= 0
-    prove 2 * r * (start + s * ends.0) <= 2 * r * roots.0 <= c * (ends.0 + t)
-    prove 2 * r * (start + s * ends.1) <= 2 * r * roots.1 <= c * (ends.1 + t)
     rate = 2 * r * s - c
     prove rate * t <= max(rate * ends.0, rate * ends.1)
-    prove r * (start + s * t) <= r * r
   }
 }
 
@@ -316,8 +291,8 @@ proof fn quotient_is_enclosed(
   plain: Range,
 ) {
   require rounding.is_sound(), not y.range.has(0.0), holds_quotients(plain, x, y)
-  require encloses(inverse, :reciprocal, y, y),
-    encloses_within(plain, outcome, :product, x, inverse)
+  require encloses(inverse, :reciprocal, y, y)
+  require encloses_within(plain, outcome, :product, x, inverse)
 
   claim encloses(outcome, :quotient, x, y)
 
@@ -326,19 +301,17 @@ proof fn quotient_is_enclosed(
       if is_possible(case, :quotient, x, y) { z.holds(case.scenario, case.z) }
     } by {
       (k, d) = (case.y.abs(), case.scenario.denominator)
-      prove k > 0
       (finer, inverted) = (case.scenario.refined(k), case.y.sign() * (d * one()) * (d * one()))
+
+      // Nothing changes its value over the finer denominator.
       refining_keeps_values(x, case.scenario, case.x, k)
       refining_keeps_values(y, case.scenario, case.y, k)
       refining_keeps_values(z, case.scenario, case.z, k)
       first = Case { scenario: finer, x: k * case.y, y: k * case.y, z: inverted }
-      prove first.follows(:reciprocal) by { cases case.y > 0 }
-      prove is_possible(first, :reciprocal, y, y)
+      prove first.follows(:reciprocal)
       prove inverse.holds(first.scenario, first.z)
       second = Case { scenario: finer, x: k * case.x, y: inverted, z: k * case.z }
-      prove (case.y * d * one()) * (case.z * case.y) == (case.y * d * one()) * (case.x * d * one())
-      prove second.follows(:product) by { cases case.y > 0 }
-      prove is_possible(second, :product, x, inverse)
+      prove second.follows(:product)
       meaning.same_fraction(case.z, d, second.z, finer.denominator, plain.low, plain.high)
       prove z.holds(second.scenario, second.z)
     }
@@ -351,14 +324,7 @@ proof fn refining_keeps_values(x: Estimate, scenario: Scenario, n: Int, k: Int) 
   claim x.holds(scenario.refined(k), k * n) == x.holds(scenario, n)
 
   d = scenario.denominator
-  prove every term in x.terms {
-    scenario.refined(k).unknown(term.unknown) == k * scenario.unknown(term.unknown)
-  } by {
-    meaning.refined_unknown(scenario, k, term.unknown)
-  }
 
   terms.refined_value(x.terms, scenario, scenario.refined(k), k)
-  miss = n - d * units(x.center) - terms.value(x.terms, scenario)
   prove x.range.holds(k * n, k * d) == x.range.holds(n, d)
-  prove ((k * miss).abs() <= k * (d * units(x.error))) == (miss.abs() <= d * units(x.error))
 }

@@ -51,7 +51,6 @@ proof fn reach_holds(center: F64, linear: [Term], error: F64) {
       interval.around(center, reach).holds(case.z, case.scenario.denominator)
     }
   } by {
-    radius_is_enough(linear, error)
     terms.value_is_bounded(linear, case.scenario)
     interval.around_holds(center, reach, case.z, case.scenario.denominator)
   }
@@ -88,13 +87,6 @@ proof fn plain_sums_hold(x: Estimate, y: Estimate) {
     }
   } by {
     interval.negation_holds(y.range, case.y, case.scenario.denominator)
-    interval.sum_holds(
-      x.range,
-      interval.negation(y.range),
-      case.x,
-      -case.y,
-      case.scenario.denominator,
-    )
   }
 }
 
@@ -158,9 +150,6 @@ proof fn constant_is_enclosed(outcome: Estimate?, x: Estimate, value: F64, const
       n = case.scenario.denominator * units(value)
       (alone, with_constant) = (Case { ..case, z: n }, Case { ..case, y: n })
       prove constant.holds(alone.scenario, alone.z)
-      prove if is_possible(case, :shift(value), x, x) {
-        is_possible(with_constant, :sum, x, constant)
-      }
 
       prove if is_possible(case, :scale(value), x, x) {
         is_possible(with_constant, :product, x, constant)

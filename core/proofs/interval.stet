@@ -1,12 +1,6 @@
 // Each operation's range holds its true result. Here m / d and n / d are the true operands.
 part of interval
 
-pub proof fn point_holds(x: F64, d: Int) {
-  require x.is_finite()
-
-  claim point(x).holds(d * units(x), d)
-}
-
 pub proof fn around_holds(center: F64, radius: F64, m: Int, d: Int) {
   require rounding.is_sound(), d > 0, center.is_finite(), radius.is_finite()
   require (m - d * units(center)).abs() <= d * units(radius)
@@ -29,12 +23,6 @@ pub proof fn radius_reaches(x: Range, m: Int, d: Int) {
   rounding.bounds_add_up(center, -x.low, d * units(center), -m, d)
   meaning.greater_bound(m - d * units(center), d, add_up(x.high, -center), add_up(center, -x.low))
   meaning.greater_bound(d * units(center) - m, d, add_up(x.high, -center), add_up(center, -x.low))
-}
-
-pub proof fn intersection_holds(x: Range, y: Range, m: Int, d: Int) {
-  require x.holds(m, d), y.holds(m, d)
-
-  claim intersection(x, y).holds(m, d)
 }
 
 pub proof fn negation_holds(x: Range, m: Int, d: Int) {
@@ -92,8 +80,6 @@ proof fn some_corner_is_extreme(x: Range, y: Range, m: Int, n: Int, d: Int) {
     or rounding.is_product_at_least(m, n, d, x.low, y.high)
     or rounding.is_product_at_least(m, n, d, x.high, y.low)
     or rounding.is_product_at_least(m, n, d, x.high, y.high)
-
-  cases m >= 0, n >= 0
 }
 
 proof fn greatest_of_four(n: Int, d: Int, a: F64, b: F64, c: F64, e: F64) {
@@ -159,7 +145,6 @@ pub proof fn quotient_holds(x: Range, y: Range, m: Int, n: Int, q: Int, d: Int) 
   prove min(q * (d * units(y.low)), q * (d * units(y.high)))
     <= q * n
     <= max(q * (d * units(y.low)), q * (d * units(y.high)))
-  prove min(q * units(y.low), q * units(y.high)) <= units(x.high) * d * one()
   prove max(q * units(y.low), q * units(y.high)) >= units(x.low) * d * one()
   greatest_of_four(
     q,
@@ -185,8 +170,6 @@ pub proof fn root_holds(x: Range, m: Int, r: Int, d: Int) {
   require x.holds(m, d), r >= 0, r * r == m * d * one()
 
   claim root(x).holds(r, d)
-
-  prove x.high >= 0.0
 
   rounding.root_is_bounded(x.low)
   rounding.root_is_bounded(x.high)

@@ -58,21 +58,12 @@ pub proof fn units_of_signed(sign: F64, x: F64) {
   claim if sign == 1.0 { units(sign) == one() and units(sign * x) == units(x) }
   claim if sign == -1.0 { units(sign) == -one() and units(sign * x) == -units(x) }
 
-  units_of_constants()
   prove if sign == 1.0 { identical(sign, 1.0) and sign * x == x }
   prove if sign == -1.0 { identical(sign, -1.0) and sign * x == -x }
-  units_keep_order(sign * x, x)
-  units_keep_order(x, sign * x)
-  units_keep_order(sign * x, -x)
-  units_keep_order(-x, sign * x)
 }
 
 pub proof fn equal_units(a: F64, b: F64) {
   claim if a == b { units(a) == units(b) }
-
-  units_keep_order(a, b)
-  units_keep_order(b, a)
-  prove if a == b and not a.is_finite() { identical(a, b) }
 }
 
 pub proof fn cancel_factor(factor: Int, n: Int, limit: Int) {
@@ -88,15 +79,6 @@ pub proof fn smaller_fraction(m: Int, k: Int, n: Int, d: Int, bound: F64) {
   claim is_at_most(m, k * d, bound)
 }
 
-pub proof fn refined_unknown(scenario: Scenario, k: Int, unknown: Int) {
-  require k > 0
-
-  claim scenario.refined(k).unknown(unknown) == k * scenario.unknown(unknown)
-
-  unfold scenario.refined(k).unknown(unknown)
-  unfold scenario.unknown(unknown)
-}
-
 pub proof fn extended_unknown(
   scenario: Scenario,
   k: Int,
@@ -109,8 +91,4 @@ pub proof fn extended_unknown(
   next = scenario.extended(k, fresh, numerator)
   claim if unknown < fresh { next.unknown(unknown) == k * scenario.unknown(unknown) }
   claim if unknown == fresh { next.unknown(unknown) == numerator }
-
-  product_bound(k, scenario.unknown(unknown), k, scenario.denominator)
-  unfold next.unknown(unknown)
-  prove if unknown < 0 { scenario.unknown(unknown) == 0 } by { unfold scenario.unknown(unknown) }
 }

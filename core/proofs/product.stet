@@ -52,12 +52,6 @@ spec fn holds_distance_product_in(case: Case, range: Range, x: Estimate, y: Esti
   range.holds((case.x - d * units(x.center)) * (case.y - d * units(y.center)), d * d * one())
 }
 
-proof fn no_pushes_yet(xs: [Term], ys: [Term]) {
-  claim limit_product(Pushes { agreeing: 0, opposing: 0 }, xs[..0], ys[..0])
-
-  unfold limit_product(Pushes { agreeing: 0, opposing: 0 }, xs[..0], ys[..0])
-}
-
 // (p + more_p) * (q + more_q) has two cross products, and each is within its factors' limits.
 proof fn cross_products(
   p: Int,
@@ -68,10 +62,8 @@ proof fn cross_products(
   ys: (Int, Int),
   d: Int,
 ) {
-  require p.abs() <= d * xs.0,
-    more_p.abs() <= d * xs.1,
-    q.abs() <= d * ys.0,
-    more_q.abs() <= d * ys.1
+  require p.abs() <= d * xs.0, more_p.abs() <= d * xs.1, q.abs() <= d * ys.0
+  require more_q.abs() <= d * ys.1
 
   claim (p * more_q + more_p * q).abs() <= d * d * (xs.0 * ys.1 + xs.1 * ys.0)
 
@@ -97,15 +89,12 @@ proof fn one_more_push(
 
   claim is_limited(p + a * e, q + b * e, d, (p_limit + a.abs()) * (q_limit + b.abs()), after)
 
-  meaning.product_bound(a, e, a.abs(), d)
-  meaning.product_bound(b, e, b.abs(), d)
   cross_products(p, q, a * e, b * e, (p_limit, a.abs()), (q_limit, b.abs()), d)
   meaning.product_bound(e, e, d, d)
   prove a.abs() * b.abs() == (a * b).abs()
   prove (d * d) * min(a * b, 0) <= (a * b) * (e * e) <= (d * d) * max(a * b, 0)
   prove d * d * after.agreeing <= d * d * (before.agreeing + max(a * b, 0))
   prove d * d * after.opposing >= d * d * (before.opposing + min(a * b, 0))
-  prove (d * d) * (a.abs() * b.abs()) == (d * d) * max(a * b, 0) - (d * d) * min(a * b, 0)
 }
 
 proof fn push_step(
@@ -126,30 +115,22 @@ proof fn push_step(
   claim limit_product(after, new_xs, new_ys)
 
   prove every scenario: Scenario { limit_product_in(scenario, after, new_xs, new_ys) } by {
-    prove limit_product_in(scenario, before, xs[..i], ys[..j]) by {
-      unfold limit_product(before, xs[..i], ys[..j])
-    }
-
     terms.visit_adds(xs, i, unknown, a, scenario)
     terms.visit_adds(ys, j, unknown, b, scenario)
     terms.value_is_bounded(xs[..i], scenario)
-    terms.value_is_bounded(ys[..j], scenario)
     (p, q) = (terms.value(xs[..i], scenario), terms.value(ys[..j], scenario))
     (p_limit, q_limit) = (terms.total_weight(xs[..i]), terms.total_weight(ys[..j]))
     (e, d) = (scenario.unknown(unknown), scenario.denominator)
     one_more_push(p, q, p_limit, q_limit, units(a), units(b), e, d, before, after)
   }
-
-  unfold limit_product(after, new_xs, new_ys)
 }
 
 // The operands' own errors widen the limit, as an unknown that isn't shared would.
 proof fn errors_widen(case: Case, x: Estimate, y: Estimate, pushed: Pushes) {
   (scenario, d) = (case.scenario, case.scenario.denominator)
 
-  require x.holds(scenario, case.x),
-    y.holds(scenario, case.y),
-    limit_product(pushed, x.terms, y.terms)
+  require x.holds(scenario, case.x), y.holds(scenario, case.y)
+  require limit_product(pushed, x.terms, y.terms)
 
   (dx, dy) = (case.x - d * units(x.center), case.y - d * units(y.center))
   claim is_limited(dx, dy, d, x.total_weight() * y.total_weight(), pushed)
@@ -253,7 +234,6 @@ proof fn one_value_is_equal(case: Case, x: Estimate, y: Estimate) {
 
   claim if is_one_value(x, y) { case.x == case.y and units(x.center) == units(y.center) } by {
     meaning.equal_units(x.center, y.center)
-    terms.equal_terms_agree(x.terms, y.terms, case.scenario)
   }
 }
 
@@ -293,7 +273,6 @@ proof fn plain_product_holds(x: Estimate, y: Estimate) {
     d = case.scenario.denominator
     one_value_is_equal(case, x, y)
     multiply_holds(x.range, y.range, is_one_value(x, y), case.x, case.y, d)
-    meaning.same_fraction(case.x * case.y, d * d * one(), case.z, d, plain.low, plain.high)
   }
 }
 
@@ -355,12 +334,11 @@ proof fn product_is_near(
       + cx * (dy - q)
       + (cy * p + cx * q - one() * terms.value(linear, scenario))
     straight_limit = d * one() * (units(error) - units(curvature_error).abs())
-    prove straight.abs() <= straight_limit
     meaning.product_bound(d, straight, d, straight_limit)
-    bent = dx * dy - d * d * one() * units(curvature)
-    prove bent.abs() <= d * d * one() * units(curvature_error).abs()
     miss = case.z - d * units(center) - terms.value(linear, scenario)
-    prove (d * one()) * miss == d * straight + bent
+
+    // What's missed is that, and how far dx * dy is from the middle of its range.
+    prove (d * one()) * miss == d * straight + (dx * dy - d * d * one() * units(curvature))
     meaning.cancel_factor(d * one(), miss, d * units(error))
   }
 }

@@ -3,8 +3,6 @@ part of rounding
 
 proof fn sound_for(a: F64, b: F64) {
   claim if is_sound() { is_sound_for(a, b) }
-
-  unfold is_sound()
 }
 
 pub proof fn sum_is_bounded(a: F64, b: F64) {
@@ -13,8 +11,6 @@ pub proof fn sum_is_bounded(a: F64, b: F64) {
   claim if a.is_finite() and b.is_finite() {
     is_between(units(a) + units(b), 1, add_down(a, b), add_up(a, b))
   }
-
-  sound_for(a, b)
 }
 
 pub proof fn product_is_bounded(a: F64, b: F64) {
@@ -23,8 +19,6 @@ pub proof fn product_is_bounded(a: F64, b: F64) {
   claim if a.is_finite() and b.is_finite() {
     is_between(units(a) * units(b), one(), mul_down(a, b), mul_up(a, b))
   }
-
-  sound_for(a, b)
 }
 
 // a / b is a bound on q / d, if it's on the right side.
@@ -35,9 +29,7 @@ pub proof fn bounds_divide(a: F64, b: F64, q: Int, d: Int) {
   claim if excess <= 0 { is_at_most(q, d, div_up(a, b)) }
   claim if excess >= 0 { is_at_least(q, d, div_down(a, b)) }
 
-  sound_for(a, b)
   (n, size) = (units(a) * one() * units(b).sign(), units(b).abs())
-  prove is_between(n, size, div_down(a, b), div_up(a, b))
   prove excess == q * size - n * d
   meaning.same_fraction(n, size, n * d, size * d, div_down(a, b), div_up(a, b))
 }
@@ -46,8 +38,6 @@ pub proof fn root_is_bounded(x: F64) {
   require is_sound(), x.is_finite(), x >= 0.0
 
   claim are_around_root(units(x), sqrt_down(x), sqrt_up(x))
-
-  sound_for(x, x)
 }
 
 // Bounds on m / d and n / d add up to bounds on their sum, even if they've overflowed.
@@ -79,9 +69,6 @@ pub proof fn product_stays_lost(a: F64, b: F64) {
   claim if mul_up(a, b) < 0.0 { (a < 0.0 and b > 0.0) or (a > 0.0 and b < 0.0) }
   claim if mul_down(a, b) > 0.0 { (a < 0.0 and b < 0.0) or (a > 0.0 and b > 0.0) }
 
-  prove not (a * b).is_finite()
-
-  sound_for(a, b)
   prove compare_product(a, b, a * b).is_nan()
 }
 
@@ -93,19 +80,7 @@ pub proof fn bounds_multiply(a: F64, b: F64, m: Int, n: Int, d: Int) {
   claim if is_product_at_most(m, n, d, a, b) { is_at_most(m * n, d * d * one(), mul_up(a, b)) }
   claim if is_product_at_least(m, n, d, a, b) { is_at_least(m * n, d * d * one(), mul_down(a, b)) }
 
-  if a.is_finite() and b.is_finite() {
-    product_is_bounded(a, b)
-    meaning.same_fraction(
-      units(a) * units(b),
-      one(),
-      (d * units(a)) * (d * units(b)),
-      d * d * one(),
-      mul_down(a, b),
-      mul_up(a, b),
-    )
-  } else {
-    product_stays_lost(a, b)
-  }
+  if a.is_finite() and b.is_finite() { product_is_bounded(a, b) } else { product_stays_lost(a, b) }
 }
 
 // Whether m / d times n / d is at most the unrounded a * b, which may be infinite or NaN.
@@ -167,7 +142,6 @@ proof fn tally_step(sum: F64, lost: F64, added: Added, x: F64) {
     prove is_sum_accounted_for(sum, x.abs()) by { sound_for(sum, x.abs()) }
     if (sum + x.abs()).is_finite() {
       prove is_sum_accounted_for(lost, shortfall) by { sound_for(lost, shortfall) }
-      meaning.units_keep_order(lost, lost + shortfall)
       prove if (lost + shortfall).is_finite() {
         added.count * units(lost) <= added.count * units(lost + shortfall)
       }
@@ -192,7 +166,6 @@ proof fn tally_bound(sum: F64, lost: F64, added: Added) {
   if is_sound() and sum.is_finite() and lost.is_finite() {
     doubling_is_exact(lost)
     sum_is_bounded(sum, 2.0 * lost)
-    prove if added.count <= 1 << 53 { added.total <= units(sum) + 2 * units(lost) }
     prove if (2.0 * lost).is_finite() { is_sum_accounted_for(sum, 2.0 * lost) } by {
       sound_for(sum, 2.0 * lost)
     }
@@ -203,8 +176,6 @@ pub proof fn sizes_multiply(a: F64, b: F64, m: Int, n: Int) {
   require is_sound(), m >= 0, n >= 0, is_at_most(m, 1, a), is_at_most(n, 1, b)
 
   claim is_at_most(m * n, one(), mul_up(a, b))
-
-  prove is_product_at_most(m, n, 1, a, b)
 
   bounds_multiply(a, b, m, n, 1)
 }

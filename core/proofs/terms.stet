@@ -48,14 +48,6 @@ pub proof fn combined_in(
   require are_combined(terms, a, xs, b, ys, slack)
 
   claim is_combined_in(scenario, terms, a, xs, b, ys, slack)
-
-  unfold are_combined(terms, a, xs, b, ys, slack)
-}
-
-proof fn combine_start(a: F64, xs: [Term], b: F64, ys: [Term]) {
-  claim are_combined([], a, xs[..0], b, ys[..0], 0)
-
-  unfold are_combined([], a, xs[..0], b, ys[..0], 0)
 }
 
 proof fn combine_step(
@@ -91,16 +83,7 @@ proof fn combine_step(
     unknown = scenario.unknown(term.unknown)
     prove value(new_terms, scenario) == value(terms, scenario) + units(term.weight) * unknown
     meaning.product_bound(miss, unknown, one() * (new_slack - slack), scenario.denominator)
-    prove units(a) * value(new_xs, scenario)
-        + units(b) * value(new_ys, scenario)
-        - one() * value(new_terms, scenario)
-      == units(a) * value(xs[..i], scenario)
-        + units(b) * value(ys[..j], scenario)
-        - one() * value(terms, scenario)
-        + miss * unknown
   }
-
-  unfold are_combined(new_terms, a, new_xs, b, new_ys, new_slack)
 }
 
 proof fn fold_step(kept: [Term], terms: [Term], at: Int, slack: Int) {
@@ -126,7 +109,6 @@ pub proof fn equal_terms_agree(xs: [Term], ys: [Term], scenario: Scenario) {
 
   if xs.size > 0 {
     last = xs.size - 1
-    meaning.equal_units(xs[last].weight, ys[last].weight)
     equal_terms_agree(xs[..last], ys[..last], scenario)
   }
 }
