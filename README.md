@@ -53,16 +53,36 @@ A call fails with a `Problem`:
 **The limit trades time for tightness.** An input gets its space's limit, and a result gets the smaller of its operands' limits. A result with too many terms has the smallest folded into its fresh unknown. That keeps its range, but the folded part can't cancel any more. So a calculation that keeps turning, like the demo's spring, balloons in the end, and later with a higher limit. An operation takes about 3 µs at 128 terms, in proportion to their number.
 
 ## What's proved
-- A value never keeps more terms than its limit, and no term is folded while a smaller one is kept. The first relies on a count that's checked at each fold.
+**The true result lies inside the range, if single float operations are rounded as core/rounding.stet says.** That condition is `is_sound` in that file: a sum, product, quotient or root that's rounded up or down lands on the right side, and the error that's reported for one sum or product is right. The prover can't tie a float operation to its exact result, so the condition is only tested. Given it, these are proved, for floats of any size:
+- An input from `between`, `around` or `exactly` covers all that it may be.
+- `add`, `sub`, `mul`, `div`, `reciprocal`, `sqrt`, `shift`, `scale` and `with_limit` give a range that holds the true result, and a fresh unknown that covers all that the other terms miss.
+- That's all that the next operation needs, so it carries through a calculation of any length (proofs/chaining.stet).
+- `width()` of a finite range is never below the distance between its ends.
+- Folding keeps as many terms as the limit allows, and gives the whole weight of the rest to the fresh unknown, unless the weights add up to over an eighth of the largest float.
+
+The true values in those proofs are fractions. An irrational one, such as the root of exactly 2, is only tested.
+
+These don't need that condition:
+- A value never keeps more terms than its limit, and no term is folded while a smaller one is kept.
+- An input gets its space's limit, a result gets the smaller of its operands' limits, and `with_limit` gives the one that's asked for, and leaves the range as it was.
+- Unrelated errors never share an unknown. An input has only a new one, and a result has only its operands' and at most one that's new. A form's unknowns ascend, and are all below its space's next one, which never goes back.
 - `div` and `reciprocal` fail with `:division_by_zero` exactly when the divisor's range includes zero, and `sqrt` with `:negative_root` exactly when the range goes below zero, given forms of their own space.
-- `with_limit` leaves the range as it was.
-- A space's count of unknowns never goes back.
-- `add`, `sub`, `mul`, `div`, `reciprocal`, `sqrt` and `with_limit` refuse a form with another space's id. Ids are random, and two match with a chance of 1 in 2^63.
+- `between`, `around`, `shift` and `scale` fail with `:not_finite` exactly when they're given an infinity or a NaN, given a form of their own space. `exactly` and `nearly` refuse those too, and `around` a negative tolerance. `between` accepts any finite ends that are in order, and `exactly` any finite float.
+- Every operation refuses a form with another space's id, and `polygon` refuses two whose ids differ. Ids are random, and two match with a chance of 1 in 2^63. The other proofs take it that they don't.
+
+The claims are on the functions in affine.stet, core/meaning.stet says what their exact numbers mean, and the lemmas are in core/proofs/.
 
 ## What's only tested
-- **The true result lies inside the range, and the true pair inside the polygon.** Random calculations are compared with exact fractions, from the smallest floats to the largest. Each step is also checked to cover, with its fresh unknown, all that its other terms miss.
-- No range is wider than plain intervals would give, and some calculations of hundreds or thousands of steps stay tight.
-- Folding keeps as many terms as the limit allows, and no fresh unknown was in use before.
-- The other refusals, and that valid input is accepted.
+- **The rounding condition above,** on the edges of the floats and on random ones. Each rounded bound is also the nearest possible.
+- **The true pair lies inside the polygon,** which is convex.
+- `nearly` covers every number that rounds to its float.
+- No range is wider than plain intervals would give, and some calculations of hundreds or thousands of steps stay tight. The proofs would allow a range that's far too wide, or a result that starts again and shares nothing.
+- An operation only fails with `:overflow` if its operands' ranges can give a result that large. The proofs would allow it to fail more often.
+- Of terms that tie, the oldest is kept, and no weight is zero or infinite.
 
-That each range is finite and in order is checked on every call.
+Random calculations are compared with exact fractions, which checks the main rule without the condition, and for irrational roots to 200 bits. Short ones go from the smallest floats to the largest, with limits up to 8. Long ones have up to 400 steps, and limits up to 128.
+
+## What's checked on every call
+A bug here would panic, and not give a wrong answer.
+- Each range is finite and in order, and each center and fresh weight is finite.
+- The cutoff for a fold, which comes from std's `select_nth`, leaves exactly the right number of terms. The proofs of the limit and of folding rely on this.
