@@ -241,3 +241,16 @@ test "a polygon reaches the largest floats and the smallest" {
     Point { x: -F64.max_value(), y: 1e-323 },
   ]
 }
+
+// 7/11 is 0.636363636363636363…, and the float just below it is nearest to 0.6363636363636364.
+test "a printed range holds the true result" {
+  var space = Space.new()
+  seven_elevenths = space.div(space.exactly(7.0), space.exactly(11.0))
+  expect "{seven_elevenths.range()}" == "[0.63636363636363635, 0.6363636363636365]"
+}
+
+test "so does a printed polygon" {
+  var space = Space.new()
+  power = space.scale(space.exactly(4_294_967_296.0), 4_294_967_296.0)
+  expect corners(power, space.exactly(0.0)) == "(18446744073709551616, 0)"
+}
