@@ -11,6 +11,21 @@ pub fn exact(x: F64) -> Exact {
   Exact { numerator, denominator: Integer.from_int(1), exponent: exponent - 53 }
 }
 
+// The number that a person would read in text such as "-1.25" or "3e+21".
+pub fn written(text: Str) -> Exact {
+  (mantissa, power) = text.cut('e')
+  (whole, after_point) = mantissa.cut('.')
+  fraction = after_point else ""
+  digits = Integer.parse_decimal("{whole}{fraction}") else panic("{text} isn't a number")
+  tens = ((power else "0").to_int() else panic("{text} isn't a number")) - fraction.size
+  ten = Integer.from_int(10)
+  Exact {
+    numerator: digits.mul(ten.pow(max(tens, 0))),
+    denominator: ten.pow(max(-tens, 0)),
+    exponent: 0,
+  }
+}
+
 pub fn Exact.sign(self) -> Int { @numerator.sign() }
 pub fn Exact.neg(self) -> Exact { Exact { ..self, numerator: @numerator.neg() } }
 pub fn Exact.abs(self) -> Exact { Exact { ..self, numerator: @numerator.abs() } }
