@@ -6,8 +6,8 @@
 - **May a sum add a fresh unknown?** The spec lists only products, reciprocals and square roots, but sums round too. A sum adds one only if it rounded or had to fold terms.
 
 ## Rules that must always hold
-1. The true result lies inside the reported range, rounding included.
-2. The true pair of results lies inside their polygon, rounding included.
+1. The true result lies inside the reported range, rounding included, whether it's read as floats or as printed.
+2. The true pair of results lies inside their polygon, in the same way.
 3. A value never keeps more terms than its limit.
 4. No term is folded while a smaller one is kept.
 5. Dividing by a range that includes zero is refused.

@@ -50,6 +50,8 @@ A call fails with a `Problem`:
 
 **Floats are taken as they are.** `0.1` isn't quite a tenth, so `scale(x, 0.1)` bounds x times that float. For a true tenth, multiply by `nearly(0.1)`.
 
+**Printing keeps the guarantee.** A range is printed with its ends rounded outward, in as few digits as read back as the same floats. So `exactly(0.1)` has the range `[0.1, 0.10000000000000001]`. A polygon's corner is printed with all its digits, often 50 or more. If you print a `low`, a `high` or a corner's `x` yourself, it's rounded to the nearest decimal, which may be on the wrong side of the true value.
+
 **The limit trades time for tightness.** An input gets its space's limit, and a result gets the smaller of its operands' limits. A result with too many terms has the smallest folded into its fresh unknown. That keeps its range, but the folded part can't cancel any more. So a calculation that keeps turning, like the demo's spring, balloons in the end, and later with a higher limit. An operation takes about 3 µs at 128 terms, in proportion to their number.
 
 ## What's proved
@@ -75,6 +77,7 @@ The claims are on the functions in affine.stet, core/meaning.stet says what thei
 ## What's only tested
 - **The rounding condition above,** on the edges of the floats and on random ones. Each rounded bound is also the nearest possible.
 - **The true pair lies inside the polygon,** which is convex.
+- A printed range holds all that the range does, and a printed corner is exact.
 - `nearly` covers every number that rounds to its float.
 - No range is wider than plain intervals would give, and some calculations of hundreds or thousands of steps stay tight. The proofs would allow a range that's far too wide, or a result that starts again and shares nothing.
 - An operation only fails with `:overflow` if its operands' ranges can give a result that large. The proofs would allow it to fail more often.

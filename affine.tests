@@ -222,7 +222,7 @@ test "unrelated values fill a box, and related ones less" {
   expect corners(x, y) == "(0, 0) (2, 0) (2, 1) (0, 1)"
   expect corners(space.add(x, y), space.sub(x, y)) == "(0, 0) (1, -1) (3, 1) (2, 2)"
   expect corners(x, space.scale(x, -3.0)) == "(0, 0) (2, -6)"
-  expect corners(space.exactly(0.1), space.exactly(0.0)) == "(0.1, 0)"
+  expect polygon(space.exactly(0.1), space.exactly(0.0)) == [Point { x: 0.1, y: 0.0 }]
 }
 
 test "a polygon is cut down to the ranges" {
@@ -242,11 +242,11 @@ test "a polygon reaches the largest floats and the smallest" {
   ]
 }
 
-// 7/11 is 0.636363636363636363…, and the float just below it is nearest to 0.6363636363636364.
+// 7/11 is 0.636363636363636363…, and the float just below it usually prints as 0.6363636363636364.
 test "a printed range holds the true result" {
   var space = Space.new()
   seven_elevenths = space.div(space.exactly(7.0), space.exactly(11.0))
-  expect "{seven_elevenths.range()}" == "[0.63636363636363635, 0.6363636363636365]"
+  expect "{seven_elevenths.range()}" == "[0.6363636363636363, 0.6363636363636365]"
 }
 
 test "so does a printed polygon" {

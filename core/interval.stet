@@ -3,13 +3,15 @@
 part proofs/interval
 
 import ./meaning { is_at_least, is_at_most, is_between, one, units }
+import ./printing
 import ./rounding { add_down, add_up, div_down, div_up, mul_down, mul_up, sqrt_down, sqrt_up }
 
 // All the numbers from `low` to `high`, including both.
 pub data Range { low: F64, high: F64 }
 
+// The ends are rounded outward, so the text holds all that the range does.
 pub Range is Shown {
-  fn text(self) -> Text { "[{@low}, {@high}]" }
+  fn text(self) -> Text { "[{printing.at_most(@low)}, {printing.at_least(@high)}]" }
 }
 
 pub fn Range.has(self, x: F64) -> Bool { @low <= x <= @high }

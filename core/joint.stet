@@ -5,13 +5,15 @@
 // The geometry is then exact, and so is turning its corners back into floats.
 import ./estimate { Estimate }
 import ./grid { Spot }
+import ./printing
 import ./rounding { Tally, div_down, div_up }
 import ./terms
 
 pub data Point { x: F64, y: F64 }
 
+// A corner can't tell which way is outward, so it isn't rounded at all.
 pub Point is Shown {
-  fn text(self) -> Text { "({@x}, {@y})" }
+  fn text(self) -> Text { "({printing.in_full(@x)}, {printing.in_full(@y)})" }
 }
 
 pub fn polygon(x: Estimate, y: Estimate) -> List<Point> {
