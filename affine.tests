@@ -74,6 +74,16 @@ test "forms from another space are refused" {
   expect space.with_limit(stranger, 1) fails :other_space
 }
 
+// In a test with parameters, `Random.below` often gives the same small number twice.
+test "so they are in a caller's test that has generated inputs" (count: u8) {
+  var space = Space.new()
+  x = space.between(0.0, 1.0)
+  for _ in 0..=count {
+    var other = Space.new()
+    expect space.sub(x, other.between(0.0, 1.0)) fails :other_space
+  }
+}
+
 fn sum_of_inputs(edit space: Space, tolerances: [F64]) -> Form {
   var total = space.exactly(0.0)
   for tolerance in tolerances { total = space.add(total, space.around(0.0, tolerance)) }
