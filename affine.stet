@@ -13,6 +13,7 @@ pub module
 
 part proofs/chaining
 
+import clock
 import ./core/estimate { Estimate }
 import ./core/interval
 import ./core/joint
@@ -78,7 +79,7 @@ pub fn Space.new(limit: Limit = default_limit) -> Space uses Random {
   claim result.input_limit == limit and result.next_unknown == 0
 
   // The id is random because a package has no global counter. It has no effect on any result.
-  Space { id: Random.below(Int.max_value()), input_limit: limit, next_unknown: 0 }
+  Space { id: clock.random_id(Int.max_value()), input_limit: limit, next_unknown: 0 }
 }
 
 // An input that's somewhere from `low` to `high`, independently of every other input.
