@@ -76,7 +76,7 @@ The claims are on the functions in affine.stet, core/meaning.stet says what thei
 
 ## What's only tested
 - **The rounding condition above,** on the edges of the floats and on random ones. Each rounded bound is also the nearest possible.
-- **The true pair lies inside the polygon,** which is convex.
+- **The true pair lies inside the polygon,** which is convex, and is only larger than the terms and the ranges allow by rounding.
 - A printed range holds all that the range does, and a printed corner is exact.
 - `nearly` covers every number that rounds to its float.
 - No range is wider than plain intervals would give, and some calculations of hundreds or thousands of steps stay tight. The proofs would allow a range that's far too wide, or a result that starts again and shares nothing.

@@ -1,8 +1,9 @@
 // A range of every float would be guaranteed too. These check that ranges are narrow enough to use.
-import affine { Range, Space }
+import affine { Form, Range, Space }
 import random
 import ../core/interval
 import ./calculations { Step, any_space, calculate }
+import ./exact { Exact, exact }
 
 test "no range is wider than plain intervals would give" (seed: u64) {
   var rng = random.new(seed), space = any_space(edit rng)
@@ -26,6 +27,49 @@ fn plain_range(step: Step) -> Range {
     :with_limit(_) => x
   }
 }
+
+test "a polygon passes its ranges, and the shape of its terms, only by rounding" (seed: u64) {
+  var rng = random.new(seed), space = any_space(edit rng)
+  for step in calculate(edit space, edit rng) {
+    (x, y) = (step.outcome.form, step.x)
+    (x_gap, y_gap) = (float_gap(x), float_gap(y))
+    unknowns = Set.of((x.terms().list() + y.terms().list()).map(term => term.unknown)).keys()
+    arms = unknowns.map(unknown => (weight_of(x, unknown), weight_of(y, unknown)))
+    corners = affine.polygon(x, y).map(corner => (exact(corner.x), exact(corner.y)))
+    for (across, up) in corners {
+      expect is_near_range(across, x.range(), x_gap) and is_near_range(up, y.range(), y_gap)
+    }
+
+    // The shape has two edges along each arm. Each term may round by a gap, as may the center and
+    // the cuts.
+    gaps = exact(F64(arms.size + 5))
+    for arm in arms {
+      var reach = gaps.mul(arm.0.abs().mul(y_gap).add(arm.1.abs().mul(x_gap)))
+      for other in arms { reach = reach.add(cross(arm, other).abs()) }
+      for (across, up) in corners {
+        offset = (across.sub(exact(x.center())), up.sub(exact(y.center())))
+        expect cross(arm, offset).abs().compare(reach) <= 0
+      }
+    }
+  }
+}
+
+// At least the gap between floats, as far from zero as the form reaches.
+fn float_gap(form: Form) -> Exact {
+  var reach = exact(form.center().abs())
+  for term in form.terms() { reach = reach.add(exact(term.weight.abs())) }
+  reach.mul(exact(2.0 * F64.epsilon())).add(exact(5e-324))
+}
+
+fn weight_of(form: Form, unknown: Int) -> Exact {
+  exact(form.terms().first_where(term => term.unknown == unknown)?.weight else 0.0)
+}
+
+fn is_near_range(x: Exact, range: Range, gap: Exact) -> Bool {
+  x.add(gap).is_at_least(range.low) and x.sub(gap).is_at_most(range.high)
+}
+
+fn cross(a: (Exact, Exact), b: (Exact, Exact)) -> Exact { a.0.mul(b.1).sub(a.1.mul(b.0)) }
 
 // Plain intervals grow by a factor of 1.4 at each turn, to 1e29.
 test "a square that's turned 200 times is no wider than its diagonal" {
