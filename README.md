@@ -62,7 +62,7 @@ A call fails with a `Problem`:
 - `width()` of a finite range is never below the distance between its ends.
 - Folding keeps as many terms as the limit allows, and gives the whole weight of the rest to the fresh unknown, unless the weights add up to over an eighth of the largest float.
 
-The true values in those proofs are fractions. An irrational one, such as the root of exactly 2, is only tested.
+Those proofs are about a range's floats, and not its printed text. The true values in them are fractions. An irrational one, such as the root of exactly 2, is only tested.
 
 These don't need that condition:
 - A value never keeps more terms than its limit, and no term is folded while a smaller one is kept.
@@ -80,7 +80,7 @@ The claims are on the functions in affine.stet, core/meaning.stet says what thei
 - A printed range holds all that the range does, and a printed corner is exact.
 - `nearly` covers every number that rounds to its float.
 - No range is wider than plain intervals would give, and some calculations of hundreds or thousands of steps stay tight. The proofs would allow a range that's far too wide, or a result that starts again and shares nothing.
-- An operation only fails with `:overflow` if its operands' ranges can give a result that large. The proofs would allow it to fail more often.
+- An operation only fails with `:overflow` if its operands' ranges can give a result that large. The proofs would allow the arithmetic, `around` and `nearly` to refuse good input.
 - Of terms that tie, the oldest is kept, and no weight is zero or infinite.
 
 Random calculations are compared with exact fractions, which checks the main rule without the condition, and for irrational roots to 200 bits. Short ones go from the smallest floats to the largest, with limits up to 8. Long ones have up to 400 steps, and limits up to 128.

@@ -260,8 +260,8 @@ pub fn Space.with_limit(edit self, x: Form, limit: Limit) -> Form fails Problem 
 }
 
 // The convex polygon that the true pair (x, y) lies in, cut down to their ranges and rounded
-// outward. The corners go counterclockwise, from the lowest of the leftmost. There are two if the
-// pair lies on a line, and one if both are known exactly.
+// outward. The corners go counterclockwise, from the lowest of the leftmost. There's one if both
+// are known exactly. A line has two, unless rounding widens it into a sliver, as it usually does.
 pub fn polygon(x: Form, y: Form) -> List<Point> fails Problem {
   claim succeeds == (x.space_id == y.space_id)
 
