@@ -20,6 +20,7 @@ import ./core/joint
 import ./core/meaning { Case, Input, Operation, Scenario, units }
 import ./core/rounding
 import ./core/terms
+import ./core/together
 
 pub type Point = joint.Point
 pub type Range = interval.Range
@@ -38,6 +39,7 @@ pub type Problem =
   | negative_root
   | overflow
   | other_space
+  | bad_count
 
 pub Problem is Shown {
   fn text(self) -> Text {
@@ -48,6 +50,7 @@ pub Problem is Shown {
       :negative_root => "a square root's operand may be negative"
       :overflow => "the result's range doesn't fit in an F64"
       :other_space => "the values come from different spaces"
+      :bad_count => "the count is below twice the number of values, or above one of their limits"
     }
   }
 }
@@ -72,7 +75,7 @@ pub fn Form.terms(self) -> [Term] { @estimate.terms }
 pub unique type Space { id: Int, input_limit: Limit, next_unknown: Int }
   claim every method { @id == old @id and @next_unknown >= old @next_unknown }
   claim every method { @input_limit == old @input_limit }
-  claim every pub method { @next_unknown <= old @next_unknown + 1 }
+  claim every pub method except [fold_together] { @next_unknown <= old @next_unknown + 1 }
 
 // Each input gets this limit, and a result gets the smaller of its operands' limits.
 pub fn Space.new(limit: Limit = default_limit) -> Space uses Random {
@@ -257,6 +260,24 @@ pub fn Space.with_limit(edit self, x: Form, limit: Limit) -> Form fails Problem 
 
   @check_owns(x, x)
   @finish(x.estimate, limit)
+}
+
+// The same values, with at most `count` different unknowns among them. Each keeps its range and its
+// limit. The count has to be at least twice the number of values, and within all their limits.
+pub fn Space.fold_together(edit self, values: [Form], count: Int) -> List<Form> fails Problem {
+  if values.is_empty() { return [] }
+  for value in values { @check_owns(value, value) }
+  if count < 2 * values.size or values.any(value => count > value.limit) { fail Problem.bad_count }
+
+  estimates = values.map(value => value.estimate)
+  if together.unknowns_among(estimates).size <= count { return values.list() }
+
+  var forms = List<Form>()
+  for at, outcome in together.folded(estimates, count - 2 * values.size) {
+    forms.push(@finish(outcome, values[at].limit))
+  }
+
+  forms
 }
 
 // The convex polygon that the true pair (x, y) lies in, cut down to their ranges and rounded
