@@ -263,7 +263,10 @@ pub fn Space.with_limit(edit self, x: Form, limit: Limit) -> Form fails Problem 
 }
 
 // The same values, with at most `count` different unknowns among them. Each keeps its range and its
-// limit. The count has to be at least twice the number of values, and within all their limits.
+// limit. The smallest unknowns are folded into fresh ones that the values share, so what moved
+// together can still cancel. Use it every few steps, on all the values that a calculation carries.
+//
+// The count has to be at least twice the number of values, and within all their limits.
 pub fn Space.fold_together(edit self, values: [Form], count: Int) -> List<Form> fails Problem {
   if values.is_empty() { return [] }
   for value in values { @check_owns(value, value) }
@@ -272,11 +275,11 @@ pub fn Space.fold_together(edit self, values: [Form], count: Int) -> List<Form> 
   estimates = values.map(value => value.estimate)
   if together.unknowns_among(estimates).size <= count { return values.list() }
 
+  // For each value, there's room for one fresh unknown that's shared and one that's its own.
+  outcomes = together.folded(estimates, count - 2 * values.size, @next_unknown)
+  @next_unknown += values.size
   var forms = List<Form>()
-  for at, outcome in together.folded(estimates, count - 2 * values.size) {
-    forms.push(@finish(outcome, values[at].limit))
-  }
-
+  for at, outcome in outcomes { forms.push(@finish(outcome, values[at].limit)) }
   forms
 }
 

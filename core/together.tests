@@ -8,7 +8,15 @@ fn weighing(weights: [F64]) -> Estimate {
 }
 
 test "if one value's weights add up to more than the largest float, every value starts again" {
-  outcome = folded([weighing([9.0, 1.0, 1.0]), weighing([1e308, 1e308])], 1)
+  outcome = folded([weighing([9.0, 1.0, 1.0]), weighing([1e308, 1e308])], 1, 3)
   restart = Estimate { center: 1.5, terms: [], error: 0.5, range: Range { low: 1.0, high: 2.0 } }
   expect outcome == [restart, restart]
+}
+
+test "if only sharing would add up to that, the largest unknowns are still kept" {
+  (large, small) = (6.0.ldexp(1020), 3.0.ldexp(1020))
+  outcome =
+    folded([weighing([large, small, small, small]), weighing([large, small, 0.0, -small])], 1, 4)
+  expect outcome.all(value => value.terms == [Term { unknown: 0, weight: large }])
+  expect outcome.map(value => value.error) == [3.0 * small, 2.0 * small]
 }

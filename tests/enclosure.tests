@@ -175,7 +175,7 @@ fn is_in_range(x: Exact, form: Form) -> Bool { x.is_between(form.range().low, fo
 
 // The point has to be left of each edge. The box around the corners settles it for a line or a
 // point.
-fn is_in_polygon(x: Exact, y: Exact, corners: [Point]) -> Bool {
+pub fn is_in_polygon(x: Exact, y: Exact, corners: [Point]) -> Bool {
   corners.any(corner => x.is_at_least(corner.x))
     and corners.any(corner => x.is_at_most(corner.x))
     and corners.any(corner => y.is_at_least(corner.y))

@@ -105,3 +105,61 @@ test "Heron's method forgets its first guess, and agrees with the square root" {
   gap = space.sub(guess, space.sqrt(square)).range()
   expect gap.has(0.0) and gap.width() < square.range().width() / 100.0
 }
+
+// Takes that many steps from `start`, and folds the values together after every tenth.
+fn carried(
+  edit space: Space,
+  start: [Form],
+  steps: Int,
+  step: fn(edit Space, [Form]) -> List<Form> fails affine.Problem,
+) -> List<Form> {
+  var values = start.list()
+  for done in 1..=steps {
+    values = step(edit space, values)
+    if done % 10 == 0 { values = space.fold_together(values, 64) }
+  }
+
+  values
+}
+
+// Without folding together, it ends 7.6e31 wide.
+test "a spring that's folded together stays tight for 3,000 steps, whatever its speed's units" {
+  var space = Space.new()
+  unit = each(1.0, 1_048_576.0)
+  stiffness = space.around(1.0, 0.001)
+  start = [space.around(1.0, 0.01), space.around(0.0, 0.01 * unit)]
+  end = carried(edit space, start, 3_000, (edit s, now) => {
+    pull = s.scale(s.mul(stiffness, now[0]), 0.1 * unit)
+    speed = s.sub(s.scale(now[1], 0.99), pull)
+    [s.add(now[0], s.scale(speed, 0.1 / unit)), speed]
+  })
+
+  range = end[0].range()
+  expect range.has(8.82e-8) and range.has(1.71e-7) and range.width() < 2e-7
+}
+
+test "so does a point that's turned 10,000 times" {
+  var space = Space.new()
+  start = [space.around(1.0, 0.01), space.around(0.0, 0.01)]
+  end = carried(edit space, start, 10_000, (edit s, now) => [
+    s.sub(s.scale(now[0], 0.6), s.scale(now[1], 0.8)),
+    s.add(s.scale(now[0], 0.8), s.scale(now[1], 0.6)),
+  ])
+
+  range = end[0].range()
+  expect range.has(0.5017) and range.has(0.5291) and range.width() < 0.03
+}
+
+test "so do two masses that pull on each other for 5,000 steps" {
+  var space = Space.new()
+  start = [1.0, 0.0, 0.0, 0.0].map(center => space.around(center, 0.01))
+  end = carried(edit space, start, 5_000, (edit s, now) => {
+    (x, y) = (now[0], now[1])
+    v = s.add(now[2], s.scale(s.sub(y, s.scale(x, 2.0)), 0.125))
+    w = s.add(now[3], s.scale(s.sub(x, s.scale(y, 2.0)), 0.125))
+    [s.add(x, s.scale(v, 0.125)), s.add(y, s.scale(w, 0.125)), v, w]
+  })
+
+  range = end[0].range()
+  expect range.has(-0.7995) and range.has(-0.7720) and range.width() < 0.04
+}

@@ -1,5 +1,7 @@
 // Examples of folding several values together.
 import affine { Form, Range, Space, Term }
+import ./enclosure { is_in_polygon }
+import ./exact { exact }
 
 fn inputs(edit space: Space, count: Size, tolerance: F64 = 1.0) -> List<Form> {
   List.filled_by(count, _ => space.between(-tolerance, tolerance))
@@ -76,4 +78,56 @@ test "each value keeps its own limit, and the ones that were passed in stay usab
   // The 1000a + 10c still cancels. The 104 that was folded counts on both sides.
   gap = space.sub(folded[0], x).range()
   expect gap.low <= -208.0 and 208.0 <= gap.high < 300.0
+}
+
+fn polygon_has(values: [Form], x: F64, y: F64) -> Bool {
+  is_in_polygon(exact(x), exact(y), affine.polygon(values[0], values[1]))
+}
+
+test "what moved together still cancels" {
+  var space = Space.new()
+  x = weighted_sum(edit space, inputs(edit space, 20), List.filled(20, 1.0))
+  y = space.scale(x, 2.0)
+  folded = space.fold_together([x, y], 4)
+  expect folded[0].range() == Range { low: -20.0, high: 20.0 }
+  expect folded[1].range() == Range { low: -40.0, high: 40.0 }
+  expect folded.all(value => value.limit == 128)
+  gap = space.sub(space.scale(folded[0], 2.0), folded[1]).range()
+  expect gap.has(0.0) and gap.width() < 1e-9
+  expect [-20.0, 0.0, 20.0].all(across => polygon_has(folded, across, 2.0 * across))
+
+  apart = space.sub(space.scale(space.with_limit(x, 4), 2.0), space.with_limit(y, 4))
+  expect apart.range() == Range { low: -68.0, high: 68.0 }
+}
+
+test "so it does in very large or very small units, and beside a far larger unknown" {
+  var space = Space.new()
+  (x_unit, y_unit) = (1.0.ldexp(each(-900, 0, 900)), 1.0.ldexp(each(-900, 0, 900)))
+  sum = weighted_sum(edit space, inputs(edit space, 20), List.filled(20, 1.0))
+  large = space.around(0.0, x_unit.ldexp(100))
+  x = space.add(space.scale(sum, x_unit), large)
+  y = space.add(space.scale(sum, y_unit), space.scale(space.scale(large, 1.0 / x_unit), y_unit))
+  folded = space.fold_together([x, y], 5)
+  gap = space.sub(space.scale(folded[0], 1.0 / x_unit), space.scale(folded[1], 1.0 / y_unit))
+  expect gap.range().has(0.0) and gap.range().width() < 1e-9
+}
+
+test "a constant stays exact, and a value that's listed twice still cancels" {
+  var space = Space.new()
+  x = uneven(edit space).x
+  folded = space.fold_together([x, space.exactly(3.0), x], 6)
+  expect folded[1].range() == Range { low: 3.0, high: 3.0 } and folded[1].terms().is_empty()
+  gap = space.sub(folded[0], folded[2]).range()
+  expect gap.has(0.0) and gap.width() < 1e-9
+}
+
+test "values near the largest float don't overflow" {
+  var space = Space.new()
+  eight = inputs(edit space, 8, 2e307)
+  x = weighted_sum(edit space, eight, List.filled(8, 1.0))
+  y = weighted_sum(edit space, eight, List.filled(4, 1.0) + List.filled(4, -1.0))
+  folded = space.fold_together([x, y], 4)
+  expect folded.map(value => value.range()) == [x.range(), y.range()]
+  expect polygon_has(folded, 1.5e308, 0.0) and polygon_has(folded, 0.0, 1.5e308)
+  expect polygon_has(folded, 0.0, 0.0)
 }

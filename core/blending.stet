@@ -1,0 +1,67 @@
+// Finds the directions in which several values move together.
+//
+// Each unknown is an arm that moves every value by its weight there. A box around the arms forgets
+// how they lie, and grows each time that it's turned and boxed again. So this lines the box up with
+// the longest arm, then with the longest of what's left, and so on. That's Lohner's QR method.
+//
+// The weights only decide how tight a fold is. Whatever they miss is worked out by the caller.
+import ./rounding { Tally, div_down }
+import ./terms { Term }
+
+// A mix of unknowns that can be given one fresh unknown, since it always lies between -1 and 1. It
+// has a weight for each value.
+pub type Blend { pub readonly recipe: List<Term>, pub readonly weights: List<F64> }
+
+// Returns at most one blend for each row, which together add up to nearly all of every row. A row
+// is measured against its total, so that its units don't matter.
+pub fn blends_for(rows: [List<Term>], totals: [F64]) -> List<Blend> {
+  var left = List.filled_by(rows.size, at => divided(rows[at], totals[at]))
+  var blends = List<Blend>()
+  for _ in 0..rows.size {
+    direction = longest_arm(left) else break
+    along = take_out(edit left, direction)
+    reach = terms.radius(along)
+    weights = List.filled_by(rows.size, at => direction[at] * reach * totals[at])
+    blends.push(Blend { recipe: divided(along, reach), weights })
+  }
+
+  blends
+}
+
+// The direction of the longest arm, with a length of 1. It's none if there's no arm left.
+fn longest_arm(rows: [List<Term>]) -> List<F64>? {
+  var lengths = Map<Int, F64>()
+  for row in rows {
+    for term in row {
+      edit length = lengths.get_or_insert(term.unknown, 0.0)
+      length = length.hypot(term.weight)  // A sum of squares would underflow.
+    }
+  }
+
+  longest = try lengths.entry_list().max_by(arm => arm.value)
+  if longest.value == 0.0 { return none }
+  rows.map(row => {
+    (row.first_where(term => term.unknown == longest.key)?.weight else 0.0) / longest.value
+  })
+}
+
+// Returns how far each arm goes in this direction, and leaves the rest of it in the rows.
+fn take_out(edit rows: [List<Term>], direction: [F64]) -> List<Term> {
+  var along = List<Term>()
+  for at, row in rows { add_multiple(edit along, direction[at], row) }
+  for at, edit row in rows { add_multiple(edit row, -direction[at], along) }
+  along
+}
+
+fn add_multiple(edit sum: List<Term>, factor: F64, row: [Term]) {
+  var ignored = Tally()
+  if factor != 0.0 { sum = terms.combine(1.0, sum, factor, row, edit ignored) }
+}
+
+// Rounds toward zero, so that weights that are divided by their total add up to no more than 1.
+fn divided(row: [Term], total: F64) -> List<Term> {
+  row.map(term => {
+    size = div_down(term.weight.abs(), total)
+    Term { unknown: term.unknown, weight: if term.weight < 0.0 { -size } else { size } }
+  })
+}
