@@ -12,10 +12,11 @@ import ./terms { Term }
 // has a weight for each value.
 pub type Blend { pub readonly recipe: List<Term>, pub readonly weights: List<F64> }
 
-// Returns at most one blend for each row, which together add up to nearly all of every row. A row
-// is measured against its total, so that its units don't matter.
+// Returns at most one blend for each row, which together add up to nearly all that the rows share.
+// A row is measured against its total, so that its units don't matter.
 pub fn blends_for(rows: [List<Term>], totals: [F64]) -> List<Blend> {
-  var left = List.filled_by(rows.size, at => divided(rows[at], totals[at]))
+  shared = shared_terms(rows)
+  var left = List.filled_by(rows.size, at => divided(shared[at], totals[at]))
   var blends = List<Blend>()
   for _ in 0..rows.size {
     direction = longest_arm(left) else break
@@ -26,6 +27,17 @@ pub fn blends_for(rows: [List<Term>], totals: [F64]) -> List<Blend> {
   }
 
   blends
+}
+
+// An unknown that only one value has loses nothing in that value's own error. In a blend, it would
+// widen the others too.
+fn shared_terms(rows: [List<Term>]) -> List<List<Term>> {
+  var holders = Map<Int, Int>()
+  for row in rows {
+    for term in row { holders.increment(term.unknown) }
+  }
+
+  rows.map(row => row.filter(term => holders[term.unknown] > 1))
 }
 
 // The direction of the longest arm, with a length of 1. It's none if there's no arm left.

@@ -112,6 +112,15 @@ test "so it does in very large or very small units, and beside a far larger unkn
   expect gap.range().has(0.0) and gap.range().width() < 1e-9
 }
 
+test "what only one value has doesn't widen the others" {
+  var space = Space.new()
+  common = weighted_sum(edit space, inputs(edit space, 5), List.filled(5, 1.0))
+  x = space.add(common, weighted_sum(edit space, inputs(edit space, 5), List.filled(5, 0.5)))
+  folded = space.fold_together([x, common], 4)
+  expect folded[1].terms().sum(term => term.weight.abs()).is_near(5.0, 1e-9)
+  expect space.sub(folded[0], folded[1]).range().width().is_near(5.0, 1e-9)
+}
+
 test "a constant stays exact, and a value that's listed twice still cancels" {
   var space = Space.new()
   x = uneven(edit space).x
