@@ -5,16 +5,34 @@
 // the longest arm, then with the longest of what's left, and so on. That's Lohner's QR method.
 //
 // The weights only decide how tight a fold is. Whatever they miss is worked out by the caller.
+part proofs/blending
+
+import ./meaning { Scenario, one, units }
 import ./rounding { Tally, div_down }
 import ./terms { Term }
 
 // A mix of unknowns that can be given one fresh unknown, since it always lies between -1 and 1. It
 // has a weight for each value.
 pub type Blend { pub readonly recipe: List<Term>, pub readonly weights: List<F64> }
+  claim if rounding.is_sound() { terms.total_weight(@recipe) <= one() }
+
+// The same scenario, with the blends' values for the unknowns from `fresh` on. Its denominator is
+// `one()` times as large.
+pub spec fn blended(scenario: Scenario, blends: [Blend], fresh: Int) -> Scenario {
+  opaque
+
+  earlier = range_list(0, max(fresh, 0)).map(unknown => one() * scenario.unknown(unknown))
+  Scenario {
+    denominator: one() * scenario.denominator,
+    numerators: earlier + blends.map(blend => terms.value(blend.recipe, scenario)),
+  }
+}
 
 // Returns at most one blend for each row, which together add up to nearly all that the rows share.
 // A row is measured against its total, so that its units don't matter.
 pub fn blends_for(rows: [List<Term>], totals: [F64]) -> List<Blend> {
+  claim result.size <= rows.size
+
   shared = shared_terms(rows)
   var left = List.filled_by(rows.size, at => divided(shared[at], totals[at]))
   var blends = List<Blend>()
@@ -22,8 +40,10 @@ pub fn blends_for(rows: [List<Term>], totals: [F64]) -> List<Blend> {
     direction = longest_arm(left) else break
     along = take_out(edit left, direction)
     reach = terms.radius(along)
+    if not reach.is_finite() or reach <= 0.0 { break }
     weights = List.filled_by(rows.size, at => direction[at] * reach * totals[at])
-    blends.push(Blend { recipe: divided(along, reach), weights })
+    recipe = divided(along, reach)
+    blends.push(Blend { recipe, weights })
   }
 
   blends
@@ -72,8 +92,25 @@ fn add_multiple(edit sum: List<Term>, factor: F64, row: [Term]) {
 
 // Rounds toward zero, so that weights that are divided by their total add up to no more than 1.
 fn divided(row: [Term], total: F64) -> List<Term> {
-  row.map(term => {
+  spec is_fit = rounding.is_sound() and terms.are_finite(row) and total.is_finite() and total > 0.0
+
+  claim if is_fit {
+    terms.total_weight(result) * units(total) <= terms.total_weight(row) * one()
+  }
+
+  var shares = List<Term>()
+  for at, term in row {
+    invariant if is_fit {
+      terms.total_weight(shares) * units(total) <= terms.total_weight(row[..at]) * one()
+    }
+
     size = div_down(term.weight.abs(), total)
-    Term { unknown: term.unknown, weight: if term.weight < 0.0 { -size } else { size } }
-  })
+    if size > 0.0 {
+      share = Term { ..term, weight: if term.weight < 0.0 { -size } else { size } }
+      proof if is_fit { share_is_no_larger(shares, share, row, at, total) }
+      shares.push(share)
+    }
+  }
+
+  shares
 }

@@ -53,6 +53,14 @@ pub spec fn Scenario.extended(self, k: Int, fresh: Int, numerator: Int) -> Scena
   Scenario { denominator: k * @denominator, numerators: earlier + [numerator] }
 }
 
+// Whether each unknown before `fresh` has the value that it had `earlier`, over a denominator
+// that's k times as large.
+pub spec fn Scenario.continues(self, earlier: Scenario, k: Int, fresh: Int) -> Bool {
+  k > 0 and @denominator == k * earlier.denominator and every unknown: Int {
+    if unknown < fresh { @unknown(unknown) == k * earlier.unknown(unknown) }
+  }
+}
+
 // The numerators of two operands and a result, in a scenario.
 pub spec data Case { scenario: Scenario, x: Int, y: Int, z: Int }
 

@@ -12,10 +12,12 @@ pub data Term { unknown: Int, weight: F64 }
 // The farthest that the terms can add up to from zero, rounded up.
 pub fn radius(terms: [Term]) -> F64 {
   claim if rounding.is_sound() { is_at_most(total_weight(terms), 1, result) }
+  claim if result.is_finite() { are_finite(terms) }
 
   var total = Tally()
   for at, term in terms {
     invariant total.added.count == at and total.added.total == total_weight(terms[..at])
+    invariant if total.is_finite() { are_finite(terms[..at]) }
 
     total.add(term.weight)
   }
@@ -151,7 +153,7 @@ pub spec fn are_largest(kept: [Term], all: [Term]) -> Bool {
   }
 }
 
-spec fn is_among(term: Term, terms: [Term]) -> Bool {
+pub spec fn is_among(term: Term, terms: [Term]) -> Bool {
   any other in terms { identical(other, term) }
 }
 

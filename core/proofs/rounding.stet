@@ -21,6 +21,14 @@ pub proof fn product_is_bounded(a: F64, b: F64) {
   }
 }
 
+pub proof fn quotient_is_bounded(a: F64, b: F64) {
+  require is_sound(), a.is_finite(), b.is_finite(), b > 0.0
+
+  claim is_at_least(units(a) * one(), units(b), div_down(a, b))
+
+  sound_for(a, b)
+}
+
 // a / b is a bound on q / d, if it's on the right side.
 pub proof fn bounds_divide(a: F64, b: F64, q: Int, d: Int) {
   require is_sound(), d > 0, a.is_finite(), b.is_finite(), b != 0.0
