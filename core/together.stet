@@ -2,13 +2,27 @@
 //
 // What's folded is written as blends, whose fresh unknowns the values share. All that those miss,
 // rounding included, goes to each value's own error. So the result is right for any blends at all.
-import ./blending { Blend }
+part proofs/together
+
+import ./blending { Blend, blended }
 import ./estimate { Estimate }
+import ./meaning { Case, Scenario, one, units }
 import ./ranking
 import ./rounding { Tally, add_up }
 import ./terms { Term }
 
+// What a fold does to all the values alike. The blends' unknowns are numbered from `fresh`.
+pub data Plan { kept: Set<Int>, blends: List<Blend>, fresh: Int }
+
 pub fn unknowns_among(values: [Estimate]) -> Set<Int> {
+  claim every value in values {
+    every term in value.terms { result.has(term.unknown) }
+  }
+
+  claim every unknown in result {
+    any value in values { terms.has_unknown(value.terms, unknown) }
+  }
+
   var unknowns = Set<Int>()
   for value in values {
     for term in value.terms { unknowns.add(term.unknown) }
@@ -20,49 +34,180 @@ pub fn unknowns_among(values: [Estimate]) -> Set<Int> {
 // Keeps the `count` largest unknowns. The values may share as many fresh ones as there are values,
 // which are numbered from `fresh`.
 pub fn folded(values: [Estimate], count: Size, fresh: Int) -> List<Estimate> {
+  claim result.size == values.size
+  claim any plan: Plan {
+    plan.is_fit(values, count, fresh) and plan.gives_all(result, values)
+  }
+
   totals = values.map(value => terms.radius(value.terms))
   if totals.all(total => total.is_finite()) {
     kept = ranking.largest_unknowns(values, count)
-    blends = blending.blends_for(values.map(value => folded_terms(value, kept)), totals)
-    if all_folded(values, kept, blends, fresh) is some(outcome) { return outcome }
+    blends = blending.blends_for(values.map(value => folded_terms(value.terms, kept)), totals)
+    sharing = Plan { kept, blends, fresh }
+    prove sharing.is_fit(values, count, fresh)
+    if sharing.all_folded(values) is some(outcomes) { return outcomes }
 
     // Sharing can add to a value's total weight, so it may fit without.
-    if all_folded(values, kept, [], fresh) is some(outcome) { return outcome }
+    apart = Plan { kept, blends: [], fresh }
+    prove apart.is_fit(values, count, fresh)
+    if apart.all_folded(values) is some(outcomes) { return outcomes }
   }
 
   // They all start again, or an unknown would be kept in one value and folded in another.
-  values.map(value => estimate.of_range(value.range))
+  restarts = values.map(value => estimate.of_range(value.range))
+  spec nothing = Plan { kept: Set(), blends: [], fresh }
+  prove nothing.is_fit(values, count, fresh)
+  prove every at, value in values { nothing.gives(restarts[at], value) } by {
+    restart_is_given(nothing, restarts[at], value)
+  }
+
+  prove nothing.gives_all(restarts, values)
+  restarts
 }
 
-fn all_folded(values: [Estimate], kept: Set<Int>, blends: [Blend], fresh: Int) -> List<Estimate>? {
-  var outcome = List<Estimate>()
-  for at, value in values { outcome.push(try one_folded(value, at, kept, blends, fresh)) }
-  outcome
+fn Plan.all_folded(self, values: [Estimate]) -> List<Estimate>? {
+  claim if result is some(outcomes) { @gives_all(outcomes, values) }
+
+  var outcomes = List<Estimate>()
+  for at, value in values {
+    invariant @gives_all(outcomes, values[..at])
+
+    outcomes.push(try @one_folded(value, at))
+  }
+
+  outcomes
 }
 
 // Folds the value that's at this place in the list. Returns none if its weights would add up to
 // more than the largest float.
-fn one_folded(x: Estimate, at: Size, kept: Set<Int>, blends: [Blend], fresh: Int) -> Estimate? {
-  var shared = List<Term>(), rest = folded_terms(x, kept), error = x.error
-  for index, blend in blends {
+fn Plan.one_folded(self, x: Estimate, at: Size) -> Estimate? {
+  claim if result is some(outcome) { @gives(outcome, x) }
+
+  var shared = List<Term>(), rest = folded_terms(x.terms, @kept), error = x.error
+  for index, blend in @blends {
+    invariant shared.size <= index and terms.are_ascending(shared)
+    invariant every done in shared { @fresh <= done.unknown < @fresh + index }
+    invariant if rounding.is_sound() and @fresh >= 0 and error.is_finite() {
+      @accounts_for(x, shared, rest, error)
+    }
+
     weight = blend.weights[at]
     if weight == 0.0 { continue }
-    var rounded_off = Tally()
-    rest = terms.combine(1.0, rest, -weight, blend.recipe, edit rounded_off)
-    error = add_up(error, rounded_off.bound())
-    shared.push(Term { unknown: fresh + index, weight })
+    if not weight.is_finite() { return none }
+    term = Term { unknown: @fresh + index, weight }
+    spec (rest_before, error_before) = (rest, error)
+    error = subtract(edit rest, weight, blend.recipe, error)
+    proof if rounding.is_sound() and @fresh >= 0 and error.is_finite() {
+      share_step(self, x, shared, index, weight, rest_before, error_before, rest, error)
+    }
+
+    shared.push(term)
   }
 
-  linear = kept_terms(x, kept) + shared
-  error = add_up(terms.radius(rest), error)
-  if not add_up(terms.radius(linear), error).is_finite() { return none }
-  Estimate { center: x.center, terms: linear, error, range: x.range }
+  proof kept_and_shared(self, x.terms, shared)
+  spec blend_terms = shared
+  linear = kept_terms(x.terms, @kept) + shared
+  own = add_up(terms.radius(rest), error)
+  if not own.is_finite() or not add_up(terms.radius(linear), own).is_finite() { return none }
+  outcome = Estimate { center: x.center, terms: linear, error: own, range: x.range }
+  proof if rounding.is_sound() and @is_after(x.terms) {
+    rounding.finite_sum_is_enough(terms.radius(rest), error)
+    rest_is_covered(self, x, blend_terms, rest, error, outcome)
+  }
+
+  outcome
 }
 
-fn kept_terms(x: Estimate, kept: Set<Int>) -> List<Term> {
-  x.terms.filter(term => kept.has(term.unknown))
+// Takes `weight` times the recipe out of `rest`, and returns `error` plus what that rounded off.
+fn subtract(edit rest: List<Term>, weight: F64, recipe: [Term], error: F64) -> F64 {
+  claim if rounding.is_sound() and result.is_finite() {
+    error.is_finite()
+      and terms.are_combined(rest, 1.0, old rest, -weight, recipe, units(result) - units(error))
+  }
+
+  var rounded_off = Tally()
+  spec before = rest
+  rest = terms.combine(1.0, rest, -weight, recipe, edit rounded_off)
+  total = add_up(error, rounded_off.bound())
+  proof if rounding.is_sound() and total.is_finite() {
+    rounding.finite_sum_is_enough(error, rounded_off.bound())
+    terms.more_slack(
+      rest,
+      1.0,
+      before,
+      -weight,
+      recipe,
+      rounded_off.added.total,
+      units(total) - units(error),
+    )
+  }
+
+  total
 }
 
-fn folded_terms(x: Estimate, kept: Set<Int>) -> List<Term> {
-  x.terms.filter(term => not kept.has(term.unknown))
+fn kept_terms(linear: [Term], kept: Set<Int>) -> List<Term> {
+  linear.filter(term => kept.has(term.unknown))
+}
+
+fn folded_terms(linear: [Term], kept: Set<Int>) -> List<Term> {
+  linear.filter(term => not kept.has(term.unknown))
+}
+
+// Whether the plan keeps at most `count` unknowns, which are the largest, and has at most one blend
+// for each value.
+pub spec fn Plan.is_fit(self, values: [Estimate], count: Int, fresh: Int) -> Bool {
+  @kept.size <= count
+    and ranking.are_largest(@kept, values)
+    and @blends.size <= values.size
+    and @fresh == fresh
+}
+
+pub spec fn Plan.gives_all(self, outcomes: [Estimate], values: [Estimate]) -> Bool {
+  outcomes.size == values.size and every at in 0..values.size { @gives(outcomes[at], values[at]) }
+}
+
+// Whether the outcome is x folded by this plan.
+pub spec fn Plan.gives(self, outcome: Estimate, x: Estimate) -> Bool {
+  opaque
+
+  identical(outcome.range, x.range)
+    and @gives_terms(outcome.terms, x.terms)
+    and (not rounding.is_sound() or not @is_after(x.terms) or @carries_over(outcome, x))
+}
+
+pub spec fn Plan.gives_terms(self, after: [Term], before: [Term]) -> Bool {
+  keeps_just(@kept, after, before, @fresh, @fresh + @blends.size)
+    and (not @is_after(before)
+      or (terms.are_ascending(after) and after.size <= @kept.size + @blends.size))
+}
+
+// Whether the terms are in order, and were all made before the fold.
+pub spec fn Plan.is_after(self, linear: [Term]) -> Bool {
+  @fresh >= 0 and terms.are_ascending(linear) and every term in linear { term.unknown < @fresh }
+}
+
+// Whether `after` has the kept terms of `before` as they were, and no others but those whose
+// unknowns are in fresh..end.
+pub spec fn keeps_just(
+  kept: Set<Int>,
+  after: [Term],
+  before: [Term],
+  fresh: Int,
+  end: Int,
+) -> Bool {
+  (every term in before { not kept.has(term.unknown) or terms.is_among(term, after) })
+    and every term in after {
+      (kept.has(term.unknown) and terms.is_among(term, before)) or fresh <= term.unknown < end
+    }
+}
+
+// Whether the outcome holds all that x does, once each shared unknown is its blend.
+pub spec fn Plan.carries_over(self, outcome: Estimate, x: Estimate) -> Bool {
+  opaque
+
+  every case: Case {
+    if x.holds(case.scenario, case.z) {
+      outcome.holds(blended(case.scenario, @blends, @fresh), one() * case.z)
+    }
+  }
 }

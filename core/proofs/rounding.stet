@@ -58,6 +58,14 @@ pub proof fn bounds_add_up(a: F64, b: F64, m: Int, n: Int, d: Int) {
   if a.is_finite() and b.is_finite() { sum_is_bounded(a, b) } else { sum_stays_lost(a, b) }
 }
 
+pub proof fn finite_sum_is_enough(a: F64, b: F64) {
+  require is_sound(), add_up(a, b).is_finite()
+
+  claim a.is_finite() and b.is_finite() and units(a) + units(b) <= units(add_up(a, b))
+
+  if a.is_finite() and b.is_finite() { sum_is_bounded(a, b) } else { sum_stays_lost(a, b) }
+}
+
 // An infinity or a NaN is never rounded back to a finite number.
 pub proof fn sum_stays_lost(a: F64, b: F64) {
   require not a.is_finite() or not b.is_finite()

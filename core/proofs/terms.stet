@@ -50,6 +50,25 @@ pub proof fn combined_in(
   claim is_combined_in(scenario, terms, a, xs, b, ys, slack)
 }
 
+pub proof fn more_slack(
+  terms: [Term],
+  a: F64,
+  xs: [Term],
+  b: F64,
+  ys: [Term],
+  slack: Int,
+  more: Int,
+) {
+  require are_combined(terms, a, xs, b, ys, slack), slack <= more
+
+  claim are_combined(terms, a, xs, b, ys, more)
+
+  prove every scenario: Scenario { is_combined_in(scenario, terms, a, xs, b, ys, more) } by {
+    combined_in(scenario, terms, a, xs, b, ys, slack)
+    prove one() * slack * scenario.denominator <= one() * more * scenario.denominator
+  }
+}
+
 proof fn combine_step(
   terms: [Term],
   a: F64,
