@@ -11,16 +11,18 @@
 
 pub module
 
-part proofs/chaining
+part proofs/chaining, proofs/folding
 
 import clock
+import ./core/blending
 import ./core/estimate { Estimate }
 import ./core/interval
 import ./core/joint
-import ./core/meaning { Case, Input, Operation, Scenario, units }
+import ./core/meaning { Case, Input, Operation, Scenario, Truths, one, units }
+import ./core/ranking
 import ./core/rounding
 import ./core/terms
-import ./core/together
+import ./core/together { Plan }
 
 pub type Point = joint.Point
 pub type Range = interval.Range
@@ -73,6 +75,7 @@ pub fn Form.terms(self) -> [Term] { @estimate.terms }
 // Hands out unknowns. If two unrelated errors got the same one they could cancel, and a range would
 // be too narrow. So a space can't be copied, and it refuses the forms of any other.
 pub unique type Space { id: Int, input_limit: Limit, next_unknown: Int }
+  claim @next_unknown >= 0
   claim every method { @id == old @id and @next_unknown >= old @next_unknown }
   claim every method { @input_limit == old @input_limit }
   claim every pub method except [fold_together] { @next_unknown <= old @next_unknown + 1 }
@@ -268,18 +271,40 @@ pub fn Space.with_limit(edit self, x: Form, limit: Limit) -> Form fails Problem 
 //
 // The count has to be at least twice the number of values, and within all their limits.
 pub fn Space.fold_together(edit self, values: [Form], count: Int) -> List<Form> fails Problem {
+  spec are_own = values.all(value => value.space_id == (old @id))
+  spec are_made = values.all(value => (old self).has_made(value))
+
+  claim (fails :other_space) == not are_own
+  claim if are_own and not values.is_empty() and not is_count_allowed(values, count) {
+    fails :bad_count
+  } else if are_own {
+    succeeds
+  }
+
+  claim if succeeds { keep_ranges_and_limits(result, values) }
+  claim if succeeds and fit(values, count) { identical(result, values) }
+  claim if succeeds and are_made { result.is_empty() or fit(result, count) }
+  claim if succeeds and are_made { result.all(form => @has_made(form)) }
+  claim if succeeds and are_made {
+    keep_largest(result, values, old @next_unknown, @next_unknown)
+  }
+
+  claim if succeeds and are_made { enclose_together(result, values, old @next_unknown) }
+
+  unknowns = unknowns_among(values)
+  proof unchanged_is_folded(values, unknowns, @next_unknown)
+  proof few_unknowns_fit(values, unknowns, count)
   if values.is_empty() { return [] }
   for value in values { @check_owns(value, value) }
   if count < 2 * values.size or values.any(value => count > value.limit) { fail Problem.bad_count }
-
-  estimates = values.map(value => value.estimate)
-  if together.unknowns_among(estimates).size <= count { return values.list() }
+  if unknowns.size <= count { return values.list() }
 
   // For each value, there's room for one fresh unknown that's shared and one that's its own.
+  estimates = values.map(value => value.estimate)
   outcomes = together.folded(estimates, count - 2 * values.size, @next_unknown)
   @next_unknown += values.size
-  var forms = List<Form>()
-  for at, outcome in outcomes { forms.push(@finish(outcome, values[at].limit)) }
+  forms = @finish_all(outcomes, values)
+  proof fold_is_right(forms, outcomes, values, count, old @next_unknown, @next_unknown)
   forms
 }
 
@@ -296,6 +321,23 @@ pub fn polygon(x: Form, y: Form) -> List<Point> fails Problem {
 fn finite(value: F64) -> F64 {
   if not value.is_finite() { fail Problem.not_finite }
   value
+}
+
+fn unknowns_among(forms: [Form]) -> Set<Int> {
+  claim every form in forms {
+    every term in form.terms() { result.has(term.unknown) }
+  }
+
+  claim every unknown in result {
+    any form in forms { terms.has_unknown(form.terms(), unknown) }
+  }
+
+  var unknowns = Set<Int>()
+  for form in forms {
+    for term in form.terms() { unknowns.add(term.unknown) }
+  }
+
+  unknowns
 }
 
 fn Space.check_owns(self, x: Form, y: Form) {
@@ -352,6 +394,33 @@ fn Space.finish(edit self, take outcome: Estimate?, limit: Limit) -> Form {
   Form { space_id: @id, limit, estimate: value }
 }
 
+// Finishes each outcome, with the limit of the value that it came from.
+fn Space.finish_all(edit self, outcomes: [Estimate], values: [Form]) -> List<Form> {
+  require outcomes.size == values.size
+
+  claim succeeds and @next_unknown <= old @next_unknown + outcomes.size
+  claim if succeeds { result.all(form => form.space_id == @id) }
+  claim if succeeds {
+    are_finished(result, outcomes, values, old @next_unknown, @next_unknown)
+  }
+
+  proof nothing_is_finished(values, @next_unknown)
+  var forms = List<Form>()
+  for at, outcome in outcomes {
+    invariant old @next_unknown <= @next_unknown <= old @next_unknown + at
+    invariant @id == old @id and @input_limit == old @input_limit
+    invariant forms.all(form => form.space_id == @id)
+    invariant are_finished(forms, outcomes[..at], values, old @next_unknown, @next_unknown)
+
+    spec own = @next_unknown
+    form = @finish(outcome, values[at].limit)
+    proof finish_step(forms, form, outcomes, values, old @next_unknown, own, @next_unknown)
+    forms.push(form)
+  }
+
+  forms
+}
+
 // Whether the form's unknowns ascend, which merging relies on, and have all been handed out. This
 // stays true as the space goes on, since its count never goes back.
 spec fn Space.has_made(self, form: Form) -> Bool {
@@ -395,6 +464,60 @@ spec fn Form.encloses_input(self, input: Input, before: Space) -> Bool {
   not rounding.is_sound() or every case: Case {
     if case.is_allowed_by(input) { @covers(case.scenario, case.z, before.next_unknown) }
   }
+}
+
+spec fn is_count_allowed(values: [Form], count: Int) -> Bool {
+  count >= 2 * values.size and every value in values { count <= value.limit }
+}
+
+spec fn keep_ranges_and_limits(forms: [Form], values: [Form]) -> Bool {
+  forms.size == values.size and every at, form in forms {
+    form.limit == values[at].limit and identical(form.range(), values[at].range())
+  }
+}
+
+// Whether the forms have at most `count` unknowns among them.
+spec fn fit(forms: [Form], count: Int) -> Bool {
+  every unknowns: Set<Int> {
+    if every unknown in unknowns {
+      any form in forms { terms.has_unknown(form.terms(), unknown) }
+    } {
+      unknowns.size <= count
+    }
+  }
+}
+
+// Whether the forms all keep the same unknowns of their values, which are the largest, with their
+// weights as they were. Any others have to be in fresh..end.
+spec fn keep_largest(forms: [Form], values: [Form], fresh: Int, end: Int) -> Bool {
+  any kept: Set<Int> { keep_just(kept, forms, values, fresh, end) }
+}
+
+spec fn keep_just(kept: Set<Int>, forms: [Form], values: [Form], fresh: Int, end: Int) -> Bool {
+  forms.size == values.size
+    and ranking.are_largest(kept, values.map(value => value.estimate))
+    and every at, form in forms {
+      together.keeps_just(kept, form.terms(), values[at].terms(), fresh, end)
+    }
+}
+
+// Whether one choice of the unknowns from `fresh` on makes every form equal to its value, whatever
+// the values truly are. The earlier unknowns stay as they were.
+spec fn enclose_together(forms: [Form], values: [Form], fresh: Int) -> Bool {
+  not rounding.is_sound() or every truths: Truths {
+    if every at, value in values { value.equals_in(truths.scenario, truths.at(at)) } {
+      can_equal(forms, truths, fresh)
+    }
+  }
+}
+
+spec fn can_equal(forms: [Form], truths: Truths, fresh: Int) -> Bool {
+  any settled: Settled { settled.makes_equal(forms, truths, fresh) }
+}
+
+spec fn Settled.makes_equal(self, forms: [Form], truths: Truths, fresh: Int) -> Bool {
+  @scenario.continues(truths.scenario, @k, fresh)
+    and every at, form in forms { form.equals_in(@scenario, @k * truths.at(at)) }
 }
 
 // Whether this numerator is in the form's range, and is what its center and terms add up to.

@@ -64,6 +64,11 @@ pub spec fn Scenario.continues(self, earlier: Scenario, k: Int, fresh: Int) -> B
 // The numerators of two operands and a result, in a scenario.
 pub spec data Case { scenario: Scenario, x: Int, y: Int, z: Int }
 
+// The numerators of a whole list of values, in a scenario.
+pub spec data Truths { scenario: Scenario, numerators: List<Int> }
+
+pub spec fn Truths.at(self, index: Int) -> Int { @numerators.get(index) else 0 }
+
 pub spec type Input = between(F64, F64) | around(F64, F64)
 
 // Whether z is a value that the input may have.

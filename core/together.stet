@@ -14,23 +14,6 @@ import ./terms { Term }
 // What a fold does to all the values alike. The blends' unknowns are numbered from `fresh`.
 pub data Plan { kept: Set<Int>, blends: List<Blend>, fresh: Int }
 
-pub fn unknowns_among(values: [Estimate]) -> Set<Int> {
-  claim every value in values {
-    every term in value.terms { result.has(term.unknown) }
-  }
-
-  claim every unknown in result {
-    any value in values { terms.has_unknown(value.terms, unknown) }
-  }
-
-  var unknowns = Set<Int>()
-  for value in values {
-    for term in value.terms { unknowns.add(term.unknown) }
-  }
-
-  unknowns
-}
-
 // Keeps the `count` largest unknowns. The values may share as many fresh ones as there are values,
 // which are numbered from `fresh`.
 pub fn folded(values: [Estimate], count: Size, fresh: Int) -> List<Estimate> {

@@ -207,6 +207,13 @@ proof fn terms_limit_distances(
         one(),
       )
       both = (case.x - d * units(x.center)) * (case.y - d * units(y.center))
+      prove units(-agreeing) == -units(agreeing)
+      prove is_at_most(
+        weights + one() * total + one() * units(-agreeing),
+        one(),
+        add_up(reach, -agreeing),
+      )
+      prove -both <= d * d * (weights + one() * total + one() * units(-agreeing))
       meaning.smaller_fraction(
         -both,
         d * d,
@@ -221,10 +228,16 @@ proof fn terms_limit_distances(
         one(),
         add_up(reach, opposing),
       )
+      prove is_at_most(-both, d * d * one(), add_up(reach, -agreeing))
+      prove is_at_least(both, d * d * one(), by_terms.low)
+      prove is_at_most(both, d * d * one(), by_terms.high)
     } else {
       rounding.sum_stays_lost(radii, error.bound())
+      prove not reach.is_finite() and not (reach < 0.0)
       rounding.sum_stays_lost(reach, -agreeing)
       rounding.sum_stays_lost(reach, opposing)
+      prove not by_terms.low.is_finite() and not (by_terms.low > 0.0)
+      prove not by_terms.high.is_finite() and not (by_terms.high < 0.0)
     }
   }
 }
