@@ -23,7 +23,7 @@ fn main() {
 }
 ```
 
-demo/main.stet follows a spring for 200 steps. Build it with `stet build demo/main.stet -o tmp/demo`, and run tmp/demo.
+demo/main.stet follows a spring for 200 steps, and then for 3,000 with and without folding together. Build it with `stet build demo/main.stet -o tmp/demo`, and run tmp/demo.
 
 | Call | What it gives |
 |-|-|
@@ -34,6 +34,7 @@ demo/main.stet follows a spring for 200 steps. Build it with `stet build demo/ma
 | `space.add(x, y)`, `sub`, `mul`, `div`, `reciprocal(x)`, `sqrt(x)` | Arithmetic on forms |
 | `space.shift(x, amount)`, `scale(x, factor)` | A form plus a float, or times one |
 | `space.with_limit(x, limit)` | The same value, keeping at most that many terms |
+| `space.fold_together(values, count)` | The same values, with at most that many different unknowns among them |
 | `x.range()` | The guaranteed `low` and `high`, with `has(number)` and `width()` |
 | `x.center()`, `x.terms()`, `x.limit` | The form's parts. A term has an `unknown` and a `weight` |
 | `polygon(x, y)` | The corners of the convex polygon that the pair lies in, counterclockwise |
@@ -47,27 +48,62 @@ A call fails with a `Problem`:
 | `:overflow` | The result's range doesn't fit in an F64 |
 | `:not_finite`, `:empty_range` | An input is infinite or NaN, its ends are reversed or its tolerance is negative |
 | `:other_space` | A form came from another space, whose unknowns mean something else |
+| `:bad_count` | The count for `fold_together` is below twice the number of values, or above one of their limits |
 
 **Floats are taken as they are.** `0.1` isn't quite a tenth, so `scale(x, 0.1)` bounds x times that float. For a true tenth, multiply by `nearly(0.1)`.
 
 **Printing keeps the guarantee.** A range is printed with its ends rounded outward, in as few digits as read back as the same floats. So `exactly(0.1)` has the range `[0.1, 0.10000000000000001]`. A polygon's corner is printed with all its digits, often 50 or more. If you print a `low`, a `high` or a corner's `x` yourself, it's rounded to the nearest decimal, which may be on the wrong side of the true value.
 
-**The limit trades time for tightness.** An input gets its space's limit, and a result gets the smaller of its operands' limits. A result with too many terms has the smallest folded into its fresh unknown. That keeps its range, but the folded part can't cancel any more. So a calculation that keeps turning, like the demo's spring, balloons in the end, and later with a higher limit. An operation takes about 3 µs at 128 terms, in proportion to their number.
+**The limit trades time for tightness.** An input gets its space's limit, and a result gets the smaller of its operands' limits. A result with too many terms has the smallest folded into its fresh unknown. That keeps its range, but the folded part can't cancel any more. So a calculation that keeps turning, like the demo's spring, balloons in the end, unless its values are folded together. An operation takes about 3 µs at 128 terms, in proportion to their number.
+
+## Folding together
+If a loop carries several values that feed into each other, as a position and a speed do, fold them together every few steps. Otherwise each is folded alone when it reaches its limit, and what they shared is lost.
+
+```stet
+var space = affine.Space.new()
+var x = space.around(1.0, 0.01), y = space.around(0.0, 0.01)
+for step in 1..=10_000 {
+  turned_x = space.sub(space.scale(x, 0.6), space.scale(y, 0.8))
+  y = space.add(space.scale(x, 0.8), space.scale(y, 0.6))
+  x = turned_x
+  if step % 10 == 0 {
+    folded = space.fold_together([x, y], 64)
+    x = folded[0]
+    y = folded[1]
+  }
+}
+
+Console.print("{x.range().width()}")  // About 0.027, where it's 5e88 without folding together
+```
+
+Pass all the values that change from step to step, and go on with the ones that come back. Fold before any reaches its limit: each operation may add an unknown, so here ten steps of six operations take the 64 up to 124 at most. Leave the count well above twice the number of values, or little is kept.
+
+Each value keeps its range and its limit, and a list that already fits the count comes back unchanged. Otherwise the count less twice the number of values are kept, in all the values alike. Those are the largest, where an unknown's size is the largest share that it has of any one value's total weight, so units don't matter. The rest become fresh unknowns: up to one for each value that they may all share, and one of its own. A value's weights may add up to more than before, so a later range can be a little wider than it would have been.
+
+It never fails by overflow, but it does less at the edges of the floats:
+- If sharing would make any value's weights add up to more than the largest float, about 1.8e308, nothing is shared. The same unknowns are kept.
+- If a value's weights add up to that even without sharing, nothing is kept either, and every value starts again from its range.
+- A weight that's below about 1e-308, or below 1e-308 of its value's total, has few digits to work with. So it's shared only in part, or not at all.
+
+Two values of 128 terms take about 40 µs. The time grows with the number of unknowns that values share, times the square of the number of values: 64 values take about 30 ms, and 256 values of 512 terms about 2 s.
 
 ## What's proved
 **The true result lies inside the range, if single float operations are rounded as core/rounding.stet says.** That condition is `is_sound` in that file: a sum, product, quotient or root that's rounded up or down lands on the right side, and the error that's reported for one sum or product is right. The prover can't tie a float operation to its exact result, so the condition is only tested. Given it, these are proved, for floats of any size:
 - An input from `between`, `around` or `exactly` covers all that it may be.
 - `add`, `sub`, `mul`, `div`, `reciprocal`, `sqrt`, `shift`, `scale` and `with_limit` give a range that holds the true result, and a fresh unknown that covers all that the other terms miss.
+- After `fold_together`, one choice of the fresh unknowns gives the true values of the whole list at once, and leaves every earlier unknown as it was (proofs/folding.stet).
 - That's all that the next operation needs, so it carries through a calculation of any length (proofs/chaining.stet).
 - `width()` of a finite range is never below the distance between its ends.
-- Folding keeps as many terms as the limit allows, and gives the whole weight of the rest to the fresh unknown, unless the weights add up to over an eighth of the largest float.
+- Folding one value keeps as many terms as the limit allows, and gives the whole weight of the rest to the fresh unknown, unless the weights add up to over an eighth of the largest float.
 
 Those proofs are about a range's floats, and not its printed text. The true values in them are fractions. An irrational one, such as the root of exactly 2, is only tested.
 
 These don't need that condition:
 - A value never keeps more terms than its limit, and no term is folded while a smaller one is kept.
 - An input gets its space's limit, a result gets the smaller of its operands' limits, and `with_limit` gives the one that's asked for, and leaves the range as it was.
-- Unrelated errors never share an unknown. An input has only a new one, and a result has only its operands' and at most one that's new. A form's unknowns ascend, and are all below its space's next one, which never goes back.
+- Unrelated errors never share an unknown. An input has only a new one, and a result has only its operands' and at most one that's new. `fold_together` may add more, and they're all new too. A form's unknowns ascend, and are all below its space's next one, which never goes back.
+- `fold_together` keeps each value's range and limit, leaves no more unknowns among them than the count, and changes nothing in a list that fits. An unknown is kept in all the values with its weights as they were, or in none. None is folded while one with a smaller share is kept, or a newer one with the same share. Working out the shares is only tested.
+- `fold_together` fails with `:other_space` exactly when a value is from another space, and otherwise with `:bad_count` exactly when the list isn't empty and the count is out of bounds. It fails in no other way.
 - `div` and `reciprocal` fail with `:division_by_zero` exactly when the divisor's range includes zero, and `sqrt` with `:negative_root` exactly when the range goes below zero, given forms of their own space.
 - `between`, `around`, `shift` and `scale` fail with `:not_finite` exactly when they're given an infinity or a NaN, given a form of their own space. `exactly` and `nearly` refuse those too, and `around` a negative tolerance. `between` accepts any finite ends that are in order, and `exactly` any finite float.
 - Every operation refuses a form with another space's id, and `polygon` refuses two whose ids differ. Ids are random, and two match with a chance of 1 in 2^63. The other proofs take it that they don't.
@@ -81,9 +117,10 @@ The claims are on the functions in affine.stet, core/meaning.stet says what thei
 - `nearly` covers every number that rounds to its float.
 - No range is wider than plain intervals would give, and some calculations of hundreds or thousands of steps stay tight. The proofs would allow a range that's far too wide, or a result that starts again and shares nothing.
 - An operation only fails with `:overflow` if its operands' ranges can give a result that large. The proofs would allow the arithmetic, `around` and `nearly` to refuse good input.
-- Of terms that tie, the oldest is kept, and no weight is zero or infinite.
+- Of one value's terms that tie, the oldest is kept. No weight is zero or infinite.
+- Folding together ranks by the true shares, to within rounding, keeps as many unknowns as it should, and shares enough to keep a turning calculation tight. The proofs would allow it to start every value again from its range.
 
-Random calculations are compared with exact fractions, which checks the main rule without the condition, and for irrational roots to 200 bits. Short ones go from the smallest floats to the largest, with limits up to 8. Long ones have up to 400 steps, and limits up to 128.
+Random calculations are compared with exact fractions, which checks the main rule without the condition, and for irrational roots to 200 bits. Short ones go from the smallest floats to the largest, with limits up to 8. Long ones have up to 400 steps, and limits up to 128. Random lists of up to six values are folded together, and for up to three, the fresh unknowns are checked against every value that the folded ones could have had.
 
 ## What's checked on every call
 A bug here would panic, and not give a wrong answer.
