@@ -407,9 +407,7 @@ fn Space.finish_all(edit self, outcomes: [Estimate], values: [Form]) -> List<For
   proof nothing_is_finished(values, @next_unknown)
   var forms = List<Form>()
   for at, outcome in outcomes {
-    invariant old @next_unknown <= @next_unknown <= old @next_unknown + at
-    invariant @id == old @id and @input_limit == old @input_limit
-    invariant forms.all(form => form.space_id == @id)
+    // The forms so far can all be true at once, and each new one is settled after them.
     invariant are_finished(forms, outcomes[..at], values, old @next_unknown, @next_unknown)
 
     spec own = @next_unknown

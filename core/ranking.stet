@@ -35,11 +35,7 @@ fn first_unknowns(stakes: [Stake], count: Size) -> Set<Int> {
 
   var first = Set<Int>()
   for at, stake in stakes {
-    invariant first.size <= count
     invariant every done in stakes[..at] { first.has(done.unknown) }
-    invariant every unknown in first {
-      any done in stakes[..at] { done.unknown == unknown }
-    }
 
     if first.size == count { break }
     first.add(stake.unknown)

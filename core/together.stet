@@ -27,12 +27,10 @@ pub fn folded(values: [Estimate], count: Size, fresh: Int) -> List<Estimate> {
     kept = ranking.largest_unknowns(values, count)
     blends = blending.blends_for(values.map(value => folded_terms(value.terms, kept)), totals)
     sharing = Plan { kept, blends, fresh }
-    prove sharing.is_fit(values, count, fresh)
     if sharing.all_folded(values) is some(outcomes) { return outcomes }
 
     // Sharing can add to a value's total weight, so it may fit without.
     apart = Plan { kept, blends: [], fresh }
-    prove apart.is_fit(values, count, fresh)
     if apart.all_folded(values) is some(outcomes) { return outcomes }
   }
 
@@ -44,7 +42,6 @@ pub fn folded(values: [Estimate], count: Size, fresh: Int) -> List<Estimate> {
     restart_is_given(nothing, restarts[at], value)
   }
 
-  prove nothing.gives_all(restarts, values)
   restarts
 }
 
@@ -52,11 +49,7 @@ fn Plan.all_folded(self, values: [Estimate]) -> List<Estimate>? {
   claim if result is some(outcomes) { @gives_all(outcomes, values) }
 
   var outcomes = List<Estimate>()
-  for at, value in values {
-    invariant @gives_all(outcomes, values[..at])
-
-    outcomes.push(try @one_folded(value, at))
-  }
+  for at, value in values { outcomes.push(try @one_folded(value, at)) }
 
   outcomes
 }

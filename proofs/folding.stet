@@ -89,21 +89,15 @@ proof fn finish_step(
   claim are_finished(forms + [form], outcomes[..at + 1], values, first, end)
 
   if rounding.is_sound() and are_all_issued(outcomes[..at + 1], first) {
-    prove are_all_issued(outcomes[..at], first) and are_issued(outcomes[at].terms, first)
-    prove every earlier in forms { are_issued(earlier.terms(), own) }
     prove every truths: Truths {
       if all_hold(outcomes[..at + 1], truths) { can_equal(forms + [form], truths, first) }
     } by {
-      prove all_hold(outcomes[..at], truths) and outcomes[at].holds(truths.scenario, truths.at(at))
-      prove can_equal(forms, truths, first)
       prove every settled: Settled {
         if settled.makes_equal(forms, truths, first) { can_equal(forms + [form], truths, first) }
       } by {
         one_more_is_settled(settled, forms, form, outcomes[at], truths, first, own)
       }
     }
-
-    prove can_be_settled(forms + [form], outcomes[..at + 1], first)
   }
 }
 
@@ -137,6 +131,7 @@ proof fn one_more_is_settled(
     truth_carries_on(form, n, earlier, settled.k * truths.at(at), settled.scenario, own)
   }
 
+  // The new form is true even if it's the first, so an empty one stands in for the earlier form.
   truth_carries_on(
     form,
     n,
@@ -174,13 +169,10 @@ proof fn settling_continues(form: Form, scenario: Scenario, n: Int, own: Int) {
   next = form.settled(scenario, n, own)
   claim next.scenario.continues(scenario, next.k, own)
 
-  prove next.k > 0
   prove every unknown: Int {
     if unknown < own {
       next.scenario.unknown(unknown) == next.k * scenario.unknown(unknown)
     }
-  } by {
-    meaning.product_bound(next.k, scenario.unknown(unknown), next.k, scenario.denominator)
   }
 }
 
@@ -221,9 +213,6 @@ proof fn few_unknowns_fit(forms: [Form], all: Set<Int>, count: Int) {
     } {
       unknowns.size <= all.size
     }
-  } by {
-    prove every unknown in unknowns { all.has(unknown) }
-    pigeonhole(unknowns.keys(), unknown => unknown, all.keys())
   }
 }
 
@@ -260,8 +249,6 @@ proof fn fold_is_right(
       is_right(forms, values, count, fresh, end)
     }
   } by {
-    prove every at, value in values { plan.gives(outcomes[at], value.estimate) }
-    prove keep_ranges_and_limits(forms, values)
     if values.all(value => are_issued(value.terms(), fresh)) {
       prove every at, form in forms {
         are_issued(outcomes[at].terms, first)
@@ -271,12 +258,8 @@ proof fn fold_is_right(
         terms_are_right(plan, form, outcomes[at], values[at], first, end)
       }
 
-      prove keep_just(plan.kept, forms, values, fresh, end)
       kept_and_fresh_fit(plan.kept, forms, values, count, fresh, end)
-      if rounding.is_sound() {
-        prove are_all_issued(outcomes, first)
-        all_are_true_at_once(plan, forms, outcomes, values, first)
-      }
+      if rounding.is_sound() { all_are_true_at_once(plan, forms, outcomes, values, first) }
     }
   }
 }
@@ -296,9 +279,6 @@ proof fn terms_are_right(
 
   claim are_issued(outcome.terms, first) and are_issued(form.terms(), end)
   claim together.keeps_just(plan.kept, form.terms(), value.terms(), plan.fresh, end)
-
-  prove plan.gives_terms(outcome.terms, value.terms())
-  prove only_adds(form.terms(), outcome.terms, first, end)
 }
 
 proof fn kept_and_fresh_fit(
@@ -361,8 +341,6 @@ proof fn all_are_true_at_once(
     prove every at, outcome in outcomes { outcome.holds(later.scenario, later.at(at)) } by {
       case = Case { scenario: truths.scenario, x: 0, y: 0, z: truths.at(at) }
       prove values[at].estimate.holds(case.scenario, case.z)
-      prove plan.carries_over(outcome, values[at].estimate)
-      prove later.at(at) == one() * case.z
     }
 
     prove can_equal(forms, later, first)
@@ -371,11 +349,7 @@ proof fn all_are_true_at_once(
     } by {
       both = Settled { scenario: settled.scenario, k: settled.k * one() }
       continuing_twice(truths.scenario, shared, plan.fresh, settled, first)
-      prove every at, form in forms { form.equals_in(both.scenario, both.k * truths.at(at)) } by {
-        prove later.at(at) == one() * truths.at(at)
-      }
-
-      settled_is_enough(both, forms, truths, plan.fresh)
+      prove every at, form in forms { form.equals_in(both.scenario, both.k * truths.at(at)) }
     }
   }
 }

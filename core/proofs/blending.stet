@@ -15,24 +15,13 @@ proof fn share_is_no_larger(shares: [Term], share: Term, row: [Term], at: Int, t
 
   rounding.quotient_is_bounded(row[at].weight.abs(), total)
   prove size.is_finite()
-  prove units(size) * units(total) <= units(row[at].weight).abs() * one()
   prove terms.total_weight(shares + [share]) == terms.total_weight(shares) + units(size)
-  prove terms.total_weight(row[..at + 1])
-    == terms.total_weight(row[..at]) + units(row[at].weight).abs()
 }
 
 pub proof fn blending_continues(scenario: Scenario, blends: [Blend], fresh: Int) {
   require fresh >= 0
 
   claim blended(scenario, blends, fresh).continues(scenario, one(), fresh)
-
-  prove every unknown: Int {
-    if unknown < fresh {
-      blended(scenario, blends, fresh).unknown(unknown) == one() * scenario.unknown(unknown)
-    }
-  } by {
-    meaning.product_bound(one(), scenario.unknown(unknown), one(), scenario.denominator)
-  }
 }
 
 pub proof fn blend_is_its_recipe(scenario: Scenario, blends: [Blend], fresh: Int, index: Int) {
@@ -42,5 +31,4 @@ pub proof fn blend_is_its_recipe(scenario: Scenario, blends: [Blend], fresh: Int
   claim blended(scenario, blends, fresh).unknown(fresh + index) == terms.value(recipe, scenario)
 
   terms.value_is_bounded(recipe, scenario)
-  prove terms.total_weight(recipe) * scenario.denominator <= one() * scenario.denominator
 }

@@ -63,10 +63,7 @@ pub proof fn more_slack(
 
   claim are_combined(terms, a, xs, b, ys, more)
 
-  prove every scenario: Scenario { is_combined_in(scenario, terms, a, xs, b, ys, more) } by {
-    combined_in(scenario, terms, a, xs, b, ys, slack)
-    prove one() * slack * scenario.denominator <= one() * more * scenario.denominator
-  }
+  prove every scenario: Scenario { is_combined_in(scenario, terms, a, xs, b, ys, more) }
 }
 
 proof fn combine_step(

@@ -63,9 +63,7 @@ proof fn share_step(
   } by {
     later = blended(scenario, plan.blends, plan.fresh)
     meaning.units_of_constants()
-    terms.combined_in(scenario, new_rest, 1.0, rest, -weight, recipe, slack)
     blending.blend_is_its_recipe(scenario, plan.blends, plan.fresh, index)
-    prove plan.accounts_in(scenario, x, shared, rest, error)
     prove terms.value(new_shared, later)
       == terms.value(shared, later) + units(weight) * terms.value(recipe, scenario)
   }
@@ -78,10 +76,7 @@ proof fn kept_and_shared(plan: Plan, linear: [Term], shared: [Term]) {
   kept = kept_part(linear, plan.kept)
   claim plan.gives_terms(kept + shared, linear)
 
-  if plan.is_after(linear) {
-    prove terms.are_ascending(kept)
-    pigeonhole(kept, term => term.unknown, plan.kept.keys())
-  }
+  if plan.is_after(linear) { pigeonhole(kept, term => term.unknown, plan.kept.keys()) }
 }
 
 proof fn rest_is_covered(
