@@ -25,7 +25,5 @@ None.
 - A polygon is cut down to the two ranges, and passes them only by rounding. Each axis is rounded at the scale of its largest number, so an end at 1e-20 becomes 0 if the other is 1.
 - Rounding can add very short edges to a polygon, so a line usually comes out as a sliver, and not as two corners. A point has one corner.
 - A corner is printed in full, since a shorter one could cut the true pair off.
-- Folding together gives back the same values in the same order, each with its limit and exactly its range. A list that already fits the count comes back unchanged, and an empty list gives an empty list, whatever the count.
-- It keeps or folds an unknown in all the values alike, and leaves a kept one's weights as they were. It keeps the count less twice the number of values. Of those that tie, the oldest is kept, and shares that differ only by rounding may go either way.
-- It refuses a value of another space first, and then a count that's below twice the number of values, or above any of their limits, even if the list would fit.
-- It never fails by overflow. Where the numbers are too large or too small, it shares less, or every value starts again from its range.
+- When values are folded together, the oldest of the unknowns that tie is kept. Shares are worked out in floats, so those that differ only by rounding may go either way.
+- Folding an empty list gives an empty list, whatever the count. For any other, a value of another space is refused first, and then a bad count, even if the list would fit.
