@@ -1,17 +1,20 @@
 # Notes
 
 ## Open questions about the spec
-None.
+1. The ticket says that a new call's result keeps its operands' unknowns, and also that it follows today's rules for fresh unknowns. Those start a result again if its own error would be as wide as its range, as for the sine of a whole turn. Which wins? For now today's rule does, since it gives a smaller fresh weight, which is still within the ticket's bound.
+2. A minimum or maximum whose choice is certain is that operand, but the operand's range may pass the other's. Should it keep that range? For now it's cut down, since no range may be wider than the function reaches. The center and the weights stay.
 
 ## Rules that must always hold
 1. The true result lies inside the reported range, rounding included, whether it's read as floats or as printed.
 2. The true pair of results lies inside their polygon, in the same way.
 3. A value never keeps more terms than its limit.
 4. No term is folded while a smaller one is kept. When values are folded together, an unknown's size is the largest share that it has of any one value's total weight. Everywhere else it's the weight, with its sign ignored.
-5. Dividing by a range that includes zero is refused.
+5. Dividing by a range that includes zero is refused, and so is a negative power of one.
 6. Unrelated errors are never taken for the same unknown, so they never cancel. A fresh unknown is new, and never cancels against anything made before.
 7. After values are folded together, one choice of the fresh unknowns, each between -1 and 1, gives the true values of the whole list at once, rounding included.
 8. Values that were folded together have no more unknowns among them than the count.
+9. The range of an exponential, logarithm, sine, cosine, power, absolute value, minimum or maximum is no wider than the function reaches over its operands' ranges, beyond the allowances in README.md.
+10. An absolute value, minimum or maximum whose choice is certain loses nothing but what a limit folds.
 
 ## Other rules
 - A plain interval is worked out beside each form, and the range is what the two have in common. So it can be narrower than the center and weights suggest, and the center can lie outside it.
@@ -22,6 +25,8 @@ None.
 - If an operation's own error would be as wide as its whole range, or its terms overflow, it starts again as one fresh unknown over that range, and shares nothing. That's judged before folding, which can still leave a fresh unknown that's wider than the range.
 - A reciprocal of numbers beyond about 1e154, or below 1e-154, may start again in that way, since its slope doesn't fit in a float. So division by such numbers may be no tighter than plain intervals.
 - A value times itself is a square, and is never negative.
+- The power 0 has its operand's limit, like any other power.
+- The range of two values' difference can make the choice of their minimum certain even if it's too large for a float, so that `sub` would fail.
 - A polygon is cut down to the two ranges, and passes them only by rounding. Each axis is rounded at the scale of its largest number, so an end at 1e-20 becomes 0 if the other is 1.
 - Rounding can add very short edges to a polygon, so a line usually comes out as a sliver, and not as two corners. A point has one corner.
 - A corner is printed in full, since a shorter one could cut the true pair off.
