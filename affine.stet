@@ -251,6 +251,12 @@ pub fn Space.scale(edit self, x: Form, factor: F64) -> Form fails Problem {
   @finish(estimate.scaled(x.estimate, finite(factor)), x.limit)
 }
 
+// |x|. If x's range doesn't cross zero, that's exactly x or its negation.
+pub fn Space.abs(edit self, x: Form) -> Form fails Problem {
+  @check_owns(x, x)
+  @finish(estimate.absolute(x.estimate), x.limit)
+}
+
 // The same value with another limit. If it has too many terms, the smallest are folded into one
 // fresh unknown. That keeps its range, but the folded part can no longer cancel.
 pub fn Space.with_limit(edit self, x: Form, limit: Limit) -> Form fails Problem {

@@ -14,6 +14,7 @@ pub type Operation =
   | shift(F64)
   | scale(F64)
   | with_limit(affine.Limit)
+  | abs
 
 // A form, and the number that it really stands for.
 pub data Value { form: Form, truth: Exact }
@@ -29,11 +30,12 @@ pub fn any_space(edit rng: Rng) -> Space { Space.new(1 + rng.below(8)) }
 // Returns the steps of a calculation on three inputs. Each step may use any earlier result.
 pub fn calculate(edit space: Space, edit rng: Rng) -> List<Step> {
   var steps = List<Step>()
-  is_wild = rng.chance(0.4)
+  (is_wild, has_functions) = (rng.chance(0.4), rng.chance(0.5))
   var values = List.filled_by(3, _ => any_input(edit space, edit rng, is_wild))
   for _ in 0..16 {
     x = values[rng.below(values.size)]
-    operation = any_operation(edit rng, is_wild)
+    is_function = has_functions and rng.chance(0.5)
+    operation = if is_function { any_function(edit rng) } else { any_operation(edit rng, is_wild) }
     y = if operation is :add | :sub | :mul | :div { values[rng.below(values.size)] } else { x }
     step = try_step(edit space, operation, x, y) else continue
     steps.push(step)
@@ -50,7 +52,8 @@ pub fn calculate_at_length(edit space: Space, edit rng: Rng, length: Int) -> Lis
   var steps = List<Step>(), chain = [narrow_input(edit space, edit rng)].list()
   while steps.size < length {
     x = chain[chain.size - 1]
-    operation = any_operation(edit rng, is_wild: false)
+    is_function = rng.chance(0.1)
+    operation = if is_function { any_function(edit rng) } else { any_operation(edit rng, false) }
     has_two_operands = operation is :add | :sub | :mul | :div
     is_with_past = has_two_operands and rng.chance(0.2)
     y = if is_with_past {
@@ -106,6 +109,7 @@ pub fn true_result(operation: Operation, x: Exact, y: Exact) -> Exact {
     :shift(amount) => x.add(exact(amount))
     :scale(factor) => x.mul(exact(factor))
     :with_limit(_) => x
+    :abs => x.abs()
   }
 }
 
@@ -127,6 +131,7 @@ fn apply(edit space: Space, operation: Operation, x: Form, y: Form) -> Form {
     :shift(amount) => space.shift(x, amount)
     :scale(factor) => space.scale(x, factor)
     :with_limit(limit) => space.with_limit(x, limit)
+    :abs => space.abs(x)
   }
 }
 
@@ -142,6 +147,11 @@ fn any_operation(edit rng: Rng, is_wild: Bool) -> Operation {
     11 | 12 => :sqrt
     else => :with_limit(1 + rng.below(8))
   }
+}
+
+fn any_function(edit rng: Rng) -> Operation {
+  functions = [Operation.abs]
+  functions[rng.below(functions.size)]
 }
 
 fn any_number(edit rng: Rng, is_wild: Bool) -> F64 {

@@ -25,6 +25,7 @@ fn plain_range(step: Step) -> Range {
     :shift(amount) => interval.sum(x, interval.point(amount))
     :scale(factor) => interval.product(x, interval.point(factor))
     :with_limit(_) => x
+    :abs => Range { low: max(0.0, max(x.low, -x.high)), high: max(-x.low, x.high) }
   }
 }
 
