@@ -257,6 +257,19 @@ pub fn Space.abs(edit self, x: Form) -> Form fails Problem {
   @finish(estimate.absolute(x.estimate), x.limit)
 }
 
+// The lesser of x and y. If their ranges or their difference show which that is, the result has its
+// center and its weights.
+pub fn Space.min(edit self, x: Form, y: Form) -> Form fails Problem {
+  @check_owns(x, y)
+  @finish(estimate.minimum(x.estimate, y.estimate), min(x.limit, y.limit))
+}
+
+// The greater of x and y, in the same way.
+pub fn Space.max(edit self, x: Form, y: Form) -> Form fails Problem {
+  @check_owns(x, y)
+  @finish(estimate.maximum(x.estimate, y.estimate), min(x.limit, y.limit))
+}
+
 // The same value with another limit. If it has too many terms, the smallest are folded into one
 // fresh unknown. That keeps its range, but the folded part can no longer cancel.
 pub fn Space.with_limit(edit self, x: Form, limit: Limit) -> Form fails Problem {

@@ -8,6 +8,48 @@ pub fn absolute(x: Estimate) -> Estimate? {
   cornered(x, -1.0)
 }
 
+pub fn minimum(x: Estimate, y: Estimate) -> Estimate? {
+  negation(try maximum(negation(x), negation(y)))
+}
+
+pub fn maximum(x: Estimate, y: Estimate) -> Estimate? {
+  if x.range.low >= y.range.high { return x }
+  if y.range.low >= x.range.high { return y }
+
+  plain = Range { low: max(x.range.low, y.range.low), high: max(x.range.high, y.range.high) }
+  outcome = difference(x, y)
+
+  // A difference that overflows can still settle the choice, since half of it has the same sign.
+  if (outcome else half_difference(x, y)) is some(signed) {
+    if signed.range.low >= 0.0 { return narrowed(x, plain) }
+    if signed.range.high <= 0.0 { return narrowed(y, plain) }
+  }
+
+  // Starting from the one that's usually greater keeps the other's rounding from swamping it.
+  lead = outcome else return of_range(plain)
+  if lead.range.high <= -lead.range.low {
+    raised(y, lead, plain)
+  } else {
+    raised(x, negation(lead), plain)
+  }
+}
+
+fn half_difference(x: Estimate, y: Estimate) -> Estimate? {
+  difference(try scaled(x, 0.5), try scaled(y, 0.5))
+}
+
+// The operand that's chosen may have a looser range than the one that it's never below.
+fn narrowed(x: Estimate, plain: Range) -> Estimate {
+  Estimate { ..x, range: interval.intersection(x.range, plain) }
+}
+
+// The base plus the lead, wherever that's above zero.
+fn raised(base: Estimate, lead: Estimate, plain: Range) -> Estimate? {
+  require lead.range.low < 0.0 < lead.range.high
+
+  signed_sum(base, 1.0, try cornered(lead, 0.0), plain)
+}
+
 fn negation(x: Estimate) -> Estimate {
   Estimate {
     center: -x.center,

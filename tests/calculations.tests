@@ -15,6 +15,10 @@ pub type Operation =
   | scale(F64)
   | with_limit(affine.Limit)
   | abs
+  | min
+  | max
+
+fn Operation.has_two_operands(self) -> Bool { self is :add | :sub | :mul | :div | :min | :max }
 
 // A form, and the number that it really stands for.
 pub data Value { form: Form, truth: Exact }
@@ -36,7 +40,7 @@ pub fn calculate(edit space: Space, edit rng: Rng) -> List<Step> {
     x = values[rng.below(values.size)]
     is_function = has_functions and rng.chance(0.5)
     operation = if is_function { any_function(edit rng) } else { any_operation(edit rng, is_wild) }
-    y = if operation is :add | :sub | :mul | :div { values[rng.below(values.size)] } else { x }
+    y = if operation.has_two_operands() { values[rng.below(values.size)] } else { x }
     step = try_step(edit space, operation, x, y) else continue
     steps.push(step)
     if step.outcome.truth.bit_length() <= longest_operand_bits { values.push(step.outcome) }
@@ -54,7 +58,7 @@ pub fn calculate_at_length(edit space: Space, edit rng: Rng, length: Int) -> Lis
     x = chain[chain.size - 1]
     is_function = rng.chance(0.1)
     operation = if is_function { any_function(edit rng) } else { any_operation(edit rng, false) }
-    has_two_operands = operation is :add | :sub | :mul | :div
+    has_two_operands = operation.has_two_operands()
     is_with_past = has_two_operands and rng.chance(0.2)
     y = if is_with_past {
       chain[rng.below(chain.size)]
@@ -69,7 +73,10 @@ pub fn calculate_at_length(edit space: Space, edit rng: Rng, length: Int) -> Lis
 
     // Going on from these would keep doubling the fractions' length, or cut the limit for good.
     is_dead_end = is_with_past or operation is :reciprocal | :with_limit(_)
-    if not is_dead_end { chain.push(step.outcome) }
+
+    // A function may also drop the chain's terms, as a minimum does if it's the new input.
+    has_lost_terms = is_function and step.outcome.form.terms().size < x.form.terms().size
+    if not is_dead_end and not has_lost_terms { chain.push(step.outcome) }
   }
 
   steps
@@ -110,6 +117,8 @@ pub fn true_result(operation: Operation, x: Exact, y: Exact) -> Exact {
     :scale(factor) => x.mul(exact(factor))
     :with_limit(_) => x
     :abs => x.abs()
+    :min => if x.compare(y) <= 0 { x } else { y }
+    :max => if x.compare(y) >= 0 { x } else { y }
   }
 }
 
@@ -132,6 +141,8 @@ fn apply(edit space: Space, operation: Operation, x: Form, y: Form) -> Form {
     :scale(factor) => space.scale(x, factor)
     :with_limit(limit) => space.with_limit(x, limit)
     :abs => space.abs(x)
+    :min => space.min(x, y)
+    :max => space.max(x, y)
   }
 }
 
@@ -150,7 +161,7 @@ fn any_operation(edit rng: Rng, is_wild: Bool) -> Operation {
 }
 
 fn any_function(edit rng: Rng) -> Operation {
-  functions = [Operation.abs]
+  functions = [Operation.abs, :min, :max]
   functions[rng.below(functions.size)]
 }
 

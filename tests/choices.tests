@@ -46,11 +46,89 @@ test "any absolute value loses nothing if it's certain, and at most w/4 if not" 
   }
 }
 
+test "a minimum or maximum is one of its operands, if their difference shows which" {
+  var space = Space.new()
+  x = space.between(0.0, 10.0)
+  y = space.shift(x, 1.0)
+  expect is_same(space.min(x, y), x) and is_same(space.min(y, x), x)
+  expect space.sub(space.max(x, y), x).range() == span(1, 1)
+  expect space.min(x, space.with_limit(y, 4)).limit == 4
+}
+
+test "so it is if their difference is too large for a float" {
+  var space = Space.new()
+  (shared, gap) = (space.between(-1e307, 1e307), space.between(1e300, 1e308))
+  (low, high) = (space.sub(shared, gap), space.add(shared, gap))
+  expect space.sub(high, low) fails :overflow
+  expect is_same(space.min(high, low), low) and is_same(space.max(high, low), high)
+}
+
+test "a certain choice is folded to the other operand's limit" {
+  var space = Space.new(), x = space.exactly(0.0)
+  for tolerance in [1.0, 8.0, 2.0] { x = space.add(x, space.around(0.0, tolerance)) }
+  least = space.min(x, space.with_limit(space.exactly(11.0), 2))
+  expect least.terms().map(term => term.weight) == [8.0, 3.0] and least.range() == x.range()
+}
+
+test "a certain choice keeps within the other operand's range" {
+  var space = Space.new()
+  x = space.between(-1.0, 3.0)
+  size = space.abs(x)
+  loose = space.sub(space.add(size, x), x)
+  expect loose.range() == span(-0.5, 3)
+  expect is_same(space.max(loose, size), loose) and space.max(loose, size).range() == span(0, 3)
+}
+
+test "a clamp keeps its true range, and still cancels" {
+  var space = Space.new()
+  z = space.between(-1.0, 3.0)
+  clamped = space.max(z, space.exactly(0.0))
+  expect clamped.range() == span(0, 3) and space.sqrt(clamped).range().low == 0.0
+  rest = space.sub(clamped, space.scale(z, 0.75)).range()
+  expect rest.has(0.0) and rest.has(0.75) and rest.width() < 0.8
+}
+
+test "a far wider operand doesn't swamp the one that's usually chosen" {
+  var space = Space.new()
+  (x, wide) = (space.between(0.0, 2.0), space.between(-1e20, 1.0))
+  for greatest in [space.max(x, wide), space.max(wide, x)] {
+    expect space.sub(greatest, x).range().width() < 1.01
+  }
+}
+
+test "a minimum or maximum never overflows" {
+  var space = Space.new()
+  end = each(1.7e308, F64.max_value())
+  (x, y) = (space.between(-end, end), space.between(-end, end))
+  expect space.min(x, y).range() == span(-end, end) and space.max(x, y).range() == span(-end, end)
+}
+
+test "any minimum or maximum loses nothing if it's certain, and at most w/4 if not" (seed: u64) {
+  var rng = random.new(seed), space = any_space(edit rng)
+  steps = calculate(edit space, edit rng)
+  for step in steps {
+    x = space.with_limit(step.outcome.form, 100)
+    y = space.with_limit(steps[rng.below(steps.size)].outcome.form, 100)
+    (least, greatest) = (space.min(x, y), space.max(x, y))
+    lead = space.sub(x, y).range() catch :overflow { continue }
+    if lead.low >= 0.0 and lead.high <= 0.0 {
+      expect [least, greatest].all(chosen => is_same(chosen, x) or is_same(chosen, y))
+    } else if lead.low >= 0.0 {
+      expect is_same(least, y) and is_same(greatest, x)
+    } else if lead.high <= 0.0 {
+      expect is_same(least, x) and is_same(greatest, y)
+    } else {
+      check_fresh_weight(least, lead, x, y)
+      check_fresh_weight(greatest, lead, x, y)
+    }
+  }
+}
+
 // The fresh weight is at most a quarter of the range's width, apart from rounding.
 fn check_fresh_weight(outcome: Form, range: Range, x: Form, y: Form) {
-  (x_reach, y_reach) = (reach(x), reach(y))
-  if not x_reach.is_at_most(F64.max_value()) { return }  // Terms that overflow may start again.
-  rounding = x_reach.add(y_reach).mul(exact(1e-15)).add(exact(1e-322))
+  both = reach(x).add(reach(y))
+  if not both.is_at_most(F64.max_value()) { return }  // Terms that overflow may start again.
+  rounding = both.mul(exact(1e-15)).add(exact(1e-322))
   quarter = exact(range.high).sub(exact(range.low)).mul(exact(0.25))
   fresh = outcome.terms().filter(term => not has_unknown(x, term) and not has_unknown(y, term))
   expect fresh.all(term => quarter.add(rounding).is_at_least(term.weight.abs()))
