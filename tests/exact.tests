@@ -36,6 +36,23 @@ pub fn Exact.bit_length(self) -> Int {
   @numerator.magnitude.bit_length() + @denominator.magnitude.bit_length() + @exponent.abs()
 }
 
+// The size is within a factor of two of 2 to this power, unless it's zero.
+pub fn Exact.binary_size(self) -> Int {
+  @numerator.magnitude.bit_length() - @denominator.magnitude.bit_length() + @exponent
+}
+
+pub fn Exact.ldexp(self, twos: Int) -> Exact { Exact { ..self, exponent: @exponent + twos } }
+
+// Keeps at least this many bits, and rounds toward zero.
+pub fn Exact.rounded(self, bits: Int) -> Exact {
+  if @sign() == 0 { return exact(0.0) }
+  exponent = @binary_size() - bits - 1
+  shift = @exponent - exponent
+  numerator = @numerator.shl(max(shift, 0)).div_rounded(@denominator.shl(max(-shift, 0)), :down)
+    else panic("a denominator isn't zero")
+  Exact { numerator, denominator: Integer.from_int(1), exponent }
+}
+
 pub fn Exact.add(self, other: Exact) -> Exact {
   exponent = min(@exponent, other.exponent)
   a = @numerator.shl(@exponent - exponent)

@@ -1,0 +1,69 @@
+// The true values of functions that no fraction gives, from their series. They're right to over
+// 200 bits, and share no code with the package or with std's functions of floats.
+import ./exact { Exact, exact, written }
+
+const working_bits = 256
+
+const ln_2 = inverse_tanh(exact(1.0).div(exact(3.0))).mul(exact(2.0))
+
+// Below -800 this gives e^-800, which no float can tell from the true value. So it does above 800.
+pub fn exp(x: Exact) -> Exact {
+  if not x.is_between(-800.0, 800.0) { return exp(exact(800.0 * F64(x.sign()))) }
+
+  // The series is quick for a small number, and squaring its sum doubles that number.
+  halvings = max(x.binary_size() + 10, 0)
+  small = x.mul(exact(1.0.ldexp(-halvings))).rounded(working_bits)
+  var total = sum_of_series(exact(1.0), working_bits, n => small.div(whole(n)))
+  for _ in 0..halvings { total = total.mul(total).rounded(working_bits) }
+  total
+}
+
+pub fn ln(x: Exact) -> Exact {
+  require x.sign() > 0
+
+  // Taking no twos out of a number near 1 keeps all the digits of its small logarithm.
+  twos = if x.is_between(0.5, 2.0) { 0 } else { x.binary_size() }
+  rest = x.ldexp(-twos)
+  ratio = rest.sub(exact(1.0)).div(rest.add(exact(1.0)))
+  inverse_tanh(ratio).mul(exact(2.0)).add(ln_2.mul(whole(twos))).rounded(working_bits)
+}
+
+fn inverse_tanh(x: Exact) -> Exact {
+  square = x.mul(x).rounded(working_bits)
+  sum_of_series(x, working_bits, n => square.mul(whole(2 * n - 1)).div(whole(2 * n + 1)))
+}
+
+// Each term is the one before it times `ratio` of its number. They have to shrink quickly.
+fn sum_of_series(first: Exact, bits: Int, ratio: fn(Int) -> Exact) -> Exact {
+  var term = first.rounded(bits), total = term, n = 1
+  while term.sign() != 0 and term.binary_size() > total.binary_size() - bits {
+    term = term.mul(ratio(n)).rounded(bits)
+    total = total.add(term)
+    n += 1
+  }
+
+  total.rounded(bits)
+}
+
+fn whole(n: Int) -> Exact { exact(F64(n)) }
+
+fn agrees(x: Exact, digits: Str) -> Bool {
+  known = written(digits)
+  x.sub(known).div(known).abs().is_at_most(1e-60)
+}
+
+test "the series agree with known values to 60 digits" {
+  expect agrees(exp(exact(1.0)), "2.71828182845904523536028747135266249775724709369995957496696763")
+  expect agrees(
+    exp(exact(-745.0)),
+    "2.82235073047193707635344008205978262082436306291017790263405064e-324",
+  )
+  expect agrees(
+    ln(exact(0.75)),
+    "-2.87682072451780927439219005993827431503509710897761056506665685e-1",
+  )
+  expect agrees(
+    ln(exact(1e308)),
+    "7.0919620864216607068852043167222463129827426250478408264874788e2",
+  )
+}
