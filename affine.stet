@@ -42,6 +42,7 @@ pub type Problem =
   | overflow
   | other_space
   | bad_count
+  | nonpositive_logarithm
 
 pub Problem is Shown {
   fn text(self) -> Text {
@@ -53,6 +54,7 @@ pub Problem is Shown {
       :overflow => "the result's range doesn't fit in an F64"
       :other_space => "the values come from different spaces"
       :bad_count => "the count is below twice the number of values, or above one of their limits"
+      :nonpositive_logarithm => "a logarithm's operand may be zero or negative"
     }
   }
 }
@@ -249,6 +251,19 @@ pub fn Space.scale(edit self, x: Form, factor: F64) -> Form fails Problem {
 
   @check_owns(x, x)
   @finish(estimate.scaled(x.estimate, finite(factor)), x.limit)
+}
+
+// e to the power of x.
+pub fn Space.exp(edit self, x: Form) -> Form fails Problem {
+  @check_owns(x, x)
+  @finish(estimate.curved(x.estimate, :exp), x.limit)
+}
+
+// The natural logarithm. Refuses an x whose range reaches zero or below.
+pub fn Space.ln(edit self, x: Form) -> Form fails Problem {
+  @check_owns(x, x)
+  if x.range().low <= 0.0 { fail Problem.nonpositive_logarithm }
+  @finish(estimate.curved(x.estimate, :ln), x.limit)
 }
 
 // |x|. If x's range doesn't cross zero, that's exactly x or its negation.

@@ -72,6 +72,8 @@ test "forms from another space are refused" {
   expect space.shift(stranger, 1.0) fails :other_space
   expect space.scale(stranger, 1.0) fails :other_space
   expect space.with_limit(stranger, 1) fails :other_space
+  expect space.exp(stranger) fails :other_space
+  expect space.ln(stranger) fails :other_space
   expect space.abs(stranger) fails :other_space
   expect space.min(x, stranger) fails :other_space
   expect space.max(stranger, x) fails :other_space

@@ -5,6 +5,7 @@
 // divided by.
 part choices, proofs/estimate, proofs/product, proofs/curves
 
+import ./curve { Curve }
 import ./interval { Range }
 import ./meaning { Case, Operation, Scenario, is_at_least, is_at_most, one, units }
 import ./rounding { Tally, add_down, add_up, div_up, mul_up, sqrt_down }
@@ -233,6 +234,19 @@ fn root_gap(range: Range, s: F64) -> Range {
     ),
     high: div_up(0.25, s),
   }
+}
+
+// The curve has to be defined over all of x's range.
+pub fn curved(x: Estimate, function: Curve) -> Estimate? {
+  plain = function.over(x.range)
+  if not plain.is_finite() { return none }
+
+  // The line is measured from x's center, since the slope times the center may be far larger than
+  // the result, and so may its rounding.
+  offsets = distance(x)
+  if not offsets.is_finite() { return of_range(plain) }
+  gap = function.gap_from_chord(x.range, x.center)
+  along_line(Estimate { ..x, center: 0.0, range: offsets }, gap.slope, gap.over(x.range), plain)
 }
 
 // Estimates f(x), given that f(t) - slope * t is inside `gap` for each t in x's range.

@@ -49,11 +49,18 @@ pub fn intersection(x: Range, y: Range) -> Range {
   Range { low: max(x.low, y.low), high: min(x.high, y.high) }
 }
 
+// The smallest range that holds both.
+pub fn hull(x: Range, y: Range) -> Range {
+  Range { low: min(x.low, y.low), high: max(x.high, y.high) }
+}
+
 pub fn negation(x: Range) -> Range { Range { low: -x.high, high: -x.low } }
 
 pub fn sum(x: Range, y: Range) -> Range {
   Range { low: add_down(x.low, y.low), high: add_up(x.high, y.high) }
 }
+
+pub fn difference(x: Range, y: Range) -> Range { sum(x, negation(y)) }
 
 pub fn product(x: Range, y: Range) -> Range { over_corners(x, y, mul_down, mul_up) }
 

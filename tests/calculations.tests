@@ -3,6 +3,7 @@ import affine { Form, Space }
 import random { Rng }
 import ./exact { Exact, exact }
 import ./floats { any_float }
+import ./series
 
 pub type Operation =
   | add
@@ -17,7 +18,10 @@ pub type Operation =
   | abs
   | min
   | max
+  | exp
+  | ln
 
+pub fn Operation.is_curve(self) -> Bool { self is :exp | :ln }
 fn Operation.has_two_operands(self) -> Bool { self is :add | :sub | :mul | :div | :min | :max }
 
 // A form, and the number that it really stands for.
@@ -82,20 +86,22 @@ pub fn calculate_at_length(edit space: Space, edit rng: Rng, length: Int) -> Lis
   steps
 }
 
-// Returns none if the operation is refused, as it has to be for a reason.
 fn try_step(edit space: Space, operation: Operation, x: Value, y: Value) -> Step? {
-  form = apply(edit space, operation, x.form, y.form) catch problem {
-    expect problem == (refusal(operation, y.form.range()) else :overflow)
-    if problem == :overflow {
-      expect may_overflow(operation, x.form.range(), y.form.range())
-    }
+  form = try try_apply(edit space, operation, x.form, y.form)
+  outcome = Value { form, truth: true_result(operation, x.truth, y.truth) }
+  Step { operation, x: x.form, y: y.form, outcome }
+}
 
+// Returns none if the operation is refused, as it has to be for a reason.
+pub fn try_apply(edit space: Space, operation: Operation, x: Form, y: Form) -> Form? {
+  form = apply(edit space, operation, x, y) catch problem {
+    expect problem == (refusal(operation, y.range()) else :overflow)
+    if problem == :overflow { expect may_overflow(operation, x.range(), y.range()) }
     return none
   }
 
-  expect refusal(operation, y.form.range()) is none
-  outcome = Value { form, truth: true_result(operation, x.truth, y.truth) }
-  Step { operation, x: x.form, y: y.form, outcome }
+  expect refusal(operation, y.range()) is none
+  form
 }
 
 // Whether some ends of the two ranges give a result that's beyond the largest float.
@@ -116,6 +122,8 @@ pub fn true_result(operation: Operation, x: Exact, y: Exact) -> Exact {
     :shift(amount) => x.add(exact(amount))
     :scale(factor) => x.mul(exact(factor))
     :with_limit(_) => x
+    :exp => series.exp(x)
+    :ln => series.ln(x)
     :abs => x.abs()
     :min => if x.compare(y) <= 0 { x } else { y }
     :max => if x.compare(y) >= 0 { x } else { y }
@@ -126,6 +134,7 @@ pub fn true_result(operation: Operation, x: Exact, y: Exact) -> Exact {
 fn refusal(operation: Operation, range: affine.Range) -> affine.Problem? {
   if operation is :div | :reciprocal and range.low <= 0.0 <= range.high { return :division_by_zero }
   if operation is :sqrt and range.low < 0.0 { return :negative_root }
+  if operation is :ln and range.low <= 0.0 { return :nonpositive_logarithm }
   none
 }
 
@@ -140,6 +149,8 @@ fn apply(edit space: Space, operation: Operation, x: Form, y: Form) -> Form {
     :shift(amount) => space.shift(x, amount)
     :scale(factor) => space.scale(x, factor)
     :with_limit(limit) => space.with_limit(x, limit)
+    :exp => space.exp(x)
+    :ln => space.ln(x)
     :abs => space.abs(x)
     :min => space.min(x, y)
     :max => space.max(x, y)
@@ -161,7 +172,7 @@ fn any_operation(edit rng: Rng, is_wild: Bool) -> Operation {
 }
 
 fn any_function(edit rng: Rng) -> Operation {
-  functions = [Operation.abs, :min, :max]
+  functions = [Operation.abs, :min, :max, :exp, :ln]
   functions[rng.below(functions.size)]
 }
 

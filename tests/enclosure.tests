@@ -129,7 +129,7 @@ fn check_terms(step: Step, unknowns: Map<Int, Exact>) {
   check_covers(step.outcome.form, true_result(step.operation, x, y), unknowns)
 }
 
-fn check_covers(form: Form, truth: Exact, unknowns: Map<Int, Exact>) {
+pub fn check_covers(form: Form, truth: Exact, unknowns: Map<Int, Exact>) {
   fresh = form.terms().first_where(term => not unknowns.has(term.unknown))?.weight else 0.0
   expect is_in_range(truth, form)
   expect truth.sub(value_at(form, unknowns)).abs().is_at_most(fresh)

@@ -8,12 +8,14 @@ import ./exact { Exact, exact }
 test "no range is wider than plain intervals would give" (seed: u64) {
   var rng = random.new(seed), space = any_space(edit rng)
   for step in calculate(edit space, edit rng) {
-    (range, plain) = (step.outcome.form.range(), plain_range(step))
+    range = step.outcome.form.range()
+    plain = plain_range(step) else continue
     expect plain.has(range.low) and plain.has(range.high)
   }
 }
 
-fn plain_range(step: Step) -> Range {
+// Returns none for a curve, whose range curves.tests checks against its true values.
+fn plain_range(step: Step) -> Range? {
   (x, y) = (step.x.range(), step.y.range())
   match step.operation {
     :add => interval.sum(x, y)
@@ -28,6 +30,7 @@ fn plain_range(step: Step) -> Range {
     :abs => Range { low: max(0.0, max(x.low, -x.high)), high: max(-x.low, x.high) }
     :min => Range { low: min(x.low, y.low), high: min(x.high, y.high) }
     :max => Range { low: max(x.low, y.low), high: max(x.high, y.high) }
+    :exp | :ln => none
   }
 }
 

@@ -1,0 +1,170 @@
+// Checks the smooth functions on ranges of every size, against their true values.
+import affine { Form, Range, Space }
+import random { Rng }
+import ./calculations { Operation, any_space, calculate, true_result, try_apply }
+import ./enclosure { check_covers }
+import ./exact { Exact, exact }
+import ./floats { any_float, edge_floats }
+
+fn span(a: F64, b: F64) -> Range { Range { low: min(a, b), high: max(a, b) } }
+
+test "an exponential's ends at 0 and 1 are exact" {
+  var space = Space.new()
+  expect space.exp(space.between(-1000.0, 0.0)).range() == span(0, 1)
+  expect space.exp(space.exactly(0.0)).range() == span(1, 1)
+  expect space.exp(space.between(0.0, 1e-300)).range().low == 1.0
+  expect space.exp(space.between(-1e-300, 0.0)).range().high == 1.0
+}
+
+test "an exponential overflows only past the largest float" {
+  var space = Space.new()
+  expect space.exp(space.exactly(709.0)).range().has(8.218407461554972e307)
+  expect space.exp(space.between(0.0, 709.782712893384)).range().has(1.7976931348622732e308)
+  expect space.exp(space.between(0.0, each(709.7827128933841, 710.0, 1e308))) fails :overflow
+}
+
+test "a logarithm's end at 0 is exact, and it takes any positive floats" {
+  var space = Space.new()
+  logarithm = space.ln(space.between(1.0, 2.0))
+  expect logarithm.range().low == 0.0 and space.sqrt(logarithm).range().low == 0.0
+  expect space.ln(space.between(0.5, 1.0)).range().high == 0.0
+  widest = space.ln(space.between(5e-324, 1e308)).range()
+  expect widest.has(-744.44) and widest.has(709.19)
+}
+
+test "the logarithm of a range that reaches zero is refused" {
+  var space = Space.new(), other = Space.new()
+  low = each(0.0, -0.0, -5e-324, -2.0)
+  expect space.ln(space.between(low, 1.0)) fails :nonpositive_logarithm
+  expect space.ln(other.between(low, 1.0)) fails :other_space
+}
+
+test "a logarithm undoes an exponential" {
+  var space = Space.new()
+  x = space.around(1.0, 0.01)
+  rest = space.sub(space.ln(space.exp(x)), x).range()
+  expect rest.has(0.0) and rest.width() < 3e-4
+}
+
+const curves = [Operation.exp, :ln]
+
+test "a curve keeps its promises between any two floats at the edges" {
+  var rng = random.new(1)
+  operation = each(curves)
+  for a in edge_floats() {
+    for b in edge_floats() {
+      if a <= b { check_curve(operation, span(a, b), edit rng) }
+    }
+  }
+}
+
+test "so it does over any range" (seed: u64) {
+  var rng = random.new(seed)
+  for operation in curves { check_curve(operation, any_range(edit rng), edit rng) }
+}
+
+test "no curve in a calculation is wider than it reaches over its operand's range" (seed: u64) {
+  var rng = random.new(seed), space = any_space(edit rng)
+  for step in calculate(edit space, edit rng) {
+    if step.operation.is_curve() {
+      check_tight(step.operation, step.x.range(), step.outcome.form)
+    }
+  }
+}
+
+fn any_range(edit rng: Rng) -> Range {
+  a = match rng.below(4) {
+    0 => any_float(edit rng)
+    1 => 1.0 + (2.0 * rng.float() - 1.0).ldexp(-rng.below(53))
+    else => (2.0 * rng.float() - 1.0).ldexp(rng.between(-3, 10))
+  }
+
+  match rng.below(4) {
+    0 => span(a, any_float(edit rng))
+    1 => span(a, a + 7.0 * rng.float())
+    else => span(a, a - a.ldexp(-rng.below(56)) * rng.float())
+  }
+}
+
+fn check_curve(operation: Operation, range: Range, edit rng: Rng) {
+  var space = Space.new()
+  x = space.between(range.low, range.high)
+  outcome = try_apply(edit space, operation, x, x) else return
+  check_tight(operation, range, outcome)
+  check_shared(operation, x, outcome)
+  (least, greatest) = extremes(operation, range)
+  expect least.is_at_least(outcome.range().low) and greatest.is_at_most(outcome.range().high)
+
+  // The curve is farthest from its line at the ends, and where it has the line's slope.
+  slope = shared_weight(x, outcome) / (x.terms().first()?.weight else 1.0)
+  anywhere = range.low + rng.float() * range.width()
+  for t in [range.low, range.high, anywhere].list() + places_of_slope(operation, slope) {
+    if not range.has(t) { continue }
+    unknowns = Map.of(x.terms(), input => {
+      (input.unknown, exact(t).sub(exact(x.center())).div(exact(input.weight)))
+    })
+
+    check_covers(outcome, value_at(operation, t), unknowns)
+  }
+}
+
+fn check_tight(operation: Operation, range: Range, outcome: Form) {
+  (least, greatest) = extremes(operation, range)
+  expect least.sub(allowance(least)).is_at_most(outcome.range().low)
+  expect greatest.add(allowance(greatest)).is_at_least(outcome.range().high)
+  if operation is :exp { expect outcome.range().low >= 0.0 }
+}
+
+fn allowance(end: Exact) -> Exact { greater(end.abs().mul(exact(1e-12)), exact(1e-300)) }
+
+// Wherever README.md doesn't let it start again, the fresh weight is at most M * w^2 / 8, apart
+// from rounding. It only loses its operand's unknown for a fresh one that's no wider than the
+// range.
+fn check_shared(operation: Operation, x: Form, outcome: Form) {
+  range = x.range()
+  if range.low == range.high { return }
+  (least, greatest) = extremes(operation, range)
+  size = greater(least.abs(), greatest.abs())
+  width = exact(range.high).sub(exact(range.low))
+  slope = value_at(operation, range.high).sub(value_at(operation, range.low)).div(width)
+  if not size.is_between(1e-300, 1e300) or not slope.abs().is_between(1e-300, 1e300) { return }
+
+  bend = largest_second_derivative(operation, range).mul(width).mul(width).mul(exact(0.125))
+  bound = bend.add(size.mul(exact(4e-15)))
+  fresh = outcome.terms().filter(term => term.unknown != x.terms()[0].unknown)
+  expect fresh.all(term => bound.is_at_least(term.weight.abs()))
+  if bound.add(bound).is_at_most(outcome.range().width()) {
+    expect shared_weight(x, outcome) != 0.0
+  }
+}
+
+fn shared_weight(x: Form, outcome: Form) -> F64 {
+  outcome.terms().first_where(term => term.unknown == x.terms().first()?.unknown)?.weight else 0.0
+}
+
+fn value_at(operation: Operation, t: F64) -> Exact { true_result(operation, exact(t), exact(t)) }
+
+fn greater(a: Exact, b: Exact) -> Exact {
+  if a.compare(b) >= 0 { a } else { b }
+}
+
+// The least and the greatest that the curve reaches.
+fn extremes(operation: Operation, range: Range) -> (Exact, Exact) {
+  (value_at(operation, range.low), value_at(operation, range.high))
+}
+
+fn largest_second_derivative(operation: Operation, range: Range) -> Exact {
+  match operation {
+    :exp => value_at(operation, range.high)
+    :ln => exact(1.0).div(exact(range.low).mul(exact(range.low)))
+    else => panic("{operation} isn't a curve")
+  }
+}
+
+fn places_of_slope(operation: Operation, slope: F64) -> List<F64> {
+  match operation {
+    :exp => [slope.ln()]
+    :ln => [1.0 / slope]
+    else => panic("{operation} isn't a curve")
+  }
+}
