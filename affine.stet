@@ -266,6 +266,14 @@ pub fn Space.ln(edit self, x: Form) -> Form fails Problem {
   @finish(estimate.curved(x.estimate, :ln), x.limit)
 }
 
+// x to a whole power. The power 0 is exactly 1, and the power 1 is x. A negative power refuses an x
+// whose range includes zero, even at one end.
+pub fn Space.pow(edit self, x: Form, exponent: Int) -> Form fails Problem {
+  @check_owns(x, x)
+  if exponent < 0 and x.range().has(0.0) { fail Problem.division_by_zero }
+  @finish(estimate.power(x.estimate, exponent), x.limit)
+}
+
 // |x|. If x's range doesn't cross zero, that's exactly x or its negation.
 pub fn Space.abs(edit self, x: Form) -> Form fails Problem {
   @check_owns(x, x)

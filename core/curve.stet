@@ -1,21 +1,50 @@
 // Bounds on smooth functions, and on how far they stray from a straight line.
 //
-// These rest on std's functions of floats, which are documented to be off by less than one unit in
-// the last place. Everything else is rounded outward.
+// A power is multiplied out. The others rest on std's functions of floats, which are documented to
+// be off by less than one unit in the last place. Everything else is rounded outward.
 import ./interval { Range, difference, hull, intersection, point }
-import ./rounding { next_down, next_up }
+import ./rounding { div_down, div_up, mul_down, mul_up, next_down, next_up }
 
-pub type Curve = exp | ln
+pub type Curve = exp | ln | power(Int)
 
 // What the curve reaches over x, which has to be where it's defined.
-pub fn Curve.over(self, x: Range) -> Range { hull(@at(x.low), @at(x.high)) }
+pub fn Curve.over(self, x: Range) -> Range {
+  ends = hull(@at(x.low), @at(x.high))
+  match self {
+    :exp | :ln => ends
+    :power(_) => if x.has(0.0) { hull(ends, @at(0.0)) } else { ends }
+  }
+}
 
 // Each is cut down to what's known of it exactly, so that rounding can't spoil an end at 0 or 1.
 fn Curve.at(self, t: F64) -> Range {
   match self {
     :exp => intersection(near(t.exp()), intersection(beside(0.0, 1.0), beside(1.0, t)))
     :ln => intersection(near(t.ln()), beside(0.0, t - 1.0))
+    :power(n) => power(t, i128(n))
   }
+}
+
+// This is exact whenever each product is. The exponent can be one less than any Int.
+fn power(t: F64, n: i128) -> Range {
+  size = t.abs()
+  (low, high) = if n < 0 { (div_down(1.0, size), div_up(1.0, size)) } else { (size, size) }
+  sizes = Range { low: multiplied(low, n.abs(), mul_down), high: multiplied(high, n.abs(), mul_up) }
+  if t < 0.0 and n % 2 != 0 { interval.negation(sizes) } else { sizes }
+}
+
+// The product of `count` equal factors, by repeated squaring.
+fn multiplied(factor: F64, count: i128, multiply: fn(F64, F64) -> F64) -> F64 {
+  var product = 1.0, square = factor, left = count
+  while left > 0 {
+    decreases left
+
+    if left % 2 == 1 { product = multiply(product, square) }
+    square = multiply(square, square)
+    left /= 2
+  }
+
+  product
 }
 
 // All that a function's result may stand for. One step isn't enough, since floats are half as far
@@ -47,7 +76,21 @@ pub fn Gap.over(self, x: Range) -> Range {
   match @curve {
     :exp => @by_tangent(x, @slope.ln(), t => Curve.exp.at(t))
     :ln => @by_tangent(x, 1.0 / @slope, t => interval.quotient(point(1.0), point(t)))
+    :power(n) => {
+      // An odd power bends the other way below zero.
+      if n % 2 == 0 or not x.low < 0.0 < x.high { return @of_power(x, n) }
+      hull(@of_power(Range { ..x, high: 0.0 }, n), @of_power(Range { ..x, low: 0.0 }, n))
+    }
   }
+}
+
+// The power has to bend only one way over x.
+fn Gap.of_power(self, x: Range, n: Int) -> Range {
+  // An odd power has the slope at a place on each side of zero, and an even one on just one.
+  ratio = @slope / F64(n)
+  side = if n % 2 == 0 { ratio } else { x.low + x.high }
+  guess = ratio.abs().pow(1.0 / (F64(n) - 1.0)).copysign(side)
+  @by_tangent(x, guess, t => interval.product(near(F64(n)), power(t, i128(n) - 1)))
 }
 
 fn Gap.at(self, t: F64) -> Range {

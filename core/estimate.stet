@@ -236,6 +236,16 @@ fn root_gap(range: Range, s: F64) -> Range {
   }
 }
 
+pub fn power(x: Estimate, exponent: Int) -> Estimate? {
+  require exponent >= 0 or not x.range.has(0.0)
+
+  match exponent {
+    0 => of_range(interval.point(1.0))
+    1 => x
+    else => curved(x, :power(exponent))
+  }
+}
+
 // The curve has to be defined over all of x's range.
 pub fn curved(x: Estimate, function: Curve) -> Estimate? {
   plain = function.over(x.range)

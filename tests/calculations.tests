@@ -20,8 +20,9 @@ pub type Operation =
   | max
   | exp
   | ln
+  | pow(Int)
 
-pub fn Operation.is_curve(self) -> Bool { self is :exp | :ln }
+pub fn Operation.is_curve(self) -> Bool { self is :exp | :ln | :pow(_) }
 fn Operation.has_two_operands(self) -> Bool { self is :add | :sub | :mul | :div | :min | :max }
 
 // A form, and the number that it really stands for.
@@ -76,7 +77,7 @@ pub fn calculate_at_length(edit space: Space, edit rng: Rng, length: Int) -> Lis
     steps.push(step)
 
     // Going on from these would keep doubling the fractions' length, or cut the limit for good.
-    is_dead_end = is_with_past or operation is :reciprocal | :with_limit(_)
+    is_dead_end = is_with_past or operation is :reciprocal | :pow(_) | :with_limit(_)
 
     // A function may also drop the chain's terms, as a minimum does if it's the new input.
     has_lost_terms = is_function and step.outcome.form.terms().size < x.form.terms().size
@@ -106,9 +107,19 @@ pub fn try_apply(edit space: Space, operation: Operation, x: Form, y: Form) -> F
 
 // Whether some ends of the two ranges give a result that's beyond the largest float.
 fn may_overflow(operation: Operation, x: affine.Range, y: affine.Range) -> Bool {
+  margin = if operation is :pow(_) { exact(1.0).add(allowed_share(operation)) } else { exact(1.0) }
   [x.low, x.high].any(a => [y.low, y.high].any(b => {
-    not true_result(operation, exact(a), exact(b)).abs().is_at_most(F64.max_value())
+    not true_result(operation, exact(a), exact(b)).abs().mul(margin).is_at_most(F64.max_value())
   }))
+}
+
+// How far an end of a curve's range may be out, as a share of its size.
+pub fn allowed_share(operation: Operation) -> Exact {
+  if operation is :pow(n) and not -1_000 <= n <= 1_000 {
+    return series.exp(exact(4.5e-16 * F64(n).abs())).sub(exact(1.0))
+  }
+
+  exact(1e-12)
 }
 
 pub fn true_result(operation: Operation, x: Exact, y: Exact) -> Exact {
@@ -124,6 +135,7 @@ pub fn true_result(operation: Operation, x: Exact, y: Exact) -> Exact {
     :with_limit(_) => x
     :exp => series.exp(x)
     :ln => series.ln(x)
+    :pow(n) => series.power(x, n)
     :abs => x.abs()
     :min => if x.compare(y) <= 0 { x } else { y }
     :max => if x.compare(y) >= 0 { x } else { y }
@@ -134,6 +146,7 @@ pub fn true_result(operation: Operation, x: Exact, y: Exact) -> Exact {
 fn refusal(operation: Operation, range: affine.Range) -> affine.Problem? {
   if operation is :div | :reciprocal and range.low <= 0.0 <= range.high { return :division_by_zero }
   if operation is :sqrt and range.low < 0.0 { return :negative_root }
+  if operation is :pow(n) and n < 0 and range.has(0.0) { return :division_by_zero }
   if operation is :ln and range.low <= 0.0 { return :nonpositive_logarithm }
   none
 }
@@ -151,6 +164,7 @@ fn apply(edit space: Space, operation: Operation, x: Form, y: Form) -> Form {
     :with_limit(limit) => space.with_limit(x, limit)
     :exp => space.exp(x)
     :ln => space.ln(x)
+    :pow(n) => space.pow(x, n)
     :abs => space.abs(x)
     :min => space.min(x, y)
     :max => space.max(x, y)
@@ -172,7 +186,7 @@ fn any_operation(edit rng: Rng, is_wild: Bool) -> Operation {
 }
 
 fn any_function(edit rng: Rng) -> Operation {
-  functions = [Operation.abs, :min, :max, :exp, :ln]
+  functions = [Operation.abs, :min, :max, :exp, :ln, :pow(rng.between(-4, 5))]
   functions[rng.below(functions.size)]
 }
 

@@ -1,10 +1,11 @@
 // Checks the smooth functions on ranges of every size, against their true values.
 import affine { Form, Range, Space }
 import random { Rng }
-import ./calculations { Operation, any_space, calculate, true_result, try_apply }
+import ./calculations { Operation, allowed_share, any_space, calculate, true_result, try_apply }
 import ./enclosure { check_covers }
 import ./exact { Exact, exact }
 import ./floats { any_float, edge_floats }
+import ./series
 
 fn span(a: F64, b: F64) -> Range { Range { low: min(a, b), high: max(a, b) } }
 
@@ -46,7 +47,52 @@ test "a logarithm undoes an exponential" {
   expect rest.has(0.0) and rest.width() < 3e-4
 }
 
-const curves = [Operation.exp, :ln]
+test "a power keeps its true range, and is exact where its products are" {
+  var space = Space.new()
+  x = space.between(-1.0, 2.0)
+  expect space.pow(x, 2).range() == span(0, 4) and space.pow(x, 3).range() == span(-1, 8)
+  expect space.pow(space.between(-2.0, -0.5), -3).range() == span(-8, -0.125)
+}
+
+test "the power 0 is 1, the power 1 is the operand, and a negative one is a division" {
+  var space = Space.new()
+  x = space.between(-1.0, 2.0)
+  expect space.pow(x, 0).range() == span(1, 1) and space.pow(x, 0).terms().is_empty()
+  expect space.pow(x, 1).center() == x.center() and space.pow(x, 1).terms() == x.terms()
+  expect space.pow(x, each(-1, -2)) fails :division_by_zero
+  expect space.pow(space.between(0.0, 1.0), Int.min_value()) fails :division_by_zero
+}
+
+test "a power that's too large is refused, and one that's too small isn't" {
+  var space = Space.new()
+  huge = space.exactly(1e200)
+  expect space.pow(huge, 2) fails :overflow
+  expect space.pow(huge, -2).range() == span(0, 5e-324)
+}
+
+test "the largest exponents keep their sign" {
+  var space = Space.new()
+  minus_one = space.exactly(-1.0)
+  expect space.pow(minus_one, Int.max_value()).range() == span(-1, -1)
+  expect space.pow(minus_one, Int.min_value()).range() == span(1, 1)
+}
+
+test "an odd power across zero follows its chord" {
+  var space = Space.new()
+  x = space.between(-1.0, 2.0)
+  rest = space.sub(space.pow(x, 3), space.scale(x, 3.0)).range()
+  expect rest.has(-2.0) and rest.has(2.0) and rest.width() < 4.000001
+}
+
+test "a loan's payment stays tight over 360 months" {
+  var space = Space.new()
+  rate = space.between(0.0035, 0.004)
+  paid_off = space.sub(space.exactly(1.0), space.pow(space.shift(rate, 1.0), -360))
+  payment = space.div(space.scale(rate, 300_000.0), paid_off).range()
+  expect payment.has(1467.06) and payment.has(1573.99) and payment.width() < 120.0
+}
+
+const curves = [Operation.exp, :ln, :pow(2), :pow(3), :pow(-1), :pow(-2)]
 
 test "a curve keeps its promises between any two floats at the edges" {
   var rng = random.new(1)
@@ -61,6 +107,20 @@ test "a curve keeps its promises between any two floats at the edges" {
 test "so it does over any range" (seed: u64) {
   var rng = random.new(seed)
   for operation in curves { check_curve(operation, any_range(edit rng), edit rng) }
+}
+
+// The range is chosen so that the power usually fits in a float.
+test "so does a power with any exponent" (seed: u64) {
+  var rng = random.new(seed)
+  exponents = [rng.between(-20, 20), rng.between(-1_000, 1_000), -1_000, 1_000]
+  large = [rng.between(-1 << 61, 1 << 61) >> rng.below(52), Int.min_value(), Int.max_value()]
+  for n in exponents.list() + large.list() {
+    if n == 0 { continue }
+    end = ((1500.0 * rng.float() - 750.0) / F64(n)).exp().clamp(1e-300, 1e300)
+    a = if rng.chance(0.5) { end } else { -end }
+    b = if rng.chance(0.3) { -a * rng.float() } else { a - a.ldexp(-rng.below(56)) * rng.float() }
+    check_curve(:pow(n), span(a, b), edit rng)
+  }
 }
 
 test "no curve in a calculation is wider than it reaches over its operand's range" (seed: u64) {
@@ -110,12 +170,16 @@ fn check_curve(operation: Operation, range: Range, edit rng: Rng) {
 
 fn check_tight(operation: Operation, range: Range, outcome: Form) {
   (least, greatest) = extremes(operation, range)
-  expect least.sub(allowance(least)).is_at_most(outcome.range().low)
-  expect greatest.add(allowance(greatest)).is_at_least(outcome.range().high)
-  if operation is :exp { expect outcome.range().low >= 0.0 }
+  expect least.sub(allowance(operation, least)).is_at_most(outcome.range().low)
+  expect greatest.add(allowance(operation, greatest)).is_at_least(outcome.range().high)
+  if operation is :exp or (operation is :pow(n) and n % 2 == 0) {
+    expect outcome.range().low >= 0.0
+  }
 }
 
-fn allowance(end: Exact) -> Exact { greater(end.abs().mul(exact(1e-12)), exact(1e-300)) }
+fn allowance(operation: Operation, end: Exact) -> Exact {
+  greater(end.abs().mul(allowed_share(operation)), exact(1e-300))
+}
 
 // Wherever README.md doesn't let it start again, the fresh weight is at most M * w^2 / 8, apart
 // from rounding. It only loses its operand's unknown for a fresh one that's no wider than the
@@ -130,7 +194,8 @@ fn check_shared(operation: Operation, x: Form, outcome: Form) {
   if not size.is_between(1e-300, 1e300) or not slope.abs().is_between(1e-300, 1e300) { return }
 
   bend = largest_second_derivative(operation, range).mul(width).mul(width).mul(exact(0.125))
-  bound = bend.add(size.mul(exact(4e-15)))
+  roundings = if operation is :pow(n) { 4.0 + F64(n).abs() } else { 4.0 }
+  bound = bend.add(size.mul(series.exp(exact(1e-15 * roundings)).sub(exact(1.0))))
   fresh = outcome.terms().filter(term => term.unknown != x.terms()[0].unknown)
   expect fresh.all(term => bound.is_at_least(term.weight.abs()))
   if bound.add(bound).is_at_most(outcome.range().width()) {
@@ -150,13 +215,24 @@ fn greater(a: Exact, b: Exact) -> Exact {
 
 // The least and the greatest that the curve reaches.
 fn extremes(operation: Operation, range: Range) -> (Exact, Exact) {
-  (value_at(operation, range.low), value_at(operation, range.high))
+  var values = [value_at(operation, range.low), value_at(operation, range.high)].list()
+  if operation is :pow(_) and range.has(0.0) { values.push(value_at(operation, 0.0)) }
+  values.sort_with((a, b) => a.compare(b) < 0)
+  (values[0], values[values.size - 1])
 }
 
 fn largest_second_derivative(operation: Operation, range: Range) -> Exact {
   match operation {
     :exp => value_at(operation, range.high)
     :ln => exact(1.0).div(exact(range.low).mul(exact(range.low)))
+    :pow(n) => {
+      factor = exact(F64(n)).mul(exact(F64(n) - 1.0))
+      sizes = [range.low, range.high].map(t => {
+        if t == 0.0 { exact(0.0) } else { value_at(operation, t).div(exact(t).mul(exact(t))).abs() }
+      })
+
+      factor.mul(greater(sizes[0], sizes[1]))
+    }
     else => panic("{operation} isn't a curve")
   }
 }
@@ -165,6 +241,10 @@ fn places_of_slope(operation: Operation, slope: F64) -> List<F64> {
   match operation {
     :exp => [slope.ln()]
     :ln => [1.0 / slope]
+    :pow(n) => {
+      place = (slope / F64(n)).abs().pow(1.0 / (F64(n) - 1.0))
+      [place, -place]
+    }
     else => panic("{operation} isn't a curve")
   }
 }

@@ -28,6 +28,22 @@ pub fn ln(x: Exact) -> Exact {
   inverse_tanh(ratio).mul(exact(2.0)).add(ln_2.mul(whole(twos))).rounded(working_bits)
 }
 
+// Like `exp`, this stops short where no float could tell.
+pub fn power(x: Exact, n: Int) -> Exact {
+  if n == 0 { return exact(1.0) }
+  if x.sign() == 0 { return x }
+
+  // A small power is exact, since its range may be.
+  if -8 <= n <= 8 {
+    var product = x
+    for _ in 1..n.abs() { product = product.mul(x) }
+    return if n > 0 { product } else { exact(1.0).div(product) }
+  }
+
+  size = exp(ln(x.abs()).mul(whole(n)))
+  if x.sign() < 0 and n % 2 != 0 { size.neg() } else { size }
+}
+
 fn inverse_tanh(x: Exact) -> Exact {
   square = x.mul(x).rounded(working_bits)
   sum_of_series(x, working_bits, n => square.mul(whole(2 * n - 1)).div(whole(2 * n + 1)))
@@ -45,7 +61,7 @@ fn sum_of_series(first: Exact, bits: Int, ratio: fn(Int) -> Exact) -> Exact {
   total.rounded(bits)
 }
 
-fn whole(n: Int) -> Exact { exact(F64(n)) }
+fn whole(n: Int) -> Exact { written("{n}") }
 
 fn agrees(x: Exact, digits: Str) -> Bool {
   known = written(digits)

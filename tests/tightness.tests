@@ -30,7 +30,7 @@ fn plain_range(step: Step) -> Range? {
     :abs => Range { low: max(0.0, max(x.low, -x.high)), high: max(-x.low, x.high) }
     :min => Range { low: min(x.low, y.low), high: min(x.high, y.high) }
     :max => Range { low: max(x.low, y.low), high: max(x.high, y.high) }
-    :exp | :ln => none
+    :exp | :ln | :pow(_) => none
   }
 }
 
