@@ -266,6 +266,18 @@ pub fn Space.ln(edit self, x: Form) -> Form fails Problem {
   @finish(estimate.curved(x.estimate, :ln), x.limit)
 }
 
+// The sine of any angle, in radians.
+pub fn Space.sin(edit self, x: Form) -> Form fails Problem {
+  @check_owns(x, x)
+  @finish(estimate.curved(x.estimate, :sin), x.limit)
+}
+
+// The cosine of any angle, in radians.
+pub fn Space.cos(edit self, x: Form) -> Form fails Problem {
+  @check_owns(x, x)
+  @finish(estimate.curved(x.estimate, :cos), x.limit)
+}
+
 // x to a whole power. The power 0 is exactly 1, and the power 1 is x. A negative power refuses an x
 // whose range includes zero, even at one end.
 pub fn Space.pow(edit self, x: Form, exponent: Int) -> Form fails Problem {

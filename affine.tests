@@ -74,6 +74,8 @@ test "forms from another space are refused" {
   expect space.with_limit(stranger, 1) fails :other_space
   expect space.exp(stranger) fails :other_space
   expect space.ln(stranger) fails :other_space
+  expect space.sin(stranger) fails :other_space
+  expect space.cos(stranger) fails :other_space
   expect space.pow(stranger, each(-1, 0, 1, 2)) fails :other_space
   expect space.abs(stranger) fails :other_space
   expect space.min(x, stranger) fails :other_space

@@ -2,17 +2,37 @@
 //
 // A power is multiplied out. The others rest on std's functions of floats, which are documented to
 // be off by less than one unit in the last place. Everything else is rounded outward.
+import math { pi, tau }
 import ./interval { Range, difference, hull, intersection, point }
 import ./rounding { div_down, div_up, mul_down, mul_up, next_down, next_up }
 
-pub type Curve = exp | ln | power(Int)
+pub type Curve = exp | ln | sin | cos | power(Int)
+
+const wave_range = Range { low: -1.0, high: 1.0 }
+
+// A wave's gap is sampled at the ends of this many pieces. That leaves it about 2% too wide.
+const wave_pieces = 8
 
 // What the curve reaches over x, which has to be where it's defined.
 pub fn Curve.over(self, x: Range) -> Range {
   ends = hull(@at(x.low), @at(x.high))
   match self {
     :exp | :ln => ends
+    :sin => with_turns(x, ends, t => t.cos_full_range() > 0.0)
+    :cos => with_turns(x, ends, t => t.sin_full_range() < 0.0)
     :power(_) => if x.has(0.0) { hull(ends, @at(0.0)) } else { ends }
+  }
+}
+
+// Widens what a wave reaches at x's ends to any peak and trough between them. They're a half turn
+// apart, so its direction at the ends tells which there are. The float pi is a little short, but a
+// range that's misjudged for that comes within 1e-30 of both.
+fn with_turns(x: Range, ends: Range, is_rising: fn(F64) -> Bool) -> Range {
+  if x.width() >= tau { return wave_range }
+  match (is_rising(x.low), is_rising(x.high)) {
+    (true, false) => Range { ..ends, high: 1.0 }
+    (false, true) => Range { ..ends, low: -1.0 }
+    else => if x.width() >= pi { wave_range } else { ends }
   }
 }
 
@@ -21,6 +41,11 @@ fn Curve.at(self, t: F64) -> Range {
   match self {
     :exp => intersection(near(t.exp()), intersection(beside(0.0, 1.0), beside(1.0, t)))
     :ln => intersection(near(t.ln()), beside(0.0, t - 1.0))
+    :sin => {
+      known = if t.abs() <= 1.0 { hull(point(0.0), point(t)) } else { wave_range }
+      intersection(near(t.sin_full_range()), known)
+    }
+    :cos => if t == 0.0 { point(1.0) } else { intersection(near(t.cos_full_range()), wave_range) }
     :power(n) => power(t, i128(n))
   }
 }
@@ -76,12 +101,29 @@ pub fn Gap.over(self, x: Range) -> Range {
   match @curve {
     :exp => @by_tangent(x, @slope.ln(), t => Curve.exp.at(t))
     :ln => @by_tangent(x, 1.0 / @slope, t => interval.quotient(point(1.0), point(t)))
+    :sin | :cos => @of_wave(x)
     :power(n) => {
       // An odd power bends the other way below zero.
       if n % 2 == 0 or not x.low < 0.0 < x.high { return @of_power(x, n) }
       hull(@of_power(Range { ..x, high: 0.0 }, n), @of_power(Range { ..x, low: 0.0 }, n))
     }
   }
+}
+
+// Between two samples that are h apart, a curve is within h^2 / 8 times its second derivative of
+// their chord. A wave's second derivative is its own negation.
+fn Gap.of_wave(self, x: Range) -> Range {
+  var samples = @at(x.low), previous = x.low, longest = 0.0
+  for piece in 1..=wave_pieces {
+    share = F64(piece) / F64(wave_pieces)
+    t = if piece == wave_pieces { x.high } else { min(x.low + share * x.width(), x.high) }
+    samples = hull(samples, @at(t))
+    longest = max(longest, Range { low: previous, high: t }.width())
+    previous = t
+  }
+
+  bulge = Range { low: 0.0, high: mul_up(mul_up(longest, longest), 0.125) }
+  interval.sum(samples, interval.product(bulge, @curve.over(x)))
 }
 
 // The power has to bend only one way over x.

@@ -20,9 +20,11 @@ pub type Operation =
   | max
   | exp
   | ln
+  | sin
+  | cos
   | pow(Int)
 
-pub fn Operation.is_curve(self) -> Bool { self is :exp | :ln | :pow(_) }
+pub fn Operation.is_curve(self) -> Bool { self is :exp | :ln | :sin | :cos | :pow(_) }
 fn Operation.has_two_operands(self) -> Bool { self is :add | :sub | :mul | :div | :min | :max }
 
 // A form, and the number that it really stands for.
@@ -135,6 +137,8 @@ pub fn true_result(operation: Operation, x: Exact, y: Exact) -> Exact {
     :with_limit(_) => x
     :exp => series.exp(x)
     :ln => series.ln(x)
+    :sin => series.sin(x)
+    :cos => series.cos(x)
     :pow(n) => series.power(x, n)
     :abs => x.abs()
     :min => if x.compare(y) <= 0 { x } else { y }
@@ -164,6 +168,8 @@ fn apply(edit space: Space, operation: Operation, x: Form, y: Form) -> Form {
     :with_limit(limit) => space.with_limit(x, limit)
     :exp => space.exp(x)
     :ln => space.ln(x)
+    :sin => space.sin(x)
+    :cos => space.cos(x)
     :pow(n) => space.pow(x, n)
     :abs => space.abs(x)
     :min => space.min(x, y)
@@ -186,7 +192,7 @@ fn any_operation(edit rng: Rng, is_wild: Bool) -> Operation {
 }
 
 fn any_function(edit rng: Rng) -> Operation {
-  functions = [Operation.abs, :min, :max, :exp, :ln, :pow(rng.between(-4, 5))]
+  functions = [Operation.abs, :min, :max, :exp, :ln, :sin, :cos, :pow(rng.between(-4, 5))]
   functions[rng.below(functions.size)]
 }
 

@@ -1,9 +1,10 @@
 // Checks the smooth functions on ranges of every size, against their true values.
 import affine { Form, Range, Space }
+import math { pi, tau }
 import random { Rng }
 import ./calculations { Operation, allowed_share, any_space, calculate, true_result, try_apply }
-import ./enclosure { check_covers }
-import ./exact { Exact, exact }
+import ./enclosure { check_covers, is_in_polygon }
+import ./exact { Exact, exact, whole }
 import ./floats { any_float, edge_floats }
 import ./series
 
@@ -92,7 +93,67 @@ test "a loan's payment stays tight over 360 months" {
   expect payment.has(1467.06) and payment.has(1573.99) and payment.width() < 120.0
 }
 
-const curves = [Operation.exp, :ln, :pow(2), :pow(3), :pow(-1), :pow(-2)]
+test "a sine or cosine reaches the peaks and troughs in its range, and no others" {
+  var space = Space.new(), rng = random.new(1)
+  expect space.sin(space.between(1.0, 2.0)).range().high == 1.0
+  expect space.cos(space.between(3.0, 4.0)).range().low == -1.0
+  expect space.sin(space.between(0.0, 7.0)).range() == span(-1, 1)
+  check_curve(:sin, span(1, 2), edit rng)
+  check_curve(:cos, span(3, 4), edit rng)
+}
+
+test "a sine or cosine of 0 is exact, and so is an end that comes from it" {
+  var space = Space.new()
+  zero = space.exactly(0.0)
+  expect space.sin(zero).range() == span(0, 0) and space.cos(zero).range() == span(1, 1)
+  end = each(5e-324, 1e-9, 1.0, pi)
+  expect space.sin(space.between(0.0, end)).range().low == 0.0
+  expect space.sin(space.between(-end, 0.0)).range().high == 0.0
+  expect space.cos(space.between(0.0, end)).range().high == 1.0
+}
+
+test "the sine of an exact angle is tight, however large it is" {
+  var space = Space.new()
+  near_zero = space.sin(space.exactly(3.141592653589793)).range()
+  expect near_zero.has(1.2246467991473532e-16) and near_zero.width() < 1e-14
+  far = space.sin(space.exactly(1e22)).range()
+  expect far.has(-0.8522008497671888) and far.width() < 1e-14
+}
+
+test "the squares of a sine and a cosine add up to 1" {
+  var space = Space.new()
+  x = space.around(1.0, 0.01)
+  total = space.add(space.pow(space.sin(x), 2), space.pow(space.cos(x), 2)).range()
+  expect total.has(1.0) and total.width() < 4e-4
+
+  cosine = space.cos(space.between(-1.0, 1.0))
+  square = each(space.pow(cosine, 2), space.mul(cosine, cosine))
+  expect space.sqrt(space.sub(space.exactly(1.0), square)).range().low == 0.0
+}
+
+test "a sine is still shared from its trough to its peak" {
+  var space = Space.new()
+  x = space.between(-1.5, 1.5)
+  expect space.sub(space.sin(x), space.scale(x, 1.5.sin() / 1.5)).range().width() < 0.45
+}
+
+// Plain intervals give a reach that's 0.079 wide.
+test "an arm's reach is tight, and its polygon holds its tip" {
+  var space = Space.new()
+  (a, b) = (space.around(0.5, 0.02), space.around(1.0, 0.02))
+  x = space.add(space.cos(a), space.scale(space.cos(space.add(a, b)), 0.75))
+  y = space.add(space.sin(a), space.scale(space.sin(space.add(a, b)), 0.75))
+  reach = space.sqrt(space.add(space.pow(x, 2), space.pow(y, 2))).range()
+  expect reach.has(1.5322) and reach.has(1.5485) and reach.width() < 0.02
+
+  shoulder = exact(0.5).add(exact(each(-0.02, 0.02)))
+  forearm = shoulder.add(exact(1.0)).add(exact(each(-0.02, 0.02)))
+  across = series.cos(shoulder).add(series.cos(forearm).mul(exact(0.75)))
+  up = series.sin(shoulder).add(series.sin(forearm).mul(exact(0.75)))
+  expect is_in_polygon(across, up, affine.polygon(x, y))
+}
+
+const curves = [Operation.exp, :ln, :sin, :cos, :pow(2), :pow(3), :pow(-1), :pow(-2)]
 
 test "a curve keeps its promises between any two floats at the edges" {
   var rng = random.new(1)
@@ -107,6 +168,19 @@ test "a curve keeps its promises between any two floats at the edges" {
 test "so it does over any range" (seed: u64) {
   var rng = random.new(seed)
   for operation in curves { check_curve(operation, any_range(edit rng), edit rng) }
+}
+
+test "so does a sine or cosine whose ends are next to a peak, a trough or a zero" (seed: u64) {
+  var rng = random.new(seed)
+  first = rng.between(-1 << 54, 1 << 54) >> (if rng.chance(0.5) { 52 } else { rng.below(53) })
+  ends = [first, first + rng.below(6)].map(quarters => {
+    angle = F64(quarters) * (pi / 2.0)
+    angle + angle * F64.epsilon() * F64(rng.between(-2, 2))
+  })
+
+  for operation in [Operation.sin, :cos] {
+    check_curve(operation, span(ends[0], ends[1]), edit rng)
+  }
 }
 
 // The range is chosen so that the power usually fits in a float.
@@ -158,7 +232,7 @@ fn check_curve(operation: Operation, range: Range, edit rng: Rng) {
   // The curve is farthest from its line at the ends, and where it has the line's slope.
   slope = shared_weight(x, outcome) / (x.terms().first()?.weight else 1.0)
   anywhere = range.low + rng.float() * range.width()
-  for t in [range.low, range.high, anywhere].list() + places_of_slope(operation, slope) {
+  for t in [range.low, range.high, anywhere].list() + places_of_slope(operation, range, slope) {
     if not range.has(t) { continue }
     unknowns = Map.of(x.terms(), input => {
       (input.unknown, exact(t).sub(exact(x.center())).div(exact(input.weight)))
@@ -174,6 +248,10 @@ fn check_tight(operation: Operation, range: Range, outcome: Form) {
   expect greatest.add(allowance(operation, greatest)).is_at_least(outcome.range().high)
   if operation is :exp or (operation is :pow(n) and n % 2 == 0) {
     expect outcome.range().low >= 0.0
+  }
+
+  if operation is :sin | :cos {
+    expect outcome.range().low >= -1.0 and outcome.range().high <= 1.0
   }
 }
 
@@ -217,6 +295,14 @@ fn greater(a: Exact, b: Exact) -> Exact {
 fn extremes(operation: Operation, range: Range) -> (Exact, Exact) {
   var values = [value_at(operation, range.low), value_at(operation, range.high)].list()
   if operation is :pow(_) and range.has(0.0) { values.push(value_at(operation, 0.0)) }
+  if operation is :sin | :cos {
+    first = whole(exact(range.low).div(series.quarter_turn).to_whole(:ceiling))
+    for later in 0..4 {
+      angle = first.add(exact(F64(later))).mul(series.quarter_turn)
+      if angle.is_at_most(range.high) { values.push(true_result(operation, angle, angle)) }
+    }
+  }
+
   values.sort_with((a, b) => a.compare(b) < 0)
   (values[0], values[values.size - 1])
 }
@@ -225,6 +311,10 @@ fn largest_second_derivative(operation: Operation, range: Range) -> Exact {
   match operation {
     :exp => value_at(operation, range.high)
     :ln => exact(1.0).div(exact(range.low).mul(exact(range.low)))
+    :sin | :cos => {
+      (least, greatest) = extremes(operation, range)
+      greater(least.abs(), greatest.abs())
+    }
     :pow(n) => {
       factor = exact(F64(n)).mul(exact(F64(n) - 1.0))
       sizes = [range.low, range.high].map(t => {
@@ -237,10 +327,18 @@ fn largest_second_derivative(operation: Operation, range: Range) -> Exact {
   }
 }
 
-fn places_of_slope(operation: Operation, slope: F64) -> List<F64> {
+fn places_of_slope(operation: Operation, range: Range, slope: F64) -> List<F64> {
   match operation {
     :exp => [slope.ln()]
     :ln => [1.0 / slope]
+    :sin | :cos => {
+      turns = (range.low / tau).floor()
+      start = turns * tau - if operation is :cos { pi / 2.0 } else { 0.0 }
+      [0.0, tau, 2.0 * tau].flat_map(turn => [
+        start + turn - slope.acos(),
+        start + turn + slope.acos(),
+      ])
+    }
     :pow(n) => {
       place = (slope / F64(n)).abs().pow(1.0 / (F64(n) - 1.0))
       [place, -place]

@@ -11,6 +11,10 @@ pub fn exact(x: F64) -> Exact {
   Exact { numerator, denominator: Integer.from_int(1), exponent: exponent - 53 }
 }
 
+pub fn whole(n: Integer) -> Exact {
+  Exact { numerator: n, denominator: Integer.from_int(1), exponent: 0 }
+}
+
 // The number that a person would read in text such as "-1.25" or "3e+21".
 pub fn written(text: Str) -> Exact {
   (mantissa, power) = text.cut('e')
@@ -47,10 +51,12 @@ pub fn Exact.ldexp(self, twos: Int) -> Exact { Exact { ..self, exponent: @expone
 pub fn Exact.rounded(self, bits: Int) -> Exact {
   if @sign() == 0 { return exact(0.0) }
   exponent = @binary_size() - bits - 1
-  shift = @exponent - exponent
-  numerator = @numerator.shl(max(shift, 0)).div_rounded(@denominator.shl(max(-shift, 0)), :down)
+  whole(@ldexp(-exponent).to_whole(:down)).ldexp(exponent)
+}
+
+pub fn Exact.to_whole(self, rounding: Round) -> Integer {
+  @numerator.shl(max(@exponent, 0)).div_rounded(@denominator.shl(max(-@exponent, 0)), rounding)
     else panic("a denominator isn't zero")
-  Exact { numerator, denominator: Integer.from_int(1), exponent }
 }
 
 pub fn Exact.add(self, other: Exact) -> Exact {

@@ -30,7 +30,7 @@ fn plain_range(step: Step) -> Range? {
     :abs => Range { low: max(0.0, max(x.low, -x.high)), high: max(-x.low, x.high) }
     :min => Range { low: min(x.low, y.low), high: min(x.high, y.high) }
     :max => Range { low: max(x.low, y.low), high: max(x.high, y.high) }
-    :exp | :ln | :pow(_) => none
+    :exp | :ln | :sin | :cos | :pow(_) => none
   }
 }
 
@@ -154,6 +154,19 @@ test "so does a point that's turned 10,000 times" {
 
   range = end[0].range()
   expect range.has(0.5017) and range.has(0.5291) and range.width() < 0.03
+}
+
+// Plain intervals end over 3,000 wide.
+test "so does a pendulum that swings for 1,000 steps" {
+  var space = Space.new()
+  start = [space.around(1.0, 0.001), space.around(0.0, 0.001)]
+  end = carried(edit space, start, 1_000, (edit s, now) => {
+    speed = s.sub(now[1], s.scale(s.sin(now[0]), 0.0625))
+    [s.add(now[0], s.scale(speed, 0.0625)), speed]
+  })
+
+  range = end[0].range()
+  expect range.has(-0.5184) and range.has(-0.5046) and range.width() < 0.016
 }
 
 test "so do two masses that pull on each other for 5,000 steps" {
