@@ -9,45 +9,65 @@ pub fn absolute(x: Estimate) -> Estimate? {
 }
 
 pub fn minimum(x: Estimate, y: Estimate) -> Estimate? {
-  negation(try maximum(negation(x), negation(y)))
+  plain = interval.minimum(x.range, y.range)
+  match compare(x, y) {
+    :never_above => narrowed(x, plain)
+    :never_below => narrowed(y, plain)
+    :usually_below(lead) => corrected(x, -1.0, lead, plain)
+    :usually_above(lead) => corrected(y, -1.0, negation(lead), plain)
+    :too_far_apart => of_range(plain)
+  }
 }
 
 pub fn maximum(x: Estimate, y: Estimate) -> Estimate? {
-  if x.range.low >= y.range.high { return x }
-  if y.range.low >= x.range.high { return y }
+  plain = interval.maximum(x.range, y.range)
+  match compare(x, y) {
+    :never_above => narrowed(y, plain)
+    :never_below => narrowed(x, plain)
+    :usually_below(lead) => corrected(y, 1.0, lead, plain)
+    :usually_above(lead) => corrected(x, 1.0, negation(lead), plain)
+    :too_far_apart => of_range(plain)
+  }
+}
 
-  plain = Range { low: max(x.range.low, y.range.low), high: max(x.range.high, y.range.high) }
-  outcome = difference(x, y)
+// How x stands to y. If it may be on either side, the case holds x - y, unless that overflows.
+type Standing =
+  | never_above
+  | never_below
+  | usually_below(Estimate)
+  | usually_above(Estimate)
+  | too_far_apart
+
+fn compare(x: Estimate, y: Estimate) -> Standing {
+  if x.range.high <= y.range.low { return :never_above }
+  if x.range.low >= y.range.high { return :never_below }
 
   // A difference that overflows can still settle the choice, since half of it has the same sign.
+  outcome = difference(x, y)
   if (outcome else half_difference(x, y)) is some(signed) {
-    if signed.range.low >= 0.0 { return narrowed(x, plain) }
-    if signed.range.high <= 0.0 { return narrowed(y, plain) }
+    if signed.range.high <= 0.0 { return :never_above }
+    if signed.range.low >= 0.0 { return :never_below }
   }
 
-  // Starting from the one that's usually greater keeps the other's rounding from swamping it.
-  lead = outcome else return of_range(plain)
-  if lead.range.high <= -lead.range.low {
-    raised(y, lead, plain)
-  } else {
-    raised(x, negation(lead), plain)
-  }
+  lead = outcome else return :too_far_apart
+  if lead.range.high <= -lead.range.low { :usually_below(lead) } else { :usually_above(lead) }
 }
 
 fn half_difference(x: Estimate, y: Estimate) -> Estimate? {
   difference(try scaled(x, 0.5), try scaled(y, 0.5))
 }
 
-// The operand that's chosen may have a looser range than the one that it's never below.
+// The operand that's chosen may have a range that passes the other's.
 fn narrowed(x: Estimate, plain: Range) -> Estimate {
   Estimate { ..x, range: interval.intersection(x.range, plain) }
 }
 
-// The base plus the lead, wherever that's above zero.
-fn raised(base: Estimate, lead: Estimate, plain: Range) -> Estimate? {
+// The usual choice, plus or minus the other's lead wherever that's above zero. Starting from the
+// usual one keeps the rounding of a far wider operand from swamping it.
+fn corrected(usual: Estimate, sign: F64, lead: Estimate, plain: Range) -> Estimate? {
   require lead.range.low < 0.0 < lead.range.high
 
-  signed_sum(base, 1.0, try cornered(lead, 0.0), plain)
+  signed_sum(usual, sign, try cornered(lead, 0.0), plain)
 }
 
 fn negation(x: Estimate) -> Estimate {

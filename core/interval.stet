@@ -77,6 +77,14 @@ pub fn quotient(x: Range, y: Range) -> Range {
   over_corners(x, y, div_down, div_up)
 }
 
+pub fn minimum(x: Range, y: Range) -> Range {
+  Range { low: min(x.low, y.low), high: min(x.high, y.high) }
+}
+
+pub fn maximum(x: Range, y: Range) -> Range {
+  Range { low: max(x.low, y.low), high: max(x.high, y.high) }
+}
+
 pub fn root(x: Range) -> Range {
   require x.low >= 0.0
 
