@@ -255,12 +255,25 @@ pub fn Space.scale(edit self, x: Form, factor: F64) -> Form fails Problem {
 
 // e to the power of x.
 pub fn Space.exp(edit self, x: Form) -> Form fails Problem {
+  claim if succeeds { @is_derived(result, x, x, old self) }
+  claim if succeeds { result.limit == x.limit }
+  claim if succeeds { result.range().low >= 0.0 }
+  claim (fails :other_space) == (x.space_id != @id)
+
   @check_owns(x, x)
   @finish(estimate.curved(x.estimate, :exp), x.limit)
 }
 
 // The natural logarithm. Refuses an x whose range reaches zero or below.
 pub fn Space.ln(edit self, x: Form) -> Form fails Problem {
+  claim if succeeds { @is_derived(result, x, x, old self) }
+  claim if succeeds { result.limit == x.limit }
+  claim if x.space_id == @id {
+    (fails :nonpositive_logarithm) == (x.range().low <= 0.0)
+  } else {
+    fails :other_space
+  }
+
   @check_owns(x, x)
   if x.range().low <= 0.0 { fail Problem.nonpositive_logarithm }
   @finish(estimate.curved(x.estimate, :ln), x.limit)
@@ -268,12 +281,22 @@ pub fn Space.ln(edit self, x: Form) -> Form fails Problem {
 
 // The sine of any angle, in radians.
 pub fn Space.sin(edit self, x: Form) -> Form fails Problem {
+  claim if succeeds { @is_derived(result, x, x, old self) }
+  claim if succeeds { result.limit == x.limit }
+  claim if succeeds { result.range().low >= -1.0 and result.range().high <= 1.0 }
+  claim (fails :other_space) == (x.space_id != @id)
+
   @check_owns(x, x)
   @finish(estimate.curved(x.estimate, :sin), x.limit)
 }
 
 // The cosine of any angle, in radians.
 pub fn Space.cos(edit self, x: Form) -> Form fails Problem {
+  claim if succeeds { @is_derived(result, x, x, old self) }
+  claim if succeeds { result.limit == x.limit }
+  claim if succeeds { result.range().low >= -1.0 and result.range().high <= 1.0 }
+  claim (fails :other_space) == (x.space_id != @id)
+
   @check_owns(x, x)
   @finish(estimate.curved(x.estimate, :cos), x.limit)
 }
@@ -281,6 +304,20 @@ pub fn Space.cos(edit self, x: Form) -> Form fails Problem {
 // x to a whole power. The power 0 is exactly 1, and the power 1 is x. A negative power refuses an x
 // whose range includes zero, even at one end.
 pub fn Space.pow(edit self, x: Form, exponent: Int) -> Form fails Problem {
+  claim if succeeds { @is_derived(result, x, x, old self) }
+  claim if succeeds { result.limit == x.limit }
+  claim if x.space_id == @id {
+    (fails :division_by_zero) == (exponent < 0 and x.range().low <= 0.0 <= x.range().high)
+  } else {
+    fails :other_space
+  }
+
+  claim if x.space_id == @id and exponent == 0 {
+    succeeds and result.range() == interval.point(1.0) and result.terms().is_empty()
+  }
+
+  claim if x.space_id == @id and exponent == 1 { succeeds and identical(result, x) }
+
   @check_owns(x, x)
   if exponent < 0 and x.range().has(0.0) { fail Problem.division_by_zero }
   @finish(estimate.power(x.estimate, exponent), x.limit)
@@ -288,6 +325,11 @@ pub fn Space.pow(edit self, x: Form, exponent: Int) -> Form fails Problem {
 
 // |x|. If x's range doesn't cross zero, that's exactly x or its negation.
 pub fn Space.abs(edit self, x: Form) -> Form fails Problem {
+  claim if succeeds { result.encloses(:absolute, x, x, old self) }
+  claim if succeeds { @is_derived(result, x, x, old self) }
+  claim if succeeds { result.limit == x.limit }
+  claim (fails :other_space) == (x.space_id != @id)
+
   @check_owns(x, x)
   @finish(estimate.absolute(x.estimate), x.limit)
 }
@@ -295,12 +337,22 @@ pub fn Space.abs(edit self, x: Form) -> Form fails Problem {
 // The lesser of x and y. If their ranges or their difference show which that is, the result has its
 // center and its weights.
 pub fn Space.min(edit self, x: Form, y: Form) -> Form fails Problem {
+  claim if succeeds { result.encloses(:minimum, x, y, old self) }
+  claim if succeeds { @is_derived(result, x, y, old self) }
+  claim if succeeds { result.limit == min(x.limit, y.limit) }
+  claim (fails :other_space) == (x.space_id != @id or y.space_id != @id)
+
   @check_owns(x, y)
   @finish(estimate.minimum(x.estimate, y.estimate), min(x.limit, y.limit))
 }
 
 // The greater of x and y, in the same way.
 pub fn Space.max(edit self, x: Form, y: Form) -> Form fails Problem {
+  claim if succeeds { result.encloses(:maximum, x, y, old self) }
+  claim if succeeds { @is_derived(result, x, y, old self) }
+  claim if succeeds { result.limit == min(x.limit, y.limit) }
+  claim (fails :other_space) == (x.space_id != @id or y.space_id != @id)
+
   @check_owns(x, y)
   @finish(estimate.maximum(x.estimate, y.estimate), min(x.limit, y.limit))
 }

@@ -15,6 +15,9 @@ const wave_pieces = 8
 
 // What the curve reaches over x, which has to be where it's defined.
 pub fn Curve.over(self, x: Range) -> Range {
+  claim if self is :exp { not (result.low < 0.0) }
+  claim if self is :sin | :cos { not (result.low < -1.0) and not (result.high > 1.0) }
+
   ends = hull(@at(x.low), @at(x.high))
   match self {
     :exp | :ln => ends

@@ -3,7 +3,7 @@
 // A plain interval is worked out beside each form, and the range is what the two have in common.
 // A form alone can be the wider one: it puts the square of [1, 3] in [0, 9], which couldn't be
 // divided by.
-part choices, proofs/estimate, proofs/product, proofs/curves
+part choices, proofs/estimate, proofs/product, proofs/curves, proofs/choices
 
 import ./curve { Curve }
 import ./interval { Range }
@@ -248,6 +248,9 @@ pub fn power(x: Estimate, exponent: Int) -> Estimate? {
 
 // The curve has to be defined over all of x's range.
 pub fn curved(x: Estimate, function: Curve) -> Estimate? {
+  claim if result is some(z) { terms.are_drawn_from(z.terms, x.terms, []) }
+  claim if result is some(z) { is_within(z.range, function.over(x.range)) }
+
   plain = function.over(x.range)
   if not plain.is_finite() { return none }
 
@@ -257,6 +260,11 @@ pub fn curved(x: Estimate, function: Curve) -> Estimate? {
   if not offsets.is_finite() { return of_range(plain) }
   gap = function.gap_from_chord(x.range, x.center)
   along_line(Estimate { ..x, center: 0.0, range: offsets }, gap.slope, gap.over(x.range), plain)
+}
+
+// Whether no end of the range is outside `plain`.
+pub spec fn is_within(range: Range, plain: Range) -> Bool {
+  range.low >= plain.low and range.high <= plain.high
 }
 
 // Estimates f(x), given that f(t) - slope * t is inside `gap` for each t in x's range.

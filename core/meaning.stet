@@ -91,6 +91,9 @@ pub spec type Operation =
   | shift(F64)
   | scale(F64)
   | identity
+  | absolute
+  | minimum
+  | maximum
 
 // Whether z is the true result of the operation on x and y.
 pub spec fn Case.follows(self, operation: Operation) -> Bool {
@@ -105,6 +108,9 @@ pub spec fn Case.follows(self, operation: Operation) -> Bool {
     :shift(amount) => @z == @x + d * units(amount)
     :scale(factor) => @z * one() == @x * units(factor)
     :identity => @z == @x
+    :absolute => @z == @x.abs()
+    :minimum => @z == min(@x, @y)
+    :maximum => @z == max(@x, @y)
   }
 }
 

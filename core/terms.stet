@@ -216,4 +216,10 @@ pub spec fn are_near(kept: [Term], all: [Term], slack: Int) -> Bool {
   }
 }
 
+pub spec fn are_negated(negated: [Term], terms: [Term]) -> Bool {
+  negated.size == terms.size and every at, term in terms {
+    negated[at].unknown == term.unknown and identical(negated[at].weight, -term.weight)
+  }
+}
+
 pub spec fn are_finite(terms: [Term]) -> Bool { terms.all(term => term.weight.is_finite()) }

@@ -179,3 +179,12 @@ pub proof fn root_holds(x: Range, m: Int, r: Int, d: Int) {
   meaning.roots_keep_order(low, r)
   meaning.roots_keep_order(r, high)
 }
+
+pub proof fn choices_hold(x: Range, y: Range, m: Int, n: Int, d: Int) {
+  require d > 0, x.is_finite(), y.is_finite(), x.holds(m, d), y.holds(n, d)
+
+  claim minimum(x, y).holds(min(m, n), d) and maximum(x, y).holds(max(m, n), d)
+
+  meaning.greater_bound(min(m, n), d, x.low, y.low)
+  meaning.greater_bound(max(m, n), d, x.high, y.high)
+}

@@ -23,6 +23,8 @@ pub proof fn units_of_constants() {
   claim 4 * one() <= units(F64.max_value())
 }
 
+pub proof fn units_of_half() { claim 2 * units(0.5) == one() }
+
 // Equal fractions have the same bounds.
 pub proof fn same_fraction(n: Int, d: Int, other_n: Int, other_d: Int, low: F64, high: F64) {
   require d > 0, other_d > 0, n * other_d == other_n * d, is_between(n, d, low, high)

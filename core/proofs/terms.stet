@@ -139,3 +139,15 @@ pub proof fn refined_value(terms: [Term], scenario: Scenario, finer: Scenario, k
 
   if terms.size > 0 { refined_value(terms[..terms.size - 1], scenario, finer, k) }
 }
+
+pub proof fn negated_value(terms: [Term], negated: [Term], scenario: Scenario) {
+  require are_finite(terms), are_negated(negated, terms)
+
+  claim value(negated, scenario) == -value(terms, scenario)
+
+  if terms.size > 0 {
+    last = terms.size - 1
+    meaning.units_of_negation(terms[last].weight)
+    negated_value(terms[..last], negated[..last], scenario)
+  }
+}
