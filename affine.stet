@@ -328,7 +328,16 @@ pub fn Space.abs(edit self, x: Form) -> Form fails Problem {
   claim if succeeds { result.encloses(:absolute, x, x, old self) }
   claim if succeeds { @is_derived(result, x, x, old self) }
   claim if succeeds { result.limit == x.limit }
-  claim (fails :other_space) == (x.space_id != @id)
+  claim if x.space_id == @id { succeeds } else { fails :other_space }
+  claim if succeeds {
+    Range { low, high } = x.range()
+    result.range().low >= max(0.0, max(low, -high)) and result.range().high <= max(-low, high)
+  }
+
+  claim if succeeds and x.range().low >= 0.0 { identical(result, x) }
+  claim if succeeds and x.range().low < 0.0 and x.range().high <= 0.0 {
+    estimate.is_negated(result.estimate, x.estimate)
+  }
 
   @check_owns(x, x)
   @finish(estimate.absolute(x.estimate), x.limit)
@@ -340,7 +349,19 @@ pub fn Space.min(edit self, x: Form, y: Form) -> Form fails Problem {
   claim if succeeds { result.encloses(:minimum, x, y, old self) }
   claim if succeeds { @is_derived(result, x, y, old self) }
   claim if succeeds { result.limit == min(x.limit, y.limit) }
-  claim (fails :other_space) == (x.space_id != @id or y.space_id != @id)
+  claim if x.space_id == @id and y.space_id == @id { succeeds } else { fails :other_space }
+  claim if succeeds {
+    result.range().low >= min(x.range().low, y.range().low)
+      and result.range().high <= min(x.range().high, y.range().high)
+  }
+
+  claim if succeeds {
+    is_below = estimate.is_plainly_below(x.estimate, y.estimate)
+    is_above = estimate.is_plainly_above(x.estimate, y.estimate)
+    if is_below or is_above {
+      (is_below and result.keeps_all_of(x)) or (is_above and result.keeps_all_of(y))
+    }
+  }
 
   @check_owns(x, y)
   @finish(estimate.minimum(x.estimate, y.estimate), min(x.limit, y.limit))
@@ -351,7 +372,19 @@ pub fn Space.max(edit self, x: Form, y: Form) -> Form fails Problem {
   claim if succeeds { result.encloses(:maximum, x, y, old self) }
   claim if succeeds { @is_derived(result, x, y, old self) }
   claim if succeeds { result.limit == min(x.limit, y.limit) }
-  claim (fails :other_space) == (x.space_id != @id or y.space_id != @id)
+  claim if x.space_id == @id and y.space_id == @id { succeeds } else { fails :other_space }
+  claim if succeeds {
+    result.range().low >= max(x.range().low, y.range().low)
+      and result.range().high <= max(x.range().high, y.range().high)
+  }
+
+  claim if succeeds {
+    is_below = estimate.is_plainly_below(x.estimate, y.estimate)
+    is_above = estimate.is_plainly_above(x.estimate, y.estimate)
+    if is_below or is_above {
+      (is_below and result.keeps_all_of(y)) or (is_above and result.keeps_all_of(x))
+    }
+  }
 
   @check_owns(x, y)
   @finish(estimate.maximum(x.estimate, y.estimate), min(x.limit, y.limit))
@@ -568,6 +601,12 @@ spec fn Form.encloses_input(self, input: Input, before: Space) -> Bool {
   not rounding.is_sound() or every case: Case {
     if case.is_allowed_by(input) { @covers(case.scenario, case.z, before.next_unknown) }
   }
+}
+
+// Whether the form has the operand's center and terms, if they fit in its limit.
+spec fn Form.keeps_all_of(self, operand: Form) -> Bool {
+  operand.terms().size > @limit
+    or (identical(@center(), operand.center()) and identical(@terms(), operand.terms()))
 }
 
 spec fn is_count_allowed(values: [Form], count: Int) -> Bool {

@@ -4,15 +4,22 @@ part of estimate
 
 pub fn absolute(x: Estimate) -> Estimate? {
   claim encloses(result, :absolute, x, x)
+  claim result is some(z) and z.range.high <= max(-x.range.low, x.range.high)
   claim if result is some(z) { terms.are_drawn_from(z.terms, x.terms, []) }
 
   if x.range.low >= 0.0 { return x }
   if x.range.high <= 0.0 { return negation(x) }
+  prove -1.0 * x.range.low == -x.range.low
   cornered(x, -1.0)
 }
 
 pub fn minimum(x: Estimate, y: Estimate) -> Estimate? {
   claim encloses(result, :minimum, x, y)
+  claim result is some(z) and is_within(z.range, interval.minimum(x.range, y.range))
+  claim if result is some(z) and (is_plainly_below(x, y) or is_plainly_above(x, y)) {
+    (is_plainly_below(x, y) and has_form_of(z, x)) or (is_plainly_above(x, y) and has_form_of(z, y))
+  }
+
   claim if result is some(z) { terms.are_drawn_from(z.terms, x.terms, y.terms) }
 
   plain = interval.minimum(x.range, y.range)
@@ -31,6 +38,11 @@ pub fn minimum(x: Estimate, y: Estimate) -> Estimate? {
 
 pub fn maximum(x: Estimate, y: Estimate) -> Estimate? {
   claim encloses(result, :maximum, x, y)
+  claim result is some(z) and is_within(z.range, interval.maximum(x.range, y.range))
+  claim if result is some(z) and (is_plainly_below(x, y) or is_plainly_above(x, y)) {
+    (is_plainly_below(x, y) and has_form_of(z, y)) or (is_plainly_above(x, y) and has_form_of(z, x))
+  }
+
   claim if result is some(z) { terms.are_drawn_from(z.terms, x.terms, y.terms) }
 
   plain = interval.maximum(x.range, y.range)
@@ -58,6 +70,11 @@ type Standing =
 
 fn compare(x: Estimate, y: Estimate) -> Standing {
   claim if rounding.is_sound() { result.is_true_of(x, y) }
+  claim if is_plainly_below(x, y) or is_plainly_above(x, y) {
+    (is_plainly_below(x, y) and result is :never_above)
+      or (is_plainly_above(x, y) and result is :never_below)
+  }
+
   claim if result is :usually_below(lead) | :usually_above(lead) {
     terms.are_drawn_from(lead.terms, x.terms, y.terms)
   }
@@ -107,6 +124,7 @@ fn corrected(usual: Estimate, sign: F64, lead: Estimate, plain: Range) -> Estima
   require lead.range.low < 0.0 < lead.range.high
 
   claim if result is some(z) { terms.are_drawn_from(z.terms, usual.terms, lead.terms) }
+  claim if plain.is_finite() { result is some(z) and is_within(z.range, plain) }
   claim if rounding.is_sound() and result is some(z) { is_corrected(z, usual, sign, lead, plain) }
 
   excess = try cornered(lead, 0.0)
@@ -138,12 +156,15 @@ fn cornered(x: Estimate, left: F64) -> Estimate? {
   require x.range.low < 0.0 < x.range.high, left == 0.0 or left == -1.0
 
   claim if result is some(z) { terms.are_drawn_from(z.terms, x.terms, []) }
+  claim result is some(z)
+    and is_within(z.range, Range { low: 0.0, high: max(left * x.range.low, x.range.high) })
   claim if rounding.is_sound() and result is some(z) { holds_corner(z, x, left) }
 
   // The share of the range that's above zero is found without its width, which may overflow.
   share = 1.0 / (1.0 - x.range.low / x.range.high)
   s = left + (1.0 - left) * share
   plain = Range { low: 0.0, high: max(left * x.range.low, x.range.high) }
+  proof left_end(left, x.range.low)
   proof if rounding.is_sound() { corner_follows_line(x, left, s, plain) }
   along_line(x, s, corner_gap(x.range, left, s), plain)
 }
@@ -161,6 +182,19 @@ spec fn corner_value(left: F64, t: Int) -> Int {
 
 pub spec fn is_negated(negated: Estimate, x: Estimate) -> Bool {
   identical(negated.center, -x.center) and terms.are_negated(negated.terms, x.terms)
+}
+
+// Whether the two ranges, or the range of x - y, show that x is never above y.
+pub spec fn is_plainly_below(x: Estimate, y: Estimate) -> Bool {
+  x.range.high <= y.range.low or (difference(x, y) is some(lead) and lead.range.high <= 0.0)
+}
+
+pub spec fn is_plainly_above(x: Estimate, y: Estimate) -> Bool {
+  x.range.low >= y.range.high or (difference(x, y) is some(lead) and lead.range.low >= 0.0)
+}
+
+spec fn has_form_of(z: Estimate, x: Estimate) -> Bool {
+  identical(z.center, x.center) and identical(z.terms, x.terms) and identical(z.error, x.error)
 }
 
 spec fn is_never_above(x: Estimate, y: Estimate) -> Bool {

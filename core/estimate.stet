@@ -269,6 +269,7 @@ pub spec fn is_within(range: Range, plain: Range) -> Bool {
 
 // Estimates f(x), given that f(t) - slope * t is inside `gap` for each t in x's range.
 fn along_line(x: Estimate, slope: F64, gap: Range, plain: Range) -> Estimate? {
+  claim if plain.is_finite() { result is some(z) and is_within(z.range, plain) }
   claim if result is some(z) and rounding.is_sound() {
     every case: Case {
       if x.holds(case.scenario, case.x) and follows_line(case, slope, gap, plain) {
@@ -395,6 +396,7 @@ spec fn is_near(case: Case, center: F64, linear: [Term], error: F64) -> Bool {
 // Makes one estimate from an affine form and a plain interval that both hold the true value.
 // Either of them may have overflowed.
 fn tightened(center: F64, take linear: List<Term>, error: F64, plain: Range) -> Estimate? {
+  claim if plain.is_finite() { result is some(z) and is_within(z.range, plain) }
   claim if result is some(z) and rounding.is_sound() {
     every case: Case {
       if plain.holds(case.z, case.scenario.denominator) and is_near(case, center, linear, error) {
@@ -405,6 +407,8 @@ fn tightened(center: F64, take linear: List<Term>, error: F64, plain: Range) -> 
 
   proof if rounding.is_sound() { reach_holds(center, linear, error) }
   reach = radius(linear, error)
+  proof rounding.sum_overflows_outward(center, reach)
+  proof rounding.sum_overflows_outward(center, -reach)
   is_form_finite = center.is_finite() and reach.is_finite()
   range = if is_form_finite {
     interval.intersection(plain, interval.around(center, reach))

@@ -257,10 +257,7 @@ proof fn corrected_in(
 
 // Whether z is x, with its range cut down to `plain`.
 spec fn is_narrowed(z: Estimate, x: Estimate, plain: Range) -> Bool {
-  identical(z.center, x.center)
-    and identical(z.terms, x.terms)
-    and identical(z.error, x.error)
-    and identical(z.range, interval.intersection(x.range, plain))
+  has_form_of(z, x) and identical(z.range, interval.intersection(x.range, plain))
 }
 
 proof fn choice_is_enclosed(

@@ -195,3 +195,10 @@ pub proof fn sizes_multiply(a: F64, b: F64, m: Int, n: Int) {
 
   bounds_multiply(a, b, m, n, 1)
 }
+
+// This doesn't need `is_sound`.
+pub proof fn sum_overflows_outward(a: F64, b: F64) {
+  claim if a.is_finite() and b.is_finite() {
+    add_down(a, b) < F64.infinity() and add_up(a, b) > -F64.infinity()
+  }
+}
