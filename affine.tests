@@ -132,6 +132,18 @@ test "a value that was cut down stays that way, and one that was given room keep
   }
 }
 
+test "a function keeps each of its operand's unknowns, and adds one" {
+  var space = Space.new()
+  offset = sum_of_inputs(edit space, [0.125, 0.25, 0.0625])
+  (x, mark) = (space.shift(offset, 0.75), space.exactly(0.125))
+  curves = [space.exp(x), space.ln(x), space.sin(x), space.cos(x), space.pow(x, each(-3, 2))]
+  choices = [space.abs(space.sub(offset, mark)), space.min(offset, mark), space.max(offset, mark)]
+  for outcome in curves.list() + choices.list() {
+    unknowns = outcome.terms().map(term => term.unknown)
+    expect unknowns.size == 4 and unknowns[..3] == x.terms().map(term => term.unknown)
+  }
+}
+
 test "a fresh unknown counts toward the limit" {
   var space = Space.new(limit: 2)
   x = sum_of_inputs(edit space, [8.0, 1.0])

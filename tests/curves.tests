@@ -183,6 +183,20 @@ test "so does a sine or cosine whose ends are next to a peak, a trough or a zero
   }
 }
 
+test "so does one that just misses a peak or a trough at each end, or just takes it in" {
+  var rng = random.new(1)
+  (operation, peak) = each((Operation.sin, pi / 2.0), (Operation.cos, 0.0))
+  (before, after) = (each(-1e-5, 1e-5), each(-2e-5, 2e-5))
+  check_curve(operation, span(peak + before, peak + each(pi, tau) + after), edit rng)
+}
+
+test "so does one whose angles are a few radians from one float to the next" {
+  var rng = random.new(1)
+  gap = each(1.0, 2.0, 4.0)
+  low = gap.ldexp(52) + gap * F64(each(0..8))
+  check_curve(each(Operation.sin, :cos), span(low, low + gap), edit rng)
+}
+
 // The range is chosen so that the power usually fits in a float.
 test "so does a power with any exponent" (seed: u64) {
   var rng = random.new(seed)
