@@ -603,10 +603,10 @@ spec fn Form.encloses_input(self, input: Input, before: Space) -> Bool {
   }
 }
 
-// Whether the form has the operand's center and terms, if they fit in its limit.
+// Whether the form is inside the operand's range, and has its center and terms if they fit.
 spec fn Form.keeps_all_of(self, operand: Form) -> Bool {
-  operand.terms().size > @limit
-    or (identical(@center(), operand.center()) and identical(@terms(), operand.terms()))
+  is_whole = identical(@center(), operand.center()) and identical(@terms(), operand.terms())
+  estimate.is_within(@range(), operand.range()) and (is_whole or operand.terms().size > @limit)
 }
 
 spec fn is_count_allowed(values: [Form], count: Int) -> Bool {

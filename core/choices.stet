@@ -17,7 +17,8 @@ pub fn minimum(x: Estimate, y: Estimate) -> Estimate? {
   claim encloses(result, :minimum, x, y)
   claim result is some(z) and is_within(z.range, interval.minimum(x.range, y.range))
   claim if result is some(z) and (is_plainly_below(x, y) or is_plainly_above(x, y)) {
-    (is_plainly_below(x, y) and has_form_of(z, x)) or (is_plainly_above(x, y) and has_form_of(z, y))
+    (is_plainly_below(x, y) and keeps_all_of(z, x))
+      or (is_plainly_above(x, y) and keeps_all_of(z, y))
   }
 
   claim if result is some(z) { terms.are_drawn_from(z.terms, x.terms, y.terms) }
@@ -40,7 +41,8 @@ pub fn maximum(x: Estimate, y: Estimate) -> Estimate? {
   claim encloses(result, :maximum, x, y)
   claim result is some(z) and is_within(z.range, interval.maximum(x.range, y.range))
   claim if result is some(z) and (is_plainly_below(x, y) or is_plainly_above(x, y)) {
-    (is_plainly_below(x, y) and has_form_of(z, y)) or (is_plainly_above(x, y) and has_form_of(z, x))
+    (is_plainly_below(x, y) and keeps_all_of(z, y))
+      or (is_plainly_above(x, y) and keeps_all_of(z, x))
   }
 
   claim if result is some(z) { terms.are_drawn_from(z.terms, x.terms, y.terms) }
@@ -193,8 +195,12 @@ pub spec fn is_plainly_above(x: Estimate, y: Estimate) -> Bool {
   x.range.low >= y.range.high or (difference(x, y) is some(lead) and lead.range.low >= 0.0)
 }
 
-spec fn has_form_of(z: Estimate, x: Estimate) -> Bool {
-  identical(z.center, x.center) and identical(z.terms, x.terms) and identical(z.error, x.error)
+// Whether z is x, with a range that's no wider.
+spec fn keeps_all_of(z: Estimate, x: Estimate) -> Bool {
+  identical(z.center, x.center)
+    and identical(z.terms, x.terms)
+    and identical(z.error, x.error)
+    and is_within(z.range, x.range)
 }
 
 spec fn is_never_above(x: Estimate, y: Estimate) -> Bool {

@@ -257,7 +257,7 @@ proof fn corrected_in(
 
 // Whether z is x, with its range cut down to `plain`.
 spec fn is_narrowed(z: Estimate, x: Estimate, plain: Range) -> Bool {
-  has_form_of(z, x) and identical(z.range, interval.intersection(x.range, plain))
+  keeps_all_of(z, x) and identical(z.range, interval.intersection(x.range, plain))
 }
 
 proof fn choice_is_enclosed(
