@@ -1,7 +1,7 @@
 # affine
 Guaranteed bounds on a calculation whose inputs are only roughly known, for Stet programs.
 
-Plain intervals treat each use of an input as unrelated, so their bounds balloon. Here a value is a `Form`: a center plus weighted unknowns that each lie between -1 and 1. Values that came from the same input share its unknown, so their errors can cancel. Products, reciprocals and square roots add a fresh unknown to cover curvature and rounding.
+Plain intervals treat each use of an input as unrelated, so their bounds balloon. Here a value is a `Form`: a center plus weighted unknowns that each lie between -1 and 1. Values that came from the same input share its unknown, so their errors can cancel. Products, reciprocals, square roots and other functions add a fresh unknown to cover curvature and rounding.
 
 ## Using it
 Add this folder to your project with `stet add PATH local/affine`. Then put the line `may use Random`, indented, below its entry in your package.stet. The package draws one random number for each `Space`, to tell spaces apart, and no result depends on it.
@@ -32,6 +32,9 @@ demo/main.stet follows a spring for 200 steps, and then for 3,000 with and witho
 | `space.exactly(value)` | A constant that's exactly this float |
 | `space.nearly(value)` | A constant that was rounded to this float, such as 0.1 or pi |
 | `space.add(x, y)`, `sub`, `mul`, `div`, `reciprocal(x)`, `sqrt(x)` | Arithmetic on forms |
+| `space.exp(x)`, `ln(x)`, `sin(x)`, `cos(x)` | The exponential, the natural logarithm, and the sine and cosine in radians |
+| `space.pow(x, exponent)` | A power, to any `Int` |
+| `space.abs(x)`, `min(x, y)`, `max(x, y)` | The absolute value, the minimum and the maximum |
 | `space.shift(x, amount)`, `scale(x, factor)` | A form plus a float, or times one |
 | `space.with_limit(x, limit)` | The same value, keeping at most that many terms |
 | `space.fold_together(values, count)` | The same values, with at most that many different unknowns among them |
@@ -43,8 +46,9 @@ A call fails with a `Problem`:
 
 | Problem | When |
 |-|-|
-| `:division_by_zero` | The divisor's range includes zero, even at one end |
+| `:division_by_zero` | The range of a divisor, or of a negative power's base, includes zero, even at one end |
 | `:negative_root` | The range under a square root goes below zero |
+| `:nonpositive_logarithm` | The range under a logarithm reaches zero or below |
 | `:overflow` | The result's range doesn't fit in an F64 |
 | `:not_finite`, `:empty_range` | An input is infinite or NaN, its ends are reversed or its tolerance is negative |
 | `:other_space` | A form came from another space, whose unknowns mean something else |
@@ -55,6 +59,46 @@ A call fails with a `Problem`:
 **Printing keeps the guarantee.** A range is printed with its ends rounded outward, in as few digits as read back as the same floats. So `exactly(0.1)` has the range `[0.1, 0.10000000000000001]`. A polygon's corner is printed with all its digits, often 50 or more. If you print a `low`, a `high` or a corner's `x` yourself, it's rounded to the nearest decimal, which may be on the wrong side of the true value.
 
 **The limit trades time for tightness.** An input gets its space's limit, and a result gets the smaller of its operands' limits. A result with too many terms has the smallest folded into its fresh unknown. That keeps its range, but the folded part can't cancel any more. So a calculation that keeps turning, like the demo's spring, balloons in the end, unless its values are folded together. An operation takes about 3 µs at 128 terms, in proportion to their number.
+
+## Angles, growth, powers and clamps
+These keep their operands' unknowns, as the arithmetic does. Here's how far an arm reaches, if its two angles are each known to 0.02:
+
+```stet
+var space = affine.Space.new()
+shoulder = space.around(0.5, 0.02)
+forearm = space.add(shoulder, space.around(1.0, 0.02))
+x = space.add(space.cos(shoulder), space.scale(space.cos(forearm), 0.75))
+y = space.add(space.sin(shoulder), space.scale(space.sin(forearm), 0.75))
+reach = space.sqrt(space.add(space.pow(x, 2), space.pow(y, 2)))
+Console.print("{reach.range()}")  // About [1.5315, 1.5493], where plain intervals are 0.079 wide
+
+clamped = space.min(reach, space.exactly(1.54))
+Console.print("{clamped.range()}")  // About [1.5315, 1.54]
+```
+
+| Calls | That the range holds the true result rests on | And it's |
+|-|-|-|
+| `abs`, `min`, `max` | The rounding condition, under "What's proved" | Proved, given that condition |
+| `pow` | The same condition, since a power is multiplied out. Also that a curve which bends one way lies between its chord and any tangent | Only tested |
+| `exp`, `ln` | Those two, and that std's `F64.exp` and `ln` are off by less than one unit in the last place, as std documents | Only tested |
+| `sin`, `cos` | The rounding condition, the same accuracy of `F64.sin_full_range` and `cos_full_range`, and a limit on how far a wave strays between two samples | Only tested |
+
+**A range is no wider than the function reaches** over its operands' ranges. For `abs`, `min` and `max` that's exact. For the others, an end may be out by 1e-12 of its size, or by 1e-300 if that's more. For an exponent n beyond ±1,000, it may be out by a factor of e^(4.5e-16 × |n|), which is 1.00000045 at a billion and 90 at 1e16.
+- An exponential or an even power never goes below zero, and a sine or cosine never leaves [-1, 1].
+- An end that comes from the exponential, sine or cosine of 0, or the logarithm of 1, is exact.
+- The power 0 is exactly 1, even if the range includes zero, and the power 1 is the operand.
+- `exp` and `pow` fail with `:overflow` only if that range doesn't fit in a float, and a result that's too small is no failure. The others never overflow, and any angle is accepted.
+
+**A choice that's certain loses nothing.** If x's range doesn't cross zero, `abs(x)` is x or its negation. If two ranges, or the range of the difference, show that one value is never above the other, `min` and `max` have those values' centers and weights. There's no fresh unknown, unless the other's smaller limit forces a fold.
+
+**Otherwise the fresh unknown is small.** Let w be the width of the operand's range, or for `min` and `max`, of the difference's. Apart from rounding and folded terms, the fresh weight is at most w/4 for `abs`, `min` and `max`. For the others it's at most M × w² / 8, where M is the largest size of the second derivative over the range.
+
+Like any operation, these start again from their range, and share nothing, if their own error would be as wide as that range. That happens where no line fits better than a level one, as for the square of [-1, 1] or the sine of a whole turn, and where the range is so narrow that it's mostly rounding. They may also start again, with a fresh weight above those bounds, at the edges of the floats:
+- if the largest size in the result's range is above 1e300 or below 1e-300, or the function's average slope is, as it is for the power -1 beyond 1e150 or below 1e-150;
+- if the sizes of an operand's center and weights, or the result's, add up to more than the largest float;
+- for `min` and `max`, if the difference's range or its weights overflow, and the choice isn't certain.
+
+Each takes from 1 to 4 µs at 128 terms, and the largest exponents about 100 µs.
 
 ## Folding together
 If a loop carries several values that feed into each other, as a position and a speed do, fold them together every few steps. Otherwise each is folded alone when it reaches its limit, and what they shared is lost.
@@ -90,9 +134,9 @@ Two values of 128 terms take about 40 µs. The time grows with the number of unk
 ## What's proved
 **The true result lies inside the range, if single float operations are rounded as core/rounding.stet says.** That condition is `is_sound` in that file: a sum, product, quotient or root that's rounded up or down lands on the right side, and the error that's reported for one sum or product is right. The prover can't tie a float operation to its exact result, so the condition is only tested. Given it, these are proved, for floats of any size:
 - An input from `between`, `around` or `exactly` covers all that it may be.
-- `add`, `sub`, `mul`, `div`, `reciprocal`, `sqrt`, `shift`, `scale` and `with_limit` give a range that holds the true result, and a fresh unknown that covers all that the other terms miss.
+- `add`, `sub`, `mul`, `div`, `reciprocal`, `sqrt`, `shift`, `scale`, `abs`, `min`, `max` and `with_limit` give a range that holds the true result, and a fresh unknown that covers all that the other terms miss.
 - After `fold_together`, one choice of the fresh unknowns gives the true values of the whole list at once, and leaves every earlier unknown as it was (proofs/folding.stet).
-- That's all that the next operation needs, so it carries through a calculation of any length (proofs/chaining.stet).
+- That's all that the next operation needs, so it carries through a calculation of any length that's made of those calls (proofs/chaining.stet).
 - `width()` of a finite range is never below the distance between its ends.
 - Folding one value keeps as many terms as the limit allows, and gives the whole weight of the rest to the fresh unknown, unless the weights add up to over an eighth of the largest float.
 
@@ -105,6 +149,10 @@ These don't need that condition:
 - `fold_together` keeps each value's range and limit, leaves no more unknowns among them than the count, and changes nothing in a list that fits. An unknown is kept in all the values with its weights as they were, or in none. None is folded while one with a smaller share is kept, or a newer one with the same share. Working out the shares is only tested.
 - `fold_together` fails with `:other_space` exactly when a value is from another space, and otherwise with `:bad_count` exactly when the list isn't empty and the count is out of bounds. It fails in no other way.
 - `div` and `reciprocal` fail with `:division_by_zero` exactly when the divisor's range includes zero, and `sqrt` with `:negative_root` exactly when the range goes below zero, given forms of their own space.
+- Given a form of their own space, `pow` fails with `:division_by_zero` exactly when the exponent is negative and the range includes zero, and `ln` with `:nonpositive_logarithm` exactly when the range reaches zero or below.
+- The power 0 is exactly 1, and the power 1 is the operand. An exponential never goes below zero, and a sine or cosine never leaves [-1, 1].
+- `abs`, `min` and `max` accept any forms of their own space, and their ranges are no wider than they reach over their operands' ranges.
+- If the range doesn't cross zero, `abs` has its operand's center and weights, or their negations. If the two ranges or the range of `sub(x, y)` settle the choice, `min` and `max` stay inside the chosen operand's range, and have its center and terms if those fit in the limit.
 - `between`, `around`, `shift` and `scale` fail with `:not_finite` exactly when they're given an infinity or a NaN, given a form of their own space. `exactly` and `nearly` refuse those too, and `around` a negative tolerance. `between` accepts any finite ends that are in order, and `exactly` any finite float.
 - Every operation refuses a form with another space's id, and `polygon` refuses two whose ids differ. Ids are random, and two match with a chance of 1 in 2^63. The other proofs take it that they don't.
 
@@ -112,17 +160,19 @@ The claims are on the functions in affine.stet, core/meaning.stet says what thei
 
 ## What's only tested
 - **The rounding condition above,** on the edges of the floats and on random ones. Each rounded bound is also the nearest possible.
+- **The true result of `exp`, `ln`, `sin`, `cos` and `pow` lies inside the range,** and the fresh unknown covers all that the other terms miss. So whatever is calculated from one of them rests on those tests too.
 - **The true pair lies inside the polygon,** which is convex, and is only larger than the terms and the ranges allow by rounding.
 - A printed range holds all that the range does, and a printed corner is exact.
 - `nearly` covers every number that rounds to its float.
 - No range is wider than plain intervals would give, and some calculations of hundreds or thousands of steps stay tight. The proofs would allow a range that's far too wide, or a result that starts again and shares nothing.
-- An operation only fails with `:overflow` if its operands' ranges can give a result that large. The proofs would allow the arithmetic, `around` and `nearly` to refuse good input.
+- The ranges of `exp`, `ln`, `sin`, `cos` and `pow` are within their allowances, their exact ends are exact, and an even power is never negative. The bounds on the fresh weight are only tested too, for `abs`, `min` and `max` as well, and so is a certain choice whose difference overflows.
+- An operation only fails with `:overflow` if its operands' ranges can give a result that large, with the allowance for a power. The proofs would allow the arithmetic, `exp`, `ln`, `sin`, `cos`, `pow`, `around` and `nearly` to refuse good input.
 - Of one value's terms that tie, the oldest is kept. No weight is zero or infinite.
 - Folding together ranks by the true shares, to within rounding, keeps as many unknowns as it should, and shares enough to keep a turning calculation tight. The proofs would allow it to start every value again from its range.
 
-Random calculations are compared with exact fractions, which checks the main rule without the condition, and for irrational roots to 200 bits. Short ones go from the smallest floats to the largest, with limits up to 8. Long ones have up to 400 steps, and limits up to 128. Random lists of up to six values are folded together, and for up to three, the fresh unknowns are checked against every value that the folded ones could have had.
+Random calculations are compared with exact fractions, which checks the main rule without the condition, and for irrational roots and the other functions to 200 bits. Short ones go from the smallest floats to the largest, with limits up to 8. Long ones have up to 400 steps, and limits up to 128. The functions are also checked alone against their series, on ranges of every size, for exponents up to the largest, and next to a wave's peaks. Random lists of up to six values are folded together, and for up to three, the fresh unknowns are checked against every value that the folded ones could have had.
 
 ## What's checked on every call
 A bug here would panic, and not give a wrong answer.
-- Each range is finite and in order, and each center and fresh weight is finite.
+- Each range is finite and in order, and each center and fresh weight is finite. So is each weight that `abs`, `min` or `max` negates.
 - The cutoff for a fold, which comes from std's `select_nth`, leaves exactly the right number of terms. The proofs of the limit and of folding rely on this.
