@@ -81,6 +81,7 @@ fn compare(x: Estimate, y: Estimate) -> Standing {
     terms.are_drawn_from(lead.terms, x.terms, y.terms)
   }
 
+  // Each way round is settled by the same reasoning.
   proof ranges_settle(x, y)
   proof ranges_settle(y, x)
   if x.range.high <= y.range.low { return :never_above }
@@ -108,6 +109,8 @@ fn half_difference(x: Estimate, y: Estimate) -> Estimate? {
   half = try difference(half_x, half_y)
   proof if rounding.is_sound() {
     difference_settles(half, half_x, half_y)
+
+    // Halving keeps the order, whichever of the two is above.
     halves_keep_order(half_x, half_y, x, y)
     halves_keep_order(half_y, half_x, y, x)
   }

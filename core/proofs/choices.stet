@@ -38,7 +38,6 @@ proof fn left_end(left: F64, low: F64) {
   claim (left * low).is_finite() and units(left * low) == corner_value(left, units(low))
 
   meaning.units_of_signed(left, low)
-  prove if left == 0.0 { left * low == 0.0 }
 }
 
 proof fn corner_gap_holds(range: Range, left: F64, s: F64, t: Int, d: Int) {
@@ -59,7 +58,6 @@ proof fn corner_gap_holds(range: Range, left: F64, s: F64, t: Int, d: Int) {
     corner_end(range.high, range.high, s, distance, d)
   } else {
     rate = units(s) - units(left)
-    prove distance == rate * -t
     prove 0 <= rate * -t <= rate * -(d * units(range.low))
     left_end(left, range.low)
     corner_end(left * range.low, range.low, s, distance, d)
@@ -78,13 +76,6 @@ proof fn corner_end(value: F64, end: F64, s: F64, distance: Int, d: Int) {
   line = units(-s) * units(end)
   rounding.product_is_bounded(-s, end)
   rounding.bounds_add_up(value, mul_up(-s, end), one() * units(value), line, one())
-  meaning.smaller_fraction(
-    distance,
-    d,
-    one() * units(value) + line,
-    one(),
-    add_up(value, mul_up(-s, end)),
-  )
 }
 
 proof fn ranges_settle(x: Estimate, y: Estimate) {
@@ -99,7 +90,7 @@ spec fn has_sign_of_difference(signed: Estimate, x: Estimate, y: Estimate) -> Bo
     and (not signed.range.low >= 0.0 or is_never_above(y, x))
 }
 
-// Applies `encloses` to one case.
+// This and the other lemmas whose names end in `_in` apply a fact about every case to one.
 proof fn enclosed_in(case: Case, z: Estimate, operation: Operation, x: Estimate, y: Estimate) {
   require rounding.is_sound(), encloses(z, operation, x, y), is_possible(case, operation, x, y)
 
@@ -167,7 +158,6 @@ proof fn halves_keep_order(half_x: Estimate, half_y: Estimate, x: Estimate, y: E
   }
 }
 
-// Applies `is_never_above` to one case.
 proof fn ordered_in(case: Case, x: Estimate, y: Estimate) {
   require is_never_above(x, y), x.holds(case.scenario, case.x), y.holds(case.scenario, case.y)
 
