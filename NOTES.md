@@ -1,11 +1,10 @@
 # Notes
 
 ## Open questions about the spec
-1. The ticket says that a new call's result keeps its operands' unknowns, and also that it follows today's rules for fresh unknowns. Those start a result again if its own error would be as wide as its range, as for the sine of a whole turn. Which wins? For now today's rule does, since it gives a smaller fresh weight, which is still within the ticket's bound.
-2. A minimum or maximum whose choice is certain is that operand, but the operand's range may pass the other's. Should it keep that range? For now it's cut down, since no range may be wider than the function reaches. The center and the weights stay.
+1. The ticket says that a written tolerance is half the range's width, and doesn't say how it's rounded. Rounded to the nearest, or even up, it can leave the true result out, since the value is rounded too: 0.25 to 0.75 would be `0 ± 0` at 0 places, and 2.25 to 3.25 would be `2.8 ± 0.5` at 1. Should the text be allowed to do that? For now rule 1 wins, and the tolerance is the least that reaches both ends from the written value: `0 ± 1` and `2.8 ± 0.6`. That's the rounded half width wherever the half width is enough, as in all the ticket's cases. The cost is that `around(25.4, 0.05)` is `25.40 ± 0.06`, since its range is a hair wider than 25.35 to 25.45.
 
 ## Rules that must always hold
-1. The true result lies inside the reported range, rounding included, whether it's read as floats or as printed.
+1. The true result lies inside the reported range, rounding included, whether it's read as floats, as printed, or as a value and a tolerance.
 2. The true pair of results lies inside their polygon, in the same way.
 3. A value never keeps more terms than its limit.
 4. No term is folded while a smaller one is kept. When values are folded together, an unknown's size is the largest share that it has of any one value's total weight. Everywhere else it's the weight, with its sign ignored.
@@ -15,6 +14,8 @@
 8. Values that were folded together have no more unknowns among them than the count.
 9. The range of an exponential, logarithm, sine, cosine, power, absolute value, minimum or maximum is no wider than the function reaches over its operands' ranges, beyond the allowances in README.md.
 10. An absolute value, minimum or maximum whose choice is certain loses nothing but what a limit folds.
+11. A written value and its tolerance both have exactly the places that were asked for, for a range of any size.
+12. No number with that many places is nearer to the middle of the range than the written value is.
 
 ## Other rules
 - A plain interval is worked out beside each form, and the range is what the two have in common. So it can be narrower than the center and weights suggest, and the center can lie outside it.
@@ -23,12 +24,15 @@
 - When two values with different limits meet, the smaller limit wins, a constant's too. So a value that `with_limit` raised drops back once it's multiplied by `nearly(0.1)`.
 - Folded terms join the operation's fresh unknown, which takes one place of the limit. Of terms that tie, the oldest is kept.
 - If an operation's own error would be as wide as its whole range, or its terms overflow, it starts again as one fresh unknown over that range, and shares nothing. That's judged before folding, which can still leave a fresh unknown that's wider than the range.
+- An exponential, logarithm, sine, cosine, power, absolute value, minimum or maximum starts again by that same rule, and then keeps none of its operands' unknowns, as for the sine of a whole turn.
 - A reciprocal of numbers beyond about 1e154, or below 1e-154, may start again in that way, since its slope doesn't fit in a float. So division by such numbers may be no tighter than plain intervals.
 - A value times itself is a square, and is never negative.
 - The power 0 has its operand's limit, like any other power.
+- A minimum or maximum whose choice is certain has that operand's center and weights, but its range is cut down where it passes the other operand's.
 - The range of two values' difference can make the choice of their minimum certain even if it's too large for a float, so that `sub` would fail.
 - A polygon is cut down to the two ranges, and passes them only by rounding. Each axis is rounded at the scale of its largest number, so an end at 1e-20 becomes 0 if the other is 1.
 - Rounding can add very short edges to a polygon, so a line usually comes out as a sliver, and not as two corners. A point has one corner.
 - A corner is printed in full, since a shorter one could cut the true pair off.
 - When values are folded together, the oldest of the unknowns that tie is kept. Shares are worked out in floats, so those that differ only by rounding may go either way.
 - Folding an empty list gives an empty list, whatever the count. For any other, a value of another space is refused first, and then a bad count, even if the list would fit.
+- A written tolerance is the least with that many places that reaches both ends of the range from the written value. So it's zero only if the value is exact.
