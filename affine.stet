@@ -19,6 +19,7 @@ import ./core/estimate { Estimate }
 import ./core/interval
 import ./core/joint
 import ./core/meaning { Case, Input, Operation, Scenario, Truths, one, units }
+import ./core/plus_minus
 import ./core/ranking
 import ./core/rounding
 import ./core/terms
@@ -34,6 +35,8 @@ pub type Limit = Int where it >= 1
 // A higher limit stays tight for longer, and each operation takes time in proportion to it.
 pub const default_limit = 128
 
+const most_places = 100
+
 pub type Problem =
   | not_finite
   | empty_range
@@ -43,6 +46,7 @@ pub type Problem =
   | other_space
   | bad_count
   | nonpositive_logarithm
+  | bad_places
 
 pub Problem is Shown {
   fn text(self) -> Text {
@@ -55,6 +59,7 @@ pub Problem is Shown {
       :other_space => "the values come from different spaces"
       :bad_count => "the count is below twice the number of values, or above one of their limits"
       :nonpositive_logarithm => "a logarithm's operand may be zero or negative"
+      :bad_places => "the number of decimal places isn't from 0 to {most_places}"
     }
   }
 }
@@ -73,6 +78,14 @@ pub fn Form.center(self) -> F64 { @estimate.center }
 
 // The weighted unknowns, oldest first.
 pub fn Form.terms(self) -> [Term] { @estimate.terms }
+
+// The range as a value and a tolerance, such as "25.40 ± 0.05", to from 0 to 100 decimal places.
+// The value is the nearest to the range's middle. The tolerance is the least that reaches both ends
+// from it, so the text holds all that the range does.
+pub fn Form.plus_minus(self, places: Int) -> Text fails Problem {
+  if not 0 <= places <= most_places { fail Problem.bad_places }
+  plus_minus.text(@range(), places)
+}
 
 // Hands out unknowns. If two unrelated errors got the same one they could cancel, and a range would
 // be too narrow. So a space can't be copied, and it refuses the forms of any other.

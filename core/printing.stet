@@ -13,6 +13,13 @@ pub fn at_least(x: F64) -> Text { shortest(x, :ceiling) }
 // Every digit of x. A float near 1 often has about 50.
 pub fn in_full(x: F64) -> Text { expansion(x)?.text() else "{x}" }
 
+// The number n / 10^places, with exactly that many digits after the point, and no exponent.
+pub fn with_places(n: Integer, places: Size) -> Text {
+  digits = n.magnitude.decimal().pad_start(places + 1, '0')
+  size = with_point(digits, digits.size - places)
+  if n.negative { "-{size}" } else { size }
+}
+
 // The number `digits` * 10^`exponent`.
 type Expansion { digits: Integer, exponent: Int }
 
