@@ -1,5 +1,9 @@
 // A range that's written as a value and a tolerance.
 import affine { Form, Space }
+import random
+import ./calculations { any_space, calculate }
+import ./exact { Exact, exact, whole, written }
+import ./floats { any_float, edge_floats }
 
 fn input(low: F64, high: F64) -> Form {
   var space = Space.new()
@@ -76,4 +80,79 @@ test "the places may be from 0 to 100" {
   x = input(9.5, 10.5)
   expect x.plus_minus(each(Int.min_value(), -1, 101, Int.max_value())) fails :bad_places
   expect x.plus_minus(100) == "10." + "0".repeat(100) + " ± 0.5" + "0".repeat(99)
+}
+
+// Reads a number that has to have just these places, and no needless zero or sign.
+fn read_number(text: Str, places: Int) -> Exact {
+  (before, after) = text.trim_prefix("-").cut('.')
+  expect after?.size == if places > 0 { some(places) } else { none }
+  expect "{before}{after else ""}".bytes.all(byte => byte.is_digit())
+  expect before == "0" or before.size > 0 and not before.starts_with("0")
+  expect text.starts_with("-") == (written(text).sign() < 0)
+  written(text)
+}
+
+fn value_and_tolerance(x: Form, places: Int) -> (Exact, Exact) {
+  text = x.plus_minus(places)
+  (value, tolerance) = text.cut_text(" ± ")
+  (read_number(value, places), read_number(tolerance else panic("{text} has no ±"), places))
+}
+
+fn is_within(truth: Exact, value: Exact, tolerance: Exact) -> Bool {
+  truth.sub(value).abs().compare(tolerance) <= 0
+}
+
+fn check_text(a: F64, b: F64, places: Int) {
+  (value, tolerance) = value_and_tolerance(input(min(a, b), max(a, b)), places)
+  step = written("1e{-places}")
+  middle = exact(a).add(exact(b)).ldexp(-1)
+  expect value.compare(whole(middle.div(step).to_whole(:half_even)).mul(step)) == 0
+  for other in [value.sub(step), value.add(step)] {
+    expect is_within(value, middle, other.sub(middle).abs())
+  }
+
+  ends = [exact(a), exact(b)]
+  expect ends.all(end => is_within(end, value, tolerance))
+  expect not ends.all(end => is_within(end, value, tolerance.sub(step)))
+
+  // It's half the width, to the nearest, wherever that's enough.
+  half_width = whole(exact(a).sub(middle).abs().div(step).to_whole(:half_even)).mul(step)
+  if ends.all(end => is_within(end, value, half_width)) {
+    expect tolerance.compare(half_width) == 0
+  }
+}
+
+test "the value is the nearest, and the tolerance is the least that holds the range" (seed: u64) {
+  var rng = random.new(seed)
+  for _ in 0..10 {
+    places = if rng.chance(0.5) { rng.below(4) } else { rng.below(101) }
+    check_text(any_float(edit rng), any_float(edit rng), places)
+  }
+}
+
+test "so they are between any two floats at the edges" {
+  places = each(0, 1, 17, 100)
+  for a in edge_floats() {
+    for b in edge_floats() {
+      if a <= b { check_text(a, b, places) }
+    }
+  }
+}
+
+test "and where rounding carries into a new digit, at any places" {
+  for places in 0..=100 {
+    for power in [-places, 0, 1, 15] {
+      below = F64.from_decimal(1, power).nextafter(0.0)
+      check_text(below, below, places)
+      check_text(-below, below, places)
+    }
+  }
+}
+
+test "the true result of every step is within its tolerance of its value" (seed: u64) {
+  var rng = random.new(seed), space = any_space(edit rng)
+  for step in calculate(edit space, edit rng) {
+    (value, tolerance) = value_and_tolerance(step.outcome.form, rng.below(20))
+    expect is_within(step.outcome.truth, value, tolerance)
+  }
 }
