@@ -83,6 +83,10 @@ pub fn Form.terms(self) -> [Term] { @estimate.terms }
 // The value is the nearest to the range's middle. The tolerance is the least that reaches both ends
 // from it, so the text holds all that the range does.
 pub fn Form.plus_minus(self, places: Int) -> Text fails Problem {
+  claim if 0 <= places <= 100 { succeeds } else { fails :bad_places }
+  claim if succeeds { plus_minus.describes(result, @range(), places) }
+  claim never panics except ["deep recursion"]  // Big integers recurse, by halves.
+
   if not 0 <= places <= most_places { fail Problem.bad_places }
   plus_minus.text(@range(), places)
 }

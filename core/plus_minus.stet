@@ -15,8 +15,21 @@ const unit_bits = 1074
 pub fn text(range: Range, places: Size) -> Text {
   require range.is_finite()
 
+  claim describes(result, range, places)
+
   (value, tolerance) = in_steps(range, places)
-  "{printing.with_places(value, places)} ± {printing.with_places(tolerance, places)}"
+  value_text = printing.with_places(value, places)
+  tolerance_text = printing.with_places(tolerance, places)
+  spec reading = Reading {
+    value_text,
+    tolerance_text,
+    value: value.value(),
+    tolerance: tolerance.value(),
+  }
+
+  written = "{value_text} ± {tolerance_text}"
+  prove reading.is_of(written, places) and reading.is_right_for(range, places)
+  written
 }
 
 // Returns the value and the tolerance, as numbers of steps.
@@ -59,6 +72,26 @@ fn in_units(x: F64) -> Integer {
   }
 
   if x < 0.0 { size.neg() } else { size }
+}
+
+// Whether the text reads as the right value and tolerance for the range.
+pub spec fn describes(text: [u8], range: Range, places: Int) -> Bool {
+  any reading: Reading {
+    reading.is_of(text, places) and reading.is_right_for(range, places)
+  }
+}
+
+// The two numbers in a text, as they're written and in steps.
+spec data Reading { value_text: List<u8>, tolerance_text: List<u8>, value: Int, tolerance: Int }
+
+spec fn Reading.is_of(self, text: [u8], places: Int) -> Bool {
+  text == @value_text + " ± " + @tolerance_text
+    and printing.spells(@value_text, @value, places)
+    and printing.spells(@tolerance_text, @tolerance, places)
+}
+
+spec fn Reading.is_right_for(self, range: Range, places: Int) -> Bool {
+  is_nearest(@value, range, places) and is_least_tolerance(@tolerance, @value, range, places)
 }
 
 // Any whole number, however large.

@@ -2,6 +2,8 @@
 //
 // `"{x}"` gives the shortest decimal that reads back as x. That may be a little above or below x,
 // so a bound that's printed that way can be on the wrong side of the true value.
+part proofs/printing
+
 import big { Integer }
 
 // The shortest decimal that reads back as x, and isn't above it.
@@ -15,8 +17,12 @@ pub fn in_full(x: F64) -> Text { expansion(x)?.text() else "{x}" }
 
 // The number n / 10^places, with exactly that many digits after the point, and no exponent.
 pub fn with_places(n: Integer, places: Size) -> Text {
+  claim spells(result, n.value(), places)
+
   digits = n.magnitude.decimal().pad_start(places + 1, '0')
   size = with_point(digits, digits.size - places)
+  proof padding_keeps_value(n.magnitude.value(), places + 1)
+  prove spells_size(size, n.magnitude.value(), places)
   if n.negative { "-{size}" } else { size }
 }
 
@@ -77,4 +83,20 @@ fn with_point(digits: Str, point: Int) -> Text {
   if point <= 0 { return "0." + "0".repeat(-point) + digits }
   if point >= digits.size { return digits + "0".repeat(point - digits.size) }
   "{digits[..point]}.{digits[point..]}"
+}
+
+// Whether the text is n / 10^places, with just that many places, and a sign only if it's negative.
+pub spec fn spells(text: [u8], n: Int, places: Int) -> Bool {
+  if n >= 0 { return spells_size(text, n, places) }
+  text.first() == '-' and spells_size(text[1..], -n, places)
+}
+
+spec fn spells_size(text: [u8], n: Int, places: Int) -> Bool {
+  if places <= 0 { return text.size > 0 and are_digits_of(text, n) }
+  point = text.size - places - 1
+  point > 0 and text[point] == '.' and are_digits_of(text[..point] + text[point + 1..], n)
+}
+
+spec fn are_digits_of(digits: [u8], n: Int) -> Bool {
+  value_of_digits(digits, 10) == n and every digit in digits { '0' <= digit <= '9' }
 }
