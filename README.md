@@ -39,6 +39,7 @@ demo/main.stet follows a spring for 200 steps, and then for 3,000 with and witho
 | `space.with_limit(x, limit)` | The same value, keeping at most that many terms |
 | `space.fold_together(values, count)` | The same values, with at most that many different unknowns among them |
 | `x.range()` | The guaranteed `low` and `high`, with `has(number)` and `width()` |
+| `x.plus_minus(places)` | The range as text, such as `25.40 ± 0.05`, to that many decimal places |
 | `x.center()`, `x.terms()`, `x.limit` | The form's parts. A term has an `unknown` and a `weight` |
 | `polygon(x, y)` | The corners of the convex polygon that the pair lies in, counterclockwise |
 
@@ -53,12 +54,27 @@ A call fails with a `Problem`:
 | `:not_finite`, `:empty_range` | An input is infinite or NaN, its ends are reversed or its tolerance is negative |
 | `:other_space` | A form came from another space, whose unknowns mean something else |
 | `:bad_count` | The count for `fold_together` is below twice the number of values, or above one of their limits |
+| `:bad_places` | The places for `plus_minus` aren't from 0 to 100 |
 
 **Floats are taken as they are.** `0.1` isn't quite a tenth, so `scale(x, 0.1)` bounds x times that float. For a true tenth, multiply by `nearly(0.1)`.
 
 **Printing keeps the guarantee.** A range is printed with its ends rounded outward, in as few digits as read back as the same floats. So `exactly(0.1)` has the range `[0.1, 0.10000000000000001]`. A polygon's corner is printed with all its digits, often 50 or more. If you print a `low`, a `high` or a corner's `x` yourself, it's rounded to the nearest decimal, which may be on the wrong side of the true value.
 
 **The limit trades time for tightness.** An input gets its space's limit, and a result gets the smaller of its operands' limits. A result with too many terms has the smallest folded into its fresh unknown. That keeps its range, but the folded part can't cancel any more. So a calculation that keeps turning, like the demo's spring, balloons in the end, unless its values are folded together. An operation takes about 3 µs at 128 terms, in proportion to their number.
+
+## A value and a tolerance
+`plus_minus` writes a result's range as a drawing or a report would:
+
+```stet
+var space = affine.Space.new()
+size = space.between(25.353, 25.449)
+Console.print(size.plus_minus(2))  // 25.40 ± 0.05
+Console.print(size.plus_minus(0))  // 25 ± 1
+```
+
+The value is the middle of the range, which may not be the form's center. It's rounded to the nearest, and a tie goes to the even digit. Both numbers have exactly that many digits after the point, at least one before it, and no exponent or separators. With 0 places there's no point. Only a value that's still negative after rounding has a sign.
+
+**The text holds the whole range.** The tolerance is half the width, raised as far as it takes to reach both ends from the rounded value, and no further. So 2.25 to 3.25 is `2.8 ± 0.6` at 1 place, since `2.8 ± 0.5` would leave 2.25 out. Passing a digit by a hair counts too: at 2 places `exactly(0.1)` is `0.10 ± 0.01`, and `around(25.4, 0.05)` is `25.40 ± 0.06`, since those floats aren't quite those decimals.
 
 ## Angles, growth, powers and clamps
 These keep their operands' unknowns, as the arithmetic does. Here's how far an arm reaches, if its two angles are each known to 0.02:
@@ -140,7 +156,7 @@ Two values of 128 terms take about 40 µs. The time grows with the number of unk
 - `width()` of a finite range is never below the distance between its ends.
 - Folding one value keeps as many terms as the limit allows, and gives the whole weight of the rest to the fresh unknown, unless the weights add up to over an eighth of the largest float.
 
-Those proofs are about a range's floats, and not its printed text. The true values in them are fractions. An irrational one, such as the root of exactly 2, is only tested.
+Those proofs are about a range's floats, and not its text as `[low, high]`. The true values in them are fractions. An irrational one, such as the root of exactly 2, is only tested.
 
 These don't need that condition:
 - A value never keeps more terms than its limit, and no term is folded while a smaller one is kept.
@@ -154,6 +170,8 @@ These don't need that condition:
 - `abs`, `min` and `max` accept any forms of their own space, and their ranges are no wider than they reach over their operands' ranges.
 - If the range doesn't cross zero, `abs` has its operand's center and weights, or their negations. If the two ranges or the range of `sub(x, y)` settle the choice, `min` and `max` stay inside the chosen operand's range, and have its center and terms if those fit in the limit.
 - `between`, `around`, `shift` and `scale` fail with `:not_finite` exactly when they're given an infinity or a NaN, given a form of their own space. `exactly` and `nearly` refuse those too, and `around` a negative tolerance. `between` accepts any finite ends that are in order, and `exactly` any finite float.
+- The text from `plus_minus` is two numbers with exactly the places that were asked for, and a sign only on a negative value. No number with those places is nearer to the middle of the range than the value, and a tie goes to the even one. The tolerance reaches both ends of the range from the value, and no smaller one does.
+- `plus_minus` accepts any form with places from 0 to 100, and fails with `:bad_places` for any others. It never panics, unless it runs out of stack or memory.
 - Every operation refuses a form with another space's id, and `polygon` refuses two whose ids differ. Ids are random, and two match with a chance of 1 in 2^63. The other proofs take it that they don't.
 
 The claims are on the functions in affine.stet, core/meaning.stet says what their exact numbers mean, and the lemmas are in core/proofs/.
@@ -163,6 +181,7 @@ The claims are on the functions in affine.stet, core/meaning.stet says what thei
 - **The true result of `exp`, `ln`, `sin`, `cos` and `pow` lies inside the range,** and the fresh unknown covers all that the other terms miss. So whatever is calculated from one of them rests on those tests too.
 - **The true pair lies inside the polygon,** which is convex, and is only larger than the terms and the ranges allow by rounding.
 - A printed range holds all that the range does, and a printed corner is exact.
+- The numbers from `plus_minus` have no needless zeros in front.
 - `nearly` covers every number that rounds to its float.
 - No range is wider than plain intervals would give, and some calculations of hundreds or thousands of steps stay tight. The proofs would allow a range that's far too wide, or a result that starts again and shares nothing.
 - The ranges of `exp`, `ln`, `sin`, `cos` and `pow` are within their allowances, their exact ends are exact, and an even power is never negative. The bounds on the fresh weight are only tested too, for `abs`, `min` and `max` as well, and so is a certain choice whose difference overflows.

@@ -15,6 +15,7 @@ test "both numbers have the places that were asked for, and the range prints as 
   expect input(9.5, 10.5).plus_minus(1) == "10.0 ± 0.5"
   expect "{input(9.5, 10.5).range()}" == "[9.5, 10.5]"
   expect input(25.353, 25.449).plus_minus(2) == "25.40 ± 0.05"
+  expect input(25.353, 25.449).plus_minus(0) == "25 ± 1"
 }
 
 test "a negative value has a sign, unless it rounds to zero" {
