@@ -6,6 +6,7 @@ proof fn padding_keeps_value(n: Int, width: Int) {
 
   claim are_digits_of(decimal(n).pad_start(width, '0'), n)
 
+  // The digits alone read back as n, so it only remains that the padding doesn't change them.
   decimal_back(n)
   zeros_add_nothing(width - decimal(n).char_count(), decimal(n))
 }
