@@ -35,4 +35,3 @@
 - A corner is printed in full, since a shorter one could cut the true pair off.
 - When values are folded together, the oldest of the unknowns that tie is kept. Shares are worked out in floats, so those that differ only by rounding may go either way.
 - Folding an empty list gives an empty list, whatever the count. For any other, a value of another space is refused first, and then a bad count, even if the list would fit.
-- A written tolerance is the least with that many places that reaches both ends of the range from the written value. So it's zero only if the value is exact.
