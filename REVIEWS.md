@@ -1,0 +1,47 @@
+# Reviews
+
+## 2027-01-07, at 23c817c
+No true result was found outside its range, polygon or text, and nothing panicked. Two answers are far wider than the documents allow.
+
+### Bugs
+Both show in this loop, where noise is smoothed twice and then added up. It uses the default limit, and no true value passes ±30 in 3,000 steps.
+
+```stet
+var space = affine.Space.new()
+var a = space.exactly(0.0), b = space.exactly(0.0), p = space.exactly(0.0)
+for step in 1..=steps {
+  p = space.add(p, space.scale(b, 0.01))
+  b = space.add(space.scale(b, 0.9), space.scale(a, 0.1))
+  a = space.add(space.scale(a, 0.9), space.around(0.0, 0.1))
+  if step % period == 0 {
+    folded = space.fold_together([a, b, p], count)
+    a = folded[0]
+    b = folded[1]
+    p = folded[2]
+  }
+}
+```
+
+**1. A polygon can be vastly larger than its two ranges.**
+- Input: the loop with `steps` 1,000, `count` 16 and `period` 1, and then `polygon(b, p)`.
+- Right answer: corners whose y is within about ±9.8, which is `p.range()`. A polygon "is cut down to the two ranges, and passes them only by rounding" (NOTES.md, and likewise README.md). Without the folds it's ±9.8.
+- What it did: y runs from -4398046511104 to 4398046511104, with no warning. After 3,000 steps it's ±5.5e70, for a range of ±29.8. With `count` 32 and 10,000 steps it's ±65536, for a range of ±99.8. NOTES.md lets an axis round "at the scale of its largest number", but no input, range or true value is anywhere near that size.
+- It happens without `fold_together` too. Start from `x = between(-0.75, 1.25)`, and repeat `x = min(add(abs(x), x), x)` 374 times. The range is still [-0.75, 1.25], but `polygon(x, x)` is `[(-1, -1), (2, -1), (2, 2), (-1, 2)]`.
+
+**2. Folding together can make a later range about 80 times wider than not folding.**
+- Input: the loop with `steps` 3,000, `count` 16 and `period` 10, and then `sub(p, scale(p, 0.99))`.
+- Right answer: not much more than ±0.75, which it is without the folds. The true range is ±0.298. README.md says that after folding together "a later range can be a little wider than it would have been", and the loop follows its advice: all the changing values, every ten steps, and a count well above twice their number.
+- What it did: ±59.3, which is what plain intervals give. `p`'s range is ±29.8 either way, but its weights add up to 121,452, where they add up to 29.8 without the folds. With `count` 64, `period` 1 and 20,000 steps, the result is ±40.8, against ±5.1.
+
+### For the owner to decide
+These are documented, and keep the true result inside.
+- **An ordinary size gains a digit of tolerance.** At 2 places `around(25.4, 0.05)` is `25.40 ± 0.06`, and `exactly(25.4)` is `25.40 ± 0.01`. On a drawing that reads as out of tolerance. It's the open question in NOTES.md.
+- **A huge power can be refused though it fits.** `pow(exactly(1.0000000000000002), 3e18)` fails with `:overflow`, and is truly about 2e289. With the exponent 1e16 it gives [9.2, 84.9] for 9.2. At a billion it's right to 6 places.
+
+### What was tried
+All of it went through a built caller that isn't committed.
+- About 750,000 operations in random calculations, with every call, limits from 1 to 128, floats from the smallest to the largest, and exponents up to the largest. Each was compared with 2,600-bit arithmetic for its range, its fresh unknown, its allowance and any overflow. About 140,000 polygons, printed ranges and `plus_minus` texts were compared with exact fractions.
+- `exp`, `ln`, `sin` and `cos` at 57,000 single floats, including those nearest to a multiple of a quarter turn at each binary exponent.
+- About 500,000 random loops, of up to 400 steps, with and without folding together. That's what found the bugs.
+- Values of 50,000 terms, with tied, ascending and random weights, and folds of up to 256 values. The times grow roughly as README.md says.
+- The other gaps that the documents name: division by 1e160, an end at 1e-20 in a polygon, and weights that reach the largest float. None did any further harm.
