@@ -148,31 +148,42 @@ It never fails by overflow, but it does less at the edges of the floats:
 Two values of 128 terms take about 40 µs. The time grows with the number of unknowns that values share, times the square of the number of values: 64 values take about 30 ms, and 256 values of 512 terms about 2 s.
 
 ## What's proved
-**The true result lies inside the range, if single float operations are rounded as core/rounding.stet says.** That condition is `is_sound` in that file: a sum, product, quotient or root that's rounded up or down lands on the right side, and the error that's reported for one sum or product is right. The prover can't tie a float operation to its exact result, so the condition is only tested. Given it, these are proved, for floats of any size:
+**The true result of arithmetic lies inside the range,** on one condition: that a single sum, product, quotient or root of floats is rounded to the right side, and that its rounding error is measured correctly. The prover can't tie a float operation to its exact result, so this rounding condition (`is_sound` in core/rounding.stet) is only tested. Given it, these are proved, for floats of any size:
 - An input from `between`, `around` or `exactly` covers all that it may be.
 - `add`, `sub`, `mul`, `div`, `reciprocal`, `sqrt`, `shift`, `scale`, `abs`, `min`, `max` and `with_limit` give a range that holds the true result, and a fresh unknown that covers all that the other terms miss.
-- After `fold_together`, one choice of the fresh unknowns gives the true values of the whole list at once, and leaves every earlier unknown as it was (proofs/folding.stet).
-- That's all that the next operation needs, so it carries through a calculation of any length that's made of those calls (proofs/chaining.stet).
+- After `fold_together`, the values still hold their true results, all at once, and earlier values are unaffected (proofs/folding.stet).
+- The guarantee carries through a calculation of any length that's made of just those calls (proofs/chaining.stet).
 - `width()` of a finite range is never below the distance between its ends.
 - Folding one value keeps as many terms as the limit allows, and gives the whole weight of the rest to the fresh unknown, unless the weights add up to over an eighth of the largest float.
 
-Those proofs are about a range's floats, and not its text as `[low, high]`. The true values in them are fractions. An irrational one, such as the root of exactly 2, is only tested.
+That guarantee is only tested for a calculation that uses `nearly`, `exp`, `ln`, `sin`, `cos` or `pow`, or has an irrational true value, such as the root of exactly 2. Polygons, and a range's text as `[low, high]`, are only tested too.
 
-These don't need that condition:
+The rest don't need the rounding condition.
+
+**Limits and unknowns**
 - A value never keeps more terms than its limit, and no term is folded while a smaller one is kept.
-- An input gets its space's limit, a result gets the smaller of its operands' limits, and `with_limit` gives the one that's asked for, and leaves the range as it was.
-- Unrelated errors never share an unknown. An input has only a new one, and a result has only its operands' and at most one that's new. `fold_together` may add more, and they're all new too. A form's unknowns ascend, and are all below its space's next one, which never goes back.
-- `fold_together` keeps each value's range and limit, leaves no more unknowns among them than the count, and changes nothing in a list that fits. An unknown is kept in all the values with its weights as they were, or in none. None is folded while one with a smaller share is kept, or a newer one with the same share. Working out the shares is only tested.
-- `fold_together` fails with `:other_space` exactly when a value is from another space, and otherwise with `:bad_count` exactly when the list isn't empty and the count is out of bounds. It fails in no other way.
-- `div` and `reciprocal` fail with `:division_by_zero` exactly when the divisor's range includes zero, and `sqrt` with `:negative_root` exactly when the range goes below zero, given forms of their own space.
-- Given a form of their own space, `pow` fails with `:division_by_zero` exactly when the exponent is negative and the range includes zero, and `ln` with `:nonpositive_logarithm` exactly when the range reaches zero or below.
-- The power 0 is exactly 1, and the power 1 is the operand. An exponential never goes below zero, and a sine or cosine never leaves [-1, 1].
-- `abs`, `min` and `max` accept any forms of their own space, and their ranges are no wider than they reach over their operands' ranges.
+- An input gets its space's limit, and a result gets the smaller of its operands' limits. `with_limit` gives the one that's asked for, and leaves the range as it was.
+- Unrelated errors never share an unknown. An input has only a new one, and a result has only its operands' and at most one that's new. `fold_together` may add more, and they're all new too.
+- `fold_together` keeps each value's range and limit, leaves no more unknowns among them than the count, and changes nothing in a list that fits.
+- It keeps an unknown in all the values, with its weights as they were, or in none. It keeps those with the largest shares, and the oldest of those that tie. Working out the shares is only tested.
+
+**Results**
+- The power 0 has the range [1, 1] and no terms, and the power 1 is the operand. An exponential never goes below zero, and a sine or cosine never leaves [-1, 1].
+- The ranges of `abs`, `min` and `max` are no wider than they reach over their operands' ranges.
 - If the range doesn't cross zero, `abs` has its operand's center and weights, or their negations. If the two ranges or the range of `sub(x, y)` settle the choice, `min` and `max` stay inside the chosen operand's range, and have its center and terms if those fit in the limit.
-- `between`, `around`, `shift` and `scale` fail with `:not_finite` exactly when they're given an infinity or a NaN, given a form of their own space. `exactly` and `nearly` refuse those too, and `around` a negative tolerance. `between` accepts any finite ends that are in order, and `exactly` any finite float.
 - The text from `plus_minus` is two numbers with exactly the places that were asked for, and a sign only on a negative value. No number with those places is nearer to the middle of the range than the value, and a tie goes to the even one. The tolerance reaches both ends of the range from the value, and no smaller one does.
-- `plus_minus` accepts any form with places from 0 to 100, and fails with `:bad_places` for any others. It never panics, unless it runs out of stack or memory.
-- Every operation refuses a form with another space's id, and `polygon` refuses two whose ids differ. Ids are random, and two match with a chance of 1 in 2^63. The other proofs take it that they don't.
+
+**Refusals**
+- Every operation refuses a form from another space, and `polygon` refuses two from different spaces. Spaces are told apart by random ids, and two match with a chance of 1 in 2^63. The proofs take it that they don't, and the rules below are for forms of the right space.
+- `div`, `reciprocal` and a negative `pow` fail with `:division_by_zero` exactly when the range of the divisor or base includes zero.
+- `sqrt` fails with `:negative_root` exactly when the range goes below zero, and `ln` with `:nonpositive_logarithm` exactly when it reaches zero or below.
+- `between`, `around`, `shift` and `scale` fail with `:not_finite` exactly when they're given an infinity or a NaN. `exactly` and `nearly` refuse those too, and `around` a negative tolerance.
+- `between` accepts any finite ends that are in order, `exactly` any finite float, and `abs`, `min` and `max` any forms.
+- `fold_together` fails with `:bad_count` exactly when the list isn't empty and the count is out of bounds, and `plus_minus` with `:bad_places` exactly when the places aren't from 0 to 100. Neither refuses anything else.
+
+**Two gaps run through all of these.**
+- They say what a call does if it doesn't panic. Only `plus_minus` is proved never to panic, unless it runs out of stack or memory.
+- Apart from the rules under "Results", they don't say that an answer is tight. A value's weights may add up to far more than its range, even after `fold_together`, and then later ranges and polygons can be far too wide. REVIEWS.md has examples.
 
 The claims are on the functions in affine.stet, core/meaning.stet says what their exact numbers mean, and the lemmas are in core/proofs/.
 
