@@ -40,7 +40,7 @@ These are documented, and keep the true result inside.
 
 ### What was tried
 All of it went through a built caller that isn't committed.
-- About 750,000 operations in random calculations, with every call, limits from 1 to 128, floats from the smallest to the largest, and exponents up to the largest. Each was compared with 2,600-bit arithmetic for its range, its fresh unknown, its allowance and any overflow. About 140,000 polygons, printed ranges and `plus_minus` texts were compared with exact fractions.
+- About 700,000 operations in random calculations, with every call, limits from 1 to 128, floats from the smallest to the largest, and exponents up to the largest. Each was compared with 2,600-bit arithmetic for its range, its allowance and any overflow, and for its fresh unknown until values were folded together. About 140,000 polygons, printed ranges and `plus_minus` texts were compared with exact fractions.
 - `exp`, `ln`, `sin` and `cos` at 57,000 single floats, including those nearest to a multiple of a quarter turn at each binary exponent.
 - About 500,000 random loops, of up to 400 steps, with and without folding together. That's what found the bugs.
 - Values of 50,000 terms, with tied, ascending and random weights, and folds of up to 256 values. The times grow roughly as README.md says.
