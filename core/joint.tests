@@ -1,3 +1,7 @@
+import random { Rng }
+import ../tests/enclosure { is_in_polygon }
+import ../tests/exact { exact }
+import ../tests/floats { any_float }
 import ./interval { Range }
 import ./terms { Term }
 
@@ -28,4 +32,43 @@ test "an end that's too near zero to divide by the grid's unit isn't cut off" {
   range = each(Range { low: -5e-324, high: 1e300 }, Range { low: -1e300, high: 5e-324 })
   found = extent(estimate.of_range(range))
   expect found.has(range.low) and found.has(range.high)
+}
+
+// Returns a value and what it truly is, when its unknowns are these and then one that's 1. Its
+// weights may be any number of times as large as its range, or as small.
+fn any_value(edit rng: Rng, unknowns: [F64]) -> (Estimate, F64) {
+  unit = 1.0.ldexp(if rng.chance(0.5) { rng.between(-1074, 1000) } else { rng.between(-10, 70) })
+  var weights = unknowns.map(_ => unit * F64(rng.between(-1_000, 1_000))), center = 0.0
+  for at, unknown in unknowns { center -= weights[at] * unknown }
+
+  // The center cancels those weights exactly, so only the last one is left.
+  truth = any_size(edit rng) * F64(rng.between(-1, 1))
+  weights.push(truth)
+  linear = List.filled_by(weights.size, at => Term { unknown: at, weight: weights[at] })
+  range = Range { low: truth - any_size(edit rng), high: truth + any_size(edit rng) }
+  (Estimate { center, terms: linear.filter(term => term.weight != 0.0), error: 0.0, range }, truth)
+}
+
+fn any_size(edit rng: Rng) -> F64 {
+  if rng.chance(0.2) { 0.0 } else { any_float(edit rng).abs() / 4.0 }
+}
+
+fn is_within_allowance(number: F64, range: Range) -> Bool {
+  allowance = exact(max(1e-12 * max(range.low.abs(), range.high.abs()), 1e-300))
+  exact(number).add(allowance).is_at_least(range.low)
+    and exact(number).sub(allowance).is_at_most(range.high)
+}
+
+test "a polygon holds the true pair and stays within its ranges, whatever the weights" (seed: u64) {
+  var rng = random.new(seed)
+  for _ in 0..10 {
+    unknowns = List.filled_by(rng.below(6), _ => F64(rng.between(-1, 1)))
+    (x, true_x) = any_value(edit rng, unknowns)
+    (y, true_y) = any_value(edit rng, unknowns)
+    corners = polygon(x, y)
+    expect is_in_polygon(exact(true_x), exact(true_y), corners)
+    expect corners.all(corner => is_in_polygon(exact(corner.x), exact(corner.y), corners))
+    expect corners.all(corner => is_within_allowance(corner.x, x.range))
+    expect corners.all(corner => is_within_allowance(corner.y, y.range))
+  }
 }
