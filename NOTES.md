@@ -16,6 +16,7 @@
 10. An absolute value, minimum or maximum whose choice is certain loses nothing but what a limit folds.
 11. A written value and its tolerance both have exactly the places that were asked for, for a range of any size.
 12. No number with that many places is nearer to the middle of the range than the written value is.
+13. No corner of a polygon passes a range by more than 1e-12 of the size of that range's larger end, or by 1e-300 if that's more.
 
 ## Other rules
 - A plain interval is worked out beside each form, and the range is what the two have in common. So it can be narrower than the center and weights suggest, and the center can lie outside it.
@@ -30,7 +31,7 @@
 - The power 0 has its operand's limit, like any other power.
 - A minimum or maximum whose choice is certain has that operand's center and weights, but its range is cut down where it passes the other operand's.
 - The range of two values' difference can make the choice of their minimum certain even if it's too large for a float, so that `sub` would fail.
-- A polygon is cut down to the two ranges, and passes them only by rounding. Each axis is rounded at the scale of its largest number, so an end at 1e-20 becomes 0 if the other is 1.
+- A polygon's corners are rounded at the scale of each range's larger end, so an end at 1e-20 becomes 0 if the other is 1. Its slanting edges are rounded at the scale of the values' centers and weights.
 - Rounding can add very short edges to a polygon, so a line usually comes out as a sliver, and not as two corners. A point has one corner.
 - A corner is printed in full, since a shorter one could cut the true pair off.
 - When values are folded together, the oldest of the unknowns that tie is kept. Shares are worked out in floats, so those that differ only by rounding may go either way.

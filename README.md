@@ -60,6 +60,8 @@ A call fails with a `Problem`:
 
 **Printing keeps the guarantee.** A range is printed with its ends rounded outward, in as few digits as read back as the same floats. So `exactly(0.1)` has the range `[0.1, 0.10000000000000001]`. A polygon's corner is printed with all its digits, often 50 or more. If you print a `low`, a `high` or a corner's `x` yourself, it's rounded to the nearest decimal, which may be on the wrong side of the true value.
 
+**A polygon stays within its two ranges,** however the values were made. A corner passes a range by at most 1e-12 of the size of that range's larger end, or by 1e-300 if that's more.
+
 **The limit trades time for tightness.** An input gets its space's limit, and a result gets the smaller of its operands' limits. A result with too many terms has the smallest folded into its fresh unknown. That keeps its range, but the folded part can't cancel any more. So a calculation that keeps turning, like the demo's spring, balloons in the end, unless its values are folded together. An operation takes about 3 µs at 128 terms, in proportion to their number.
 
 ## A value and a tolerance
@@ -183,14 +185,14 @@ The rest don't need the rounding condition.
 
 **Two gaps run through all of these.**
 - They say what a call does if it doesn't panic. Only `plus_minus` is proved never to panic, unless it runs out of stack or memory.
-- Apart from the rules under "Results", they don't say that an answer is tight. A value's weights may add up to far more than its range, even after `fold_together`, and then later ranges and polygons can be far too wide. REVIEWS.md has examples.
+- Apart from the rules under "Results", they don't say that an answer is tight. A value's weights may add up to far more than its range, even after `fold_together`, and then later ranges can be far too wide. REVIEWS.md has examples.
 
 The claims are on the functions in affine.stet, core/meaning.stet says what their exact numbers mean, and the lemmas are in core/proofs/.
 
 ## What's only tested
 - **The rounding condition above,** on the edges of the floats and on random ones. Each rounded bound is also the nearest possible.
 - **The true result of `exp`, `ln`, `sin`, `cos` and `pow` lies inside the range,** and the fresh unknown covers all that the other terms miss. So whatever is calculated from one of them rests on those tests too.
-- **The true pair lies inside the polygon,** which is convex, and is only larger than the terms and the ranges allow by rounding.
+- **The true pair lies inside the polygon,** which is convex, and is only larger than the terms and the ranges allow by rounding. No corner passes a range by more than the allowance, whatever the weights.
 - A printed range holds all that the range does, and a printed corner is exact.
 - The numbers from `plus_minus` have no needless zeros in front.
 - `nearly` covers every number that rounds to its float.

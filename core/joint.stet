@@ -5,6 +5,7 @@
 // The geometry is then exact, and so is turning its corners back into floats.
 import ./estimate { Estimate }
 import ./grid { Spot }
+import ./interval { Range }
 import ./printing
 import ./rounding { Tally, div_down, div_up }
 import ./terms
@@ -27,11 +28,19 @@ pub fn polygon(x: Estimate, y: Estimate) -> List<Point> {
   arms.push(Spot { x: across.ceiling(across.error.bound()), y: 0 })
   arms.push(Spot { x: 0, y: up.ceiling(up.error.bound()) })
 
-  low = Spot { x: across.floor(x.range.low), y: up.floor(y.range.low) }
-  high = Spot { x: across.ceiling(x.range.high), y: up.ceiling(y.range.high) }
-  grid.clipped(grid.zonotope(center, arms), low, high).map(corner => {
-    Point { x: F64(corner.x) * across.unit, y: F64(corner.y) * up.unit }
-  })
+  // Weights may be far larger than their range, and then the grid is too coarse to cut at its ends.
+  // Each cut leaves smaller numbers, which fit on a finer one.
+  var corners = grid.zonotope(center, arms)
+  loop {
+    low = Spot { x: across.floor(x.range.low), y: up.floor(y.range.low) }
+    high = Spot { x: across.ceiling(x.range.high), y: up.ceiling(y.range.high) }
+    corners = grid.clipped(corners, low, high)
+    (wider, taller) = (across.refine(x.range), up.refine(y.range))
+    if wider == 1 and taller == 1 { break }
+    corners = corners.map(corner => Spot { x: corner.x * wider, y: corner.y * taller })
+  }
+
+  corners.map(corner => Point { x: F64(corner.x) * across.unit, y: F64(corner.y) * up.unit })
 }
 
 // `unit` is the grid's spacing, and `error` is all that the snapped numbers leave out.
@@ -41,11 +50,25 @@ type Axis { unit: F64, error: Tally }
 // under 2^53 units, and each whole number of units in its range is a float.
 fn axis_for(value: Estimate) -> Axis {
   reach = value.center.abs() + terms.radius(value.terms)
-  farthest = max(reach, max(value.range.low.abs(), value.range.high.abs()))
-  (_, exponent) = min(farthest, F64.max_value()).frexp()
   var error = Tally()
   error.add(value.error)
-  Axis { unit: 1.0.ldexp(max(exponent - 53, -1074)), error }
+  Axis { unit: float_gap(max(reach, larger_end(value.range))), error }
+}
+
+// Makes the unit as fine as floats are at the range's larger end, or 2^52 times finer if that's
+// less. Returns how many new units make an old one.
+fn Axis.refine(edit self, range: Range) -> Int {
+  coarse = @unit
+  @unit = max(float_gap(larger_end(range)), coarse.ldexp(-52))
+  Int(coarse / @unit)
+}
+
+fn larger_end(range: Range) -> F64 { max(range.low.abs(), range.high.abs()) }
+
+// The gap between floats of this size, which is a power of two.
+fn float_gap(size: F64) -> F64 {
+  (_, exponent) = size.clamp(F64.smallest_normal(), F64.max_value()).frexp()
+  1.0.ldexp(exponent - 53)
 }
 
 fn Axis.snap(edit self, number: F64) -> Int {

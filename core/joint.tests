@@ -34,6 +34,13 @@ test "an end that's too near zero to divide by the grid's unit isn't cut off" {
   expect found.has(range.low) and found.has(range.high)
 }
 
+test "weights that are far larger than their range still give the polygon its shape" {
+  weight = each(1e6, 1e17, 1e308)
+  range = Range { low: -0.75, high: 1.25 }
+  x = Estimate { center: 0.0, terms: [Term { unknown: 0, weight }], error: 0.0, range }
+  expect polygon(x, x) == [Point { x: -0.75, y: -0.75 }, Point { x: 1.25, y: 1.25 }]
+}
+
 // Returns a value and what it truly is, when its unknowns are these and then one that's 1. Its
 // weights may be any number of times as large as its range, or as small.
 fn any_value(edit rng: Rng, unknowns: [F64]) -> (Estimate, F64) {
