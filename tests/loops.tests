@@ -46,3 +46,72 @@ test "so does that of a value that has been through hundreds of choices" {
   allowed = Range { low: -0.75 - 1.25e-12, high: 1.25 + 1.25e-12 }
   expect corners.all(corner => allowed.has(corner.x) and allowed.has(corner.y))
 }
+
+// A damped spring, whose position x is pulled toward a target.
+data Spring { x: Form, v: Form }
+
+fn Spring.new(edit space: Space) -> Spring {
+  Spring { x: space.exactly(0.0), v: space.exactly(0.0) }
+}
+
+fn Spring.follow(edit self, edit space: Space, target: Form) {
+  @v = space.add(space.scale(@v, 0.5), space.scale(space.sub(target, @x), 0.5))
+  @x = space.add(@x, @v)
+}
+
+fn holds(value: Form, size: F64) -> Bool { value.range().has(-size) and value.range().has(size) }
+
+fn is_within(value: Form, size: F64) -> Bool {
+  -size <= value.range().low and value.range().high <= size
+}
+
+test "a spring that follows a drift stays tight, however often they're folded together" {
+  set_time_limit(120s)
+  (period, steps, truth, most) = each(
+    (1, 3_000, 29.78, 90.0),
+    (2, 3_000, 29.78, 90.0),
+    (4, 10_000, 99.78, 300.0),
+    (1, 20_000, 199.78, 600.0),
+  )
+
+  var space = Space.new(), drift = Drift(edit space), spring = Spring(edit space)
+  for step in 1..=steps {
+    spring.follow(edit space, drift.p)
+    drift.step(edit space)
+    if step % period == 0 {
+      folded = space.fold_together([drift.a, drift.b, drift.p, spring.x, spring.v], 32)
+      drift = Drift { a: folded[0], b: folded[1], p: folded[2] }
+      spring = Spring { x: folded[3], v: folded[4] }
+    }
+
+    // The speed is truly within 0.02. It would be as wide as x if x and p ever stopped sharing.
+    expect is_within(spring.x, most) and is_within(spring.v, 0.1)
+  }
+
+  expect holds(spring.x, truth)
+}
+
+fn hundredth_of(edit space: Space, p: Form) -> Form { space.sub(p, space.scale(p, 0.99)) }
+
+test "a drift that's folded at every tenth step still cancels against itself" {
+  var space = Space.new(), drift = Drift(edit space)
+  for step in 1..=3_000 {
+    drift.step(edit space)
+    if step % 10 == 0 { drift.fold(edit space, 16) }
+    if step >= 2_000 { expect is_within(hundredth_of(edit space, drift.p), 1.5) }
+  }
+
+  expect holds(hundredth_of(edit space, drift.p), 0.297)
+}
+
+test "so does one that's folded at each of 20,000 steps" {
+  set_time_limit(120s)
+  var space = Space.new(), drift = Drift(edit space)
+  for _ in 0..20_000 {
+    drift.step(edit space)
+    drift.fold(edit space, 64)
+  }
+
+  hundredth = hundredth_of(edit space, drift.p)
+  expect holds(hundredth, 1.997) and is_within(hundredth, 10.0)
+}
