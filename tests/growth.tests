@@ -1,0 +1,66 @@
+// Runs random loops, and checks the rule against ballooning in exact fractions.
+import affine { Form, Space }
+import random { Rng }
+import ./calculations { Operation, try_apply }
+import ./exact { Exact, exact }
+
+// One line of a loop's body, which sets the value at `target`. Its operands are at x and y.
+data Line { target: Size, operation: Operation, x: Size, y: Size }
+
+// The loop carries `size` values. After them come a new input, and a spare for working.
+data Loop { size: Size, body: List<Line>, count: Int, period: Int }
+
+// Each value keeps some of itself and takes in some of another, and a few are then bent or clamped.
+fn any_loop(edit rng: Rng) -> Loop {
+  size = rng.between(2, 6)
+  spare = size + 1
+  var body = List<Line>()
+  for target in 0..size {
+    source = if target == 0 { size } else { rng.below(size + 1) }
+    keep = [1.0, 0.9, 2.0 * rng.float() - 1.0][rng.below(3)]
+    body.push(Line { target: spare, operation: :scale(rng.float() - 0.5), x: source, y: source })
+    body.push(Line { target, operation: :scale(keep), x: target, y: target })
+    body.push(Line { target, operation: :add, x: target, y: spare })
+    if rng.chance(0.3) {
+      operation = [Operation.min, :max, :mul, :sub][rng.below(4)]
+      body.push(Line { target, operation, x: target, y: rng.below(size + 1) })
+    } else if rng.chance(0.3) {
+      operation = [Operation.abs, :sin, :cos, :pow(3)][rng.below(4)]
+      body.push(Line { target, operation, x: target, y: target })
+    }
+  }
+
+  Loop { size, body, count: 2 * size + rng.below(12), period: rng.between(1, 4) }
+}
+
+fn total_weight(value: Form) -> Exact {
+  var total = exact(0.0)
+  for term in value.terms() { total = total.add(exact(term.weight.abs())) }
+  total
+}
+
+fn fits_its_range(value: Form) -> Bool { total_weight(value).is_at_most(value.range().width()) }
+
+// Whether the value's weights add up to no more than they did before, apart from rounding.
+fn has_not_grown(value: Form, before: Form) -> Bool {
+  most = total_weight(before).mul(exact(1.0 + 1e-12)).add(exact(1e-300))
+  total_weight(value).compare(most) <= 0
+}
+
+test "in any loop, no weights grow to more than their range's width" (seed: u64) {
+  var rng = random.new(seed), space = Space.new(rng.between(24, 48))
+  Loop { size, body, count, period } = any_loop(edit rng)
+  var values = List.filled_by(size + 2, _ => space.around(rng.float() - 0.5, rng.float()))
+  for step in 1..=40 {
+    values[size] = space.around(0.0, 0.1)
+    for Line { target, operation, x, y } in body {
+      values[target] = try_apply(edit space, operation, values[x], values[y]) else return
+    }
+
+    if step % period != 0 { continue }
+    for at, folded in space.fold_together(values[..size], count) {
+      expect fits_its_range(folded) or has_not_grown(folded, values[at])
+      values[at] = folded
+    }
+  }
+}
