@@ -17,6 +17,7 @@
 11. A written value and its tolerance both have exactly the places that were asked for, for a range of any size.
 12. No number with that many places is nearer to the middle of the range than the written value is.
 13. No corner of a polygon passes a range by more than 1e-12 of the size of that range's larger end, or by 1e-300 if that's more.
+14. Folding together never takes a value's total weight above its range's whole width, or adds to one that's already above it, apart from rounding.
 
 ## Other rules
 - A plain interval is worked out beside each form, and the range is what the two have in common. So it can be narrower than the center and weights suggest, and the center can lie outside it.

@@ -140,10 +140,10 @@ Console.print("{x.range().width()}")  // About 0.027, where it's 5e88 without fo
 
 Pass all the values that change from step to step, and go on with the ones that come back. Fold before any reaches its limit: each operation may add an unknown, so here ten steps of six operations take the 64 up to 124 at most. Leave the count well above twice the number of values, or little is kept.
 
-Each value keeps its range and its limit, and a list that already fits the count comes back unchanged. Otherwise the count less twice the number of values are kept, in all the values alike. Those are the largest, where an unknown's size is the largest share that it has of any one value's total weight, so units don't matter. The rest become fresh unknowns: up to one for each value that they may all share, and one of its own. A value's weights may add up to more than before, so a later range can be a little wider than it would have been.
+Each value keeps its range and its limit, and a list that already fits the count comes back unchanged. Otherwise the count less twice the number of values are kept, in all the values alike. Those are the largest, where an unknown's size is the largest share that it has of any one value's total weight, so units don't matter. The rest become fresh unknowns: up to one for each value that they may all share, and one of its own. Sharing may add to a value's weights, so a later range can be wider than it would have been. But a value shares nothing if its weights would then add up to more than its range's whole width. All that's folded in it goes to its own fresh unknown, and the others still share.
 
 It never fails by overflow, but it does less at the edges of the floats:
-- If sharing would make any value's weights add up to more than the largest float, about 1.8e308, nothing is shared. The same unknowns are kept.
+- If sharing would make a value's weights add up to more than the largest float, about 1.8e308, that value shares nothing. The same unknowns are kept.
 - If a value's weights add up to that even without sharing, nothing is kept either, and every value starts again from its range.
 - A weight that's below about 1e-308, or below 1e-308 of its value's total, has few digits to work with. So it's shared only in part, or not at all.
 

@@ -29,19 +29,19 @@ pub spec fn blended(scenario: Scenario, blends: [Blend], fresh: Int) -> Scenario
 }
 
 // Returns at most one blend for each row, which together add up to nearly all that the rows share.
-// A row is measured against its total, so that its units don't matter.
-pub fn blends_for(rows: [List<Term>], totals: [F64]) -> List<Blend> {
+// A row is measured against its scale, so that its units don't matter.
+pub fn blends_for(rows: [List<Term>], scales: [F64]) -> List<Blend> {
   claim result.size <= rows.size
 
   shared = shared_terms(rows)
-  var left = List.filled_by(rows.size, at => divided(shared[at], totals[at]))
+  var left = List.filled_by(rows.size, at => divided(shared[at], scales[at]))
   var blends = List<Blend>()
   for _ in 0..rows.size {
     direction = longest_arm(left) else break
     along = take_out(edit left, direction)
     reach = terms.radius(along)
     if not reach.is_finite() or reach <= 0.0 { break }
-    weights = List.filled_by(rows.size, at => direction[at] * reach * totals[at])
+    weights = List.filled_by(rows.size, at => direction[at] * reach * scales[at])
     recipe = divided(along, reach)
     blends.push(Blend { recipe, weights })
   }

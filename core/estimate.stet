@@ -57,6 +57,10 @@ pub spec fn Estimate.has_moderate_weights(self) -> Bool {
   terms.are_finite(@terms) and rounding.is_moderate(@total_weight())
 }
 
+// Whether the weights and the error add up to no more than the range's whole width. An input's add
+// up to half of it.
+pub fn Estimate.fits_its_range(self) -> Bool { radius(@terms, @error) <= @range.width() }
+
 // An estimate that knows nothing but its range.
 pub fn of_range(range: Range) -> Estimate {
   claim if rounding.is_sound() {

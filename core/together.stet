@@ -11,6 +11,10 @@ import ./ranking
 import ./rounding { Tally, add_up }
 import ./terms { Term }
 
+// A value with less room than this share of its weights is treated as having this much. Otherwise
+// its rounding errors would count for more than the other values' weights.
+const least_room = 0.001
+
 // What a fold does to all the values alike. The blends' unknowns are numbered from `fresh`.
 pub data Plan { kept: Set<Int>, blends: List<Blend>, fresh: Int }
 
@@ -22,16 +26,11 @@ pub fn folded(values: [Estimate], count: Size, fresh: Int) -> List<Estimate> {
     plan.is_fit(values, count, fresh) and plan.gives_all(result, values)
   }
 
-  totals = values.map(value => terms.radius(value.terms))
-  if totals.all(total => total.is_finite()) {
+  if values.all(value => terms.radius(value.terms).is_finite()) {
     kept = ranking.largest_unknowns(values, count)
-    blends = blending.blends_for(values.map(value => folded_terms(value.terms, kept)), totals)
-    sharing = Plan { kept, blends, fresh }
+    rows = values.map(value => folded_terms(value.terms, kept))
+    sharing = Plan { kept, blends: blending.blends_for(rows, values.map(scale_of)), fresh }
     if sharing.all_folded(values) is some(outcomes) { return outcomes }
-
-    // Sharing can add to a value's total weight, so it may fit without.
-    apart = Plan { kept, blends: [], fresh }
-    if apart.all_folded(values) is some(outcomes) { return outcomes }
   }
 
   // They all start again, or an unknown would be kept in one value and folded in another.
@@ -45,18 +44,35 @@ pub fn folded(values: [Estimate], count: Size, fresh: Int) -> List<Estimate> {
   restarts
 }
 
+// Sharing adds to each value's weights in proportion to its scale. That's their total, but it
+// shrinks as they near the range's width. So the weight goes to the values that have room for it,
+// and a value seldom has to stop sharing.
+fn scale_of(value: Estimate) -> F64 {
+  (total, width) = (terms.radius(value.terms), value.range.width())
+  if 2.0 * total <= width { return total }
+  room = max((width - total) / total, least_room)
+  max(total * room * room, min(total, F64.smallest_normal()))
+}
+
 fn Plan.all_folded(self, values: [Estimate]) -> List<Estimate>? {
   claim if result is some(outcomes) { @gives_all(outcomes, values) }
 
   var outcomes = List<Estimate>()
-  for at, value in values { outcomes.push(try @one_folded(value, at)) }
+  for at, value in values {
+    // What sharing adds to a value's weights would compound from fold to fold, if it had no limit.
+    if @one_folded(value, at, is_sharing: true) is some(outcome) and outcome.fits_its_range() {
+      outcomes.push(outcome)
+    } else {
+      outcomes.push(try @one_folded(value, at, is_sharing: false))
+    }
+  }
 
   outcomes
 }
 
 // Folds the value that's at this place in the list. Returns none if its weights would add up to
 // more than the largest float.
-fn Plan.one_folded(self, x: Estimate, at: Size) -> Estimate? {
+fn Plan.one_folded(self, x: Estimate, at: Size, is_sharing: Bool) -> Estimate? {
   claim if result is some(outcome) { @gives(outcome, x) }
 
   var shared = List<Term>(), rest = folded_terms(x.terms, @kept), error = x.error
@@ -67,7 +83,7 @@ fn Plan.one_folded(self, x: Estimate, at: Size) -> Estimate? {
       @accounts_for(x, shared, rest, error)
     }
 
-    weight = blend.weights[at]
+    weight = if is_sharing { blend.weights[at] } else { 0.0 }
     if weight == 0.0 { continue }
     if not weight.is_finite() { return none }
     term = Term { unknown: @fresh + index, weight }

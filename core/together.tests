@@ -20,3 +20,10 @@ test "if only sharing would add up to that, the largest unknowns are still kept"
   expect outcome.all(value => value.terms == [Term { unknown: 0, weight: large }])
   expect outcome.map(value => value.error) == [3.0 * small, 2.0 * small]
 }
+
+test "a value that has no room in its range shares nothing, and the others still share" {
+  roomy = Estimate { ..weighing([1.0, 1.0, 2.0]), range: Range { low: -4.0, high: 4.0 } }
+  outcome = folded([roomy, weighing([1.0, 1.0, 2.0]), roomy], 0, 3)
+  expect outcome[1].terms.is_empty() and outcome[1].error == 4.0
+  expect outcome[0].terms == outcome[2].terms and outcome[0].error < 1e-9
+}
