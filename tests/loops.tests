@@ -115,3 +115,21 @@ test "so does one that's folded at each of 20,000 steps" {
   hundredth = hundredth_of(edit space, drift.p)
   expect holds(hundredth, 1.997) and is_within(hundredth, 10.0)
 }
+
+// Returns the clamped value, and the position of a spring that has followed it.
+fn after_clamp_loop(edit space: Space) -> (Form, Form) {
+  var p = space.between(-1.0, 1.0), spring = Spring(edit space)
+  for _ in 0..10_000 {
+    p = space.min(space.exactly(1.0), space.max(space.scale(p, 2.0), space.exactly(-1.0)))
+    spring.follow(edit space, p)
+    expect is_within(spring.x, 6.0)
+  }
+
+  (p, spring.x)
+}
+
+test "a spring that follows a clamped value stays tight for 10,000 steps" {
+  var space = Space.new()
+  (p, x) = after_clamp_loop(edit space)
+  expect p.range() == Range { low: -1.0, high: 1.0 } and holds(x, 0.999)
+}
