@@ -160,6 +160,7 @@ pub fn Space.nearly(edit self, value: F64) -> Form fails Problem {
 pub fn Space.add(edit self, x: Form, y: Form) -> Form fails Problem {
   claim if succeeds { result.encloses(:sum, x, y, old self) }
   claim if succeeds { @is_derived(result, x, y, old self) }
+  claim if succeeds { result.is_restrained() }
   claim if succeeds {
     x.space_id == @id and y.space_id == @id and result.limit == min(x.limit, y.limit)
   }
@@ -171,6 +172,7 @@ pub fn Space.add(edit self, x: Form, y: Form) -> Form fails Problem {
 pub fn Space.sub(edit self, x: Form, y: Form) -> Form fails Problem {
   claim if succeeds { result.encloses(:difference, x, y, old self) }
   claim if succeeds { @is_derived(result, x, y, old self) }
+  claim if succeeds { result.is_restrained() }
   claim if succeeds {
     x.space_id == @id and y.space_id == @id and result.limit == min(x.limit, y.limit)
   }
@@ -183,6 +185,7 @@ pub fn Space.sub(edit self, x: Form, y: Form) -> Form fails Problem {
 pub fn Space.mul(edit self, x: Form, y: Form) -> Form fails Problem {
   claim if succeeds { result.encloses(:product, x, y, old self) }
   claim if succeeds { @is_derived(result, x, y, old self) }
+  claim if succeeds { result.is_restrained() }
   claim if succeeds {
     x.space_id == @id and y.space_id == @id and result.limit == min(x.limit, y.limit)
   }
@@ -195,6 +198,7 @@ pub fn Space.mul(edit self, x: Form, y: Form) -> Form fails Problem {
 pub fn Space.div(edit self, x: Form, y: Form) -> Form fails Problem {
   claim if succeeds { result.encloses(:quotient, x, y, old self) }
   claim if succeeds { @is_derived(result, x, y, old self) }
+  claim if succeeds { result.is_restrained() }
   claim if succeeds {
     x.space_id == @id and y.space_id == @id and result.limit == min(x.limit, y.limit)
   }
@@ -212,6 +216,7 @@ pub fn Space.div(edit self, x: Form, y: Form) -> Form fails Problem {
 pub fn Space.reciprocal(edit self, x: Form) -> Form fails Problem {
   claim if succeeds { result.encloses(:reciprocal, x, x, old self) }
   claim if succeeds { @is_derived(result, x, x, old self) }
+  claim if succeeds { result.is_restrained() }
   claim if succeeds { result.limit == x.limit }
   claim if x.space_id == @id {
     (fails :division_by_zero) == (x.range().low <= 0.0 <= x.range().high)
@@ -228,6 +233,7 @@ pub fn Space.reciprocal(edit self, x: Form) -> Form fails Problem {
 pub fn Space.sqrt(edit self, x: Form) -> Form fails Problem {
   claim if succeeds { result.encloses(:root, x, x, old self) }
   claim if succeeds { @is_derived(result, x, x, old self) }
+  claim if succeeds { result.is_restrained() }
   claim if succeeds { result.limit == x.limit }
   claim if x.space_id == @id {
     (fails :negative_root) == (x.range().low < 0.0)
@@ -244,6 +250,7 @@ pub fn Space.sqrt(edit self, x: Form) -> Form fails Problem {
 pub fn Space.shift(edit self, x: Form, amount: F64) -> Form fails Problem {
   claim if succeeds { result.encloses(:shift(amount), x, x, old self) }
   claim if succeeds { @is_derived(result, x, x, old self) }
+  claim if succeeds { result.is_restrained() }
   claim if succeeds { result.limit == x.limit }
   claim if x.space_id == @id {
     (fails :not_finite) == not amount.is_finite()
@@ -259,6 +266,7 @@ pub fn Space.shift(edit self, x: Form, amount: F64) -> Form fails Problem {
 pub fn Space.scale(edit self, x: Form, factor: F64) -> Form fails Problem {
   claim if succeeds { result.encloses(:scale(factor), x, x, old self) }
   claim if succeeds { @is_derived(result, x, x, old self) }
+  claim if succeeds { result.is_restrained() }
   claim if succeeds { result.limit == x.limit }
   claim if x.space_id == @id {
     (fails :not_finite) == not factor.is_finite()
@@ -273,6 +281,7 @@ pub fn Space.scale(edit self, x: Form, factor: F64) -> Form fails Problem {
 // e to the power of x.
 pub fn Space.exp(edit self, x: Form) -> Form fails Problem {
   claim if succeeds { @is_derived(result, x, x, old self) }
+  claim if succeeds { result.is_restrained() }
   claim if succeeds { result.limit == x.limit }
   claim if succeeds { result.range().low >= 0.0 }
   claim (fails :other_space) == (x.space_id != @id)
@@ -284,6 +293,7 @@ pub fn Space.exp(edit self, x: Form) -> Form fails Problem {
 // The natural logarithm. Refuses an x whose range reaches zero or below.
 pub fn Space.ln(edit self, x: Form) -> Form fails Problem {
   claim if succeeds { @is_derived(result, x, x, old self) }
+  claim if succeeds { result.is_restrained() }
   claim if succeeds { result.limit == x.limit }
   claim if x.space_id == @id {
     (fails :nonpositive_logarithm) == (x.range().low <= 0.0)
@@ -299,6 +309,7 @@ pub fn Space.ln(edit self, x: Form) -> Form fails Problem {
 // The sine of any angle, in radians.
 pub fn Space.sin(edit self, x: Form) -> Form fails Problem {
   claim if succeeds { @is_derived(result, x, x, old self) }
+  claim if succeeds { result.is_restrained() }
   claim if succeeds { result.limit == x.limit }
   claim if succeeds { result.range().low >= -1.0 and result.range().high <= 1.0 }
   claim (fails :other_space) == (x.space_id != @id)
@@ -310,6 +321,7 @@ pub fn Space.sin(edit self, x: Form) -> Form fails Problem {
 // The cosine of any angle, in radians.
 pub fn Space.cos(edit self, x: Form) -> Form fails Problem {
   claim if succeeds { @is_derived(result, x, x, old self) }
+  claim if succeeds { result.is_restrained() }
   claim if succeeds { result.limit == x.limit }
   claim if succeeds { result.range().low >= -1.0 and result.range().high <= 1.0 }
   claim (fails :other_space) == (x.space_id != @id)
@@ -322,6 +334,7 @@ pub fn Space.cos(edit self, x: Form) -> Form fails Problem {
 // whose range includes zero, even at one end.
 pub fn Space.pow(edit self, x: Form, exponent: Int) -> Form fails Problem {
   claim if succeeds { @is_derived(result, x, x, old self) }
+  claim if succeeds and exponent != 1 { result.is_restrained() }
   claim if succeeds { result.limit == x.limit }
   claim if x.space_id == @id {
     (fails :division_by_zero) == (exponent < 0 and x.range().low <= 0.0 <= x.range().high)
@@ -344,6 +357,7 @@ pub fn Space.pow(edit self, x: Form, exponent: Int) -> Form fails Problem {
 pub fn Space.abs(edit self, x: Form) -> Form fails Problem {
   claim if succeeds { result.encloses(:absolute, x, x, old self) }
   claim if succeeds { @is_derived(result, x, x, old self) }
+  claim if succeeds and x.range().low < 0.0 < x.range().high { result.is_restrained() }
   claim if succeeds { result.limit == x.limit }
   claim if x.space_id == @id { succeeds } else { fails :other_space }
   claim if succeeds {
@@ -365,6 +379,7 @@ pub fn Space.abs(edit self, x: Form) -> Form fails Problem {
 pub fn Space.min(edit self, x: Form, y: Form) -> Form fails Problem {
   claim if succeeds { result.encloses(:minimum, x, y, old self) }
   claim if succeeds { @is_derived(result, x, y, old self) }
+  claim if succeeds { result.is_restrained() or result.keeps_all_of(x) or result.keeps_all_of(y) }
   claim if succeeds { result.limit == min(x.limit, y.limit) }
   claim if x.space_id == @id and y.space_id == @id { succeeds } else { fails :other_space }
   claim if succeeds {
@@ -388,6 +403,7 @@ pub fn Space.min(edit self, x: Form, y: Form) -> Form fails Problem {
 pub fn Space.max(edit self, x: Form, y: Form) -> Form fails Problem {
   claim if succeeds { result.encloses(:maximum, x, y, old self) }
   claim if succeeds { @is_derived(result, x, y, old self) }
+  claim if succeeds { result.is_restrained() or result.keeps_all_of(x) or result.keeps_all_of(y) }
   claim if succeeds { result.limit == min(x.limit, y.limit) }
   claim if x.space_id == @id and y.space_id == @id { succeeds } else { fails :other_space }
   claim if succeeds {
@@ -618,6 +634,15 @@ spec fn Form.encloses_input(self, input: Input, before: Space) -> Bool {
   not rounding.is_sound() or every case: Case {
     if case.is_allowed_by(input) { @covers(case.scenario, case.z, before.next_unknown) }
   }
+}
+
+// Whether the weights add up to no more than the range's whole width, or the form is just what a
+// new input with that range would be.
+spec fn Form.is_restrained(self) -> Bool {
+  (center, radius) = interval.center_and_radius(@range())
+  not rounding.is_sound()
+    or meaning.is_at_most(terms.total_weight(@terms()), 1, @range().width())
+    or (identical(@center(), center) and terms.total_weight(@terms()) == units(radius).abs())
 }
 
 // Whether the form is inside the operand's range, and has its center and terms if they fit.

@@ -1,7 +1,7 @@
 // Runs random loops, and checks the rule against ballooning in exact fractions.
 import affine { Form, Space }
 import random { Rng }
-import ./calculations { Operation, try_apply }
+import ./calculations { Operation, any_space, calculate, try_apply }
 import ./exact { Exact, exact }
 
 // One line of a loop's body, which sets the value at `target`. Its operands are at x and y.
@@ -47,14 +47,30 @@ fn has_not_grown(value: Form, before: Form) -> Bool {
   total_weight(value).compare(most) <= 0
 }
 
-test "in any loop, no weights grow to more than their range's width" (seed: u64) {
+// Only a call that hands on an operand may leave weights that don't fit, and it adds none.
+fn check_growth(operation: Operation, x: Form, y: Form, outcome: Form) {
+  may_hand_on = operation is :abs | :min | :max | :pow(1) | :with_limit(_)
+  expect fits_its_range(outcome)
+    or (may_hand_on and (has_not_grown(outcome, x) or has_not_grown(outcome, y)))
+}
+
+test "in any calculation, no weights grow to more than their range's width" (seed: u64) {
+  var rng = random.new(seed), space = any_space(edit rng)
+  for step in calculate(edit space, edit rng) {
+    check_growth(step.operation, step.x, step.y, step.outcome.form)
+  }
+}
+
+test "nor do they in any loop, whose values are folded together" (seed: u64) {
   var rng = random.new(seed), space = Space.new(rng.between(24, 48))
   Loop { size, body, count, period } = any_loop(edit rng)
   var values = List.filled_by(size + 2, _ => space.around(rng.float() - 0.5, rng.float()))
   for step in 1..=40 {
     values[size] = space.around(0.0, 0.1)
     for Line { target, operation, x, y } in body {
-      values[target] = try_apply(edit space, operation, values[x], values[y]) else return
+      outcome = try_apply(edit space, operation, values[x], values[y]) else return
+      check_growth(operation, values[x], values[y], outcome)
+      values[target] = outcome
     }
 
     if step % period != 0 { continue }
