@@ -17,7 +17,7 @@
 11. A written value and its tolerance both have exactly the places that were asked for, for a range of any size.
 12. No number with that many places is nearer to the middle of the range than the written value is.
 13. No corner of a polygon passes a range by more than 1e-12 of the size of that range's larger end, or by 1e-300 if that's more.
-14. Folding together never takes a value's total weight above its range's whole width, or adds to one that's already above it, apart from rounding.
+14. No calculated result's weights add up to more than its range's whole width. A certain choice, the power 1 and `with_limit` add no weight to their operand's, and folding together adds none beyond that width, apart from rounding.
 
 ## Other rules
 - A plain interval is worked out beside each form, and the range is what the two have in common. So it can be narrower than the center and weights suggest, and the center can lie outside it.
@@ -25,8 +25,8 @@
 - The square root of a range that dips below zero is refused, since dropping the negative part would hide a result that may not exist.
 - When two values with different limits meet, the smaller limit wins, a constant's too. So a value that `with_limit` raised drops back once it's multiplied by `nearly(0.1)`.
 - Folded terms join the operation's fresh unknown, which takes one place of the limit. Of terms that tie, the oldest is kept.
-- If an operation's own error would be as wide as its whole range, or its terms overflow, it starts again as one fresh unknown over that range, and shares nothing. That's judged before folding, which can still leave a fresh unknown that's wider than the range.
-- An exponential, logarithm, sine, cosine, power, absolute value, minimum or maximum starts again by that same rule, and then keeps none of its operands' unknowns, as for the sine of a whole turn.
+- If an operation's own error would be as wide as its whole range, or its terms overflow, it starts again as one fresh unknown over that range, and shares nothing. That's judged before folding, and rule 14 after it.
+- An exponential, logarithm, sine, cosine, power, absolute value, minimum or maximum starts again by those same rules, and then keeps none of its operands' unknowns, as for the sine of a whole turn.
 - A reciprocal of numbers beyond about 1e154, or below 1e-154, may start again in that way, since its slope doesn't fit in a float. So division by such numbers may be no tighter than plain intervals.
 - A value times itself is a square, and is never negative.
 - The power 0 has its operand's limit, like any other power.

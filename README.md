@@ -111,7 +111,7 @@ Console.print("{clamped.range()}")  // About [1.5315, 1.54]
 
 **Otherwise the fresh unknown is small.** Let w be the width of the operand's range, or for `min` and `max`, of the difference's. Apart from rounding and folded terms, the fresh weight is at most w/4 for `abs`, `min` and `max`. For the others it's at most M × w² / 8, where M is the largest size of the second derivative over the range.
 
-Like any operation, these start again from their range, and share nothing, if their own error would be as wide as that range. That happens where no line fits better than a level one, as for the square of [-1, 1] or the sine of a whole turn, and where the range is so narrow that it's mostly rounding. They may also start again, with a fresh weight above those bounds, at the edges of the floats:
+Like any operation, these start again from their range, and share nothing, if their own error would be as wide as that range. That happens where no line fits better than a level one, as for the square of [-1, 1] or the sine of a whole turn, and where the range is so narrow that it's mostly rounding. They also start again, with a fresh weight that may be above those bounds, by the rule against ballooning below. And they may at the edges of the floats:
 - if the largest size in the result's range is above 1e300 or below 1e-300, or the function's average slope is, as it is for the power -1 beyond 1e150 or below 1e-150;
 - if the sizes of an operand's center and weights, or the result's, add up to more than the largest float;
 - for `min` and `max`, if the difference's range or its weights overflow, and the choice isn't certain.
@@ -140,7 +140,7 @@ Console.print("{x.range().width()}")  // About 0.027, where it's 5e88 without fo
 
 Pass all the values that change from step to step, and go on with the ones that come back. Fold before any reaches its limit: each operation may add an unknown, so here ten steps of six operations take the 64 up to 124 at most. Leave the count well above twice the number of values, or little is kept.
 
-Each value keeps its range and its limit, and a list that already fits the count comes back unchanged. Otherwise the count less twice the number of values are kept, in all the values alike. Those are the largest, where an unknown's size is the largest share that it has of any one value's total weight, so units don't matter. The rest become fresh unknowns: up to one for each value that they may all share, and one of its own. Sharing may add to a value's weights, so a later range can be wider than it would have been. But a value shares nothing if its weights would then add up to more than its range's whole width. All that's folded in it goes to its own fresh unknown, and the others still share.
+Each value keeps its range and its limit, and a list that already fits the count comes back unchanged. Otherwise the count less twice the number of values are kept, in all the values alike. Those are the largest, where an unknown's size is the largest share that it has of any one value's total weight, so units don't matter. The rest become fresh unknowns: up to one for each value that they may all share, and one of its own. Sharing may add to a value's weights, so a later range can be wider than it would have been. But if they'd add up to more than its range's whole width, all that's folded in that value goes to its own fresh unknown. The others still share.
 
 It never fails by overflow, but it does less at the edges of the floats:
 - If sharing would make a value's weights add up to more than the largest float, about 1.8e308, that value shares nothing. The same unknowns are kept.
@@ -149,6 +149,16 @@ It never fails by overflow, but it does less at the edges of the floats:
 
 Two values of 128 terms take about 40 µs. The time grows with the number of unknowns that values share, times the square of the number of values: 64 values take about 30 ms, and 256 values of 512 terms about 2 s.
 
+## The rule against ballooning
+**No call makes a value's weights add up to more than its range's whole width.** An input's add up to half of it. A range can be far narrower than the weights allow, as a clamp's is, and without this limit they could grow unseen from step to step, until they spilled into a later range.
+- A calculated result whose weights would pass the limit starts again, as one fresh unknown over its range. The range stays as it was, but the result shares nothing.
+- In `fold_together`, a value whose weights would pass it gets no shared fresh unknowns, so their total stays as it was.
+- A certain `abs`, `min` or `max`, the power 1 and `with_limit` hand on their operand's weights, and add none. A certain `min` or `max` may cut the range down to less than those add up to. Then they stay as they are until something is calculated from the value.
+
+In the last two cases, folding may still round the total up, by at most 1e-12 of it plus 1e-300.
+
+**The rule doesn't make every loop tight,** and no method does. It ties the weights to the range, and not the range to the truth. Where plain intervals balloon, a range can still grow along with its weights, since each fold and each new start loses something. That can happen in a loop that's tight without folding together, such as a chain of springs that's folded at every step with a small count. So if a range keeps growing, raise the count and the limit, or fold less often, or try the loop without folding together.
+
 ## What's proved
 **The true result of arithmetic lies inside the range,** on one condition: that a single sum, product, quotient or root of floats is rounded to the right side, and that its rounding error is measured correctly. The prover can't tie a float operation to its exact result, so this rounding condition (`is_sound` in core/rounding.stet) is only tested. Given it, these are proved, for floats of any size:
 - An input from `between`, `around` or `exactly` covers all that it may be.
@@ -156,7 +166,8 @@ Two values of 128 terms take about 40 µs. The time grows with the number of unk
 - After `fold_together`, the values still hold their true results, all at once, and earlier values are unaffected (proofs/folding.stet).
 - The guarantee carries through a calculation of any length that's made of just those calls (proofs/chaining.stet).
 - `width()` of a finite range is never below the distance between its ends.
-- Folding one value keeps as many terms as the limit allows, and gives the whole weight of the rest to the fresh unknown, unless the weights add up to over an eighth of the largest float.
+- Folding one value keeps as many terms as the limit allows, and gives the whole weight of the rest to the fresh unknown, unless the weights add up to over an eighth of the largest float, or the result then starts again.
+- A calculated result's weights add up to no more than its range's width, or it has the center and the total weight that a new input over that range would. That's for every call from `add` to `max` in the table, and `shift` and `scale`, except for the power 1 and a certain choice.
 
 That guarantee is only tested for a calculation that uses `nearly`, `exp`, `ln`, `sin`, `cos` or `pow`, or has an irrational true value, such as the root of exactly 2. Polygons, and a range's text as `[low, high]`, are only tested too.
 
@@ -185,7 +196,7 @@ The rest don't need the rounding condition.
 
 **Two gaps run through all of these.**
 - They say what a call does if it doesn't panic. Only `plus_minus` is proved never to panic, unless it runs out of stack or memory.
-- Apart from the rules under "Results", they don't say that an answer is tight. A value's weights may add up to far more than its range, even after `fold_together`, and then later ranges can be far too wide. REVIEWS.md has examples.
+- Apart from the rules under "Results", they don't say that a range is tight.
 
 The claims are on the functions in affine.stet, core/meaning.stet says what their exact numbers mean, and the lemmas are in core/proofs/.
 
@@ -196,6 +207,7 @@ The claims are on the functions in affine.stet, core/meaning.stet says what thei
 - A printed range holds all that the range does, and a printed corner is exact.
 - The numbers from `plus_minus` have no needless zeros in front.
 - `nearly` covers every number that rounds to its float.
+- The rest of the rule against ballooning: that an input's weight is within its range's width, that `fold_together` keeps to the limit, and that folding only adds rounding to weights that are handed on.
 - No range is wider than plain intervals would give, and some calculations of hundreds or thousands of steps stay tight. The proofs would allow a range that's far too wide, or a result that starts again and shares nothing.
 - The ranges of `exp`, `ln`, `sin`, `cos` and `pow` are within their allowances, their exact ends are exact, and an even power is never negative. The bounds on the fresh weight are only tested too, for `abs`, `min` and `max` as well, and so is a certain choice whose difference overflows.
 - An operation only fails with `:overflow` if its operands' ranges can give a result that large, with the allowance for a power. The proofs would allow the arithmetic, `exp`, `ln`, `sin`, `cos`, `pow`, `around` and `nearly` to refuse good input.

@@ -350,7 +350,7 @@ pub fn Space.pow(edit self, x: Form, exponent: Int) -> Form fails Problem {
 
   @check_owns(x, x)
   if exponent < 0 and x.range().has(0.0) { fail Problem.division_by_zero }
-  @finish(estimate.power(x.estimate, exponent), x.limit)
+  @finish(estimate.power(x.estimate, exponent), x.limit, may_restart: exponent != 1)
 }
 
 // |x|. If x's range doesn't cross zero, that's exactly x or its negation.
@@ -371,7 +371,8 @@ pub fn Space.abs(edit self, x: Form) -> Form fails Problem {
   }
 
   @check_owns(x, x)
-  @finish(estimate.absolute(x.estimate), x.limit)
+  choice = estimate.absolute(x.estimate)
+  @finish(choice.outcome, x.limit, may_restart: not choice.is_certain)
 }
 
 // The lesser of x and y. If their ranges or their difference show which that is, the result has its
@@ -379,7 +380,10 @@ pub fn Space.abs(edit self, x: Form) -> Form fails Problem {
 pub fn Space.min(edit self, x: Form, y: Form) -> Form fails Problem {
   claim if succeeds { result.encloses(:minimum, x, y, old self) }
   claim if succeeds { @is_derived(result, x, y, old self) }
-  claim if succeeds { result.is_restrained() or result.keeps_all_of(x) or result.keeps_all_of(y) }
+  claim if succeeds {
+    result.is_restrained() or result.keeps_all_of(x) or result.keeps_all_of(y)
+  }
+
   claim if succeeds { result.limit == min(x.limit, y.limit) }
   claim if x.space_id == @id and y.space_id == @id { succeeds } else { fails :other_space }
   claim if succeeds {
@@ -396,14 +400,18 @@ pub fn Space.min(edit self, x: Form, y: Form) -> Form fails Problem {
   }
 
   @check_owns(x, y)
-  @finish(estimate.minimum(x.estimate, y.estimate), min(x.limit, y.limit))
+  choice = estimate.minimum(x.estimate, y.estimate)
+  @finish(choice.outcome, min(x.limit, y.limit), may_restart: not choice.is_certain)
 }
 
 // The greater of x and y, in the same way.
 pub fn Space.max(edit self, x: Form, y: Form) -> Form fails Problem {
   claim if succeeds { result.encloses(:maximum, x, y, old self) }
   claim if succeeds { @is_derived(result, x, y, old self) }
-  claim if succeeds { result.is_restrained() or result.keeps_all_of(x) or result.keeps_all_of(y) }
+  claim if succeeds {
+    result.is_restrained() or result.keeps_all_of(x) or result.keeps_all_of(y)
+  }
+
   claim if succeeds { result.limit == min(x.limit, y.limit) }
   claim if x.space_id == @id and y.space_id == @id { succeeds } else { fails :other_space }
   claim if succeeds {
@@ -420,7 +428,8 @@ pub fn Space.max(edit self, x: Form, y: Form) -> Form fails Problem {
   }
 
   @check_owns(x, y)
-  @finish(estimate.maximum(x.estimate, y.estimate), min(x.limit, y.limit))
+  choice = estimate.maximum(x.estimate, y.estimate)
+  @finish(choice.outcome, min(x.limit, y.limit), may_restart: not choice.is_certain)
 }
 
 // The same value with another limit. If it has too many terms, the smallest are folded into one
@@ -434,7 +443,7 @@ pub fn Space.with_limit(edit self, x: Form, limit: Limit) -> Form fails Problem 
   }
 
   @check_owns(x, x)
-  @finish(x.estimate, limit)
+  @finish(x.estimate, limit, may_restart: false)
 }
 
 // The same values, with at most `count` different unknowns among them. Each keeps its range and its
@@ -516,8 +525,15 @@ fn Space.check_owns(self, x: Form, y: Form) {
   if x.space_id != @id or y.space_id != @id { fail Problem.other_space }
 }
 
-// Makes a form from an estimate, by giving its error a fresh unknown.
-fn Space.finish(edit self, take outcome: Estimate?, limit: Limit) -> Form {
+// Makes a form from an estimate, by giving its error a fresh unknown. If its weights have outgrown
+// its range it starts again, unless the call has to keep them.
+fn Space.finish(
+  edit self,
+  take outcome: Estimate?,
+  limit: Limit,
+  may_restart: Bool = true,
+) -> Form {
+  claim if succeeds and may_restart { result.is_restrained() }
   claim if succeeds and old outcome is some(before) {
     fresh_count = @next_unknown - old @next_unknown
     terms.are_largest(result.terms()[..result.terms().size - fresh_count], before.terms)
@@ -539,7 +555,8 @@ fn Space.finish(edit self, take outcome: Estimate?, limit: Limit) -> Form {
   claim if succeeds
       and old outcome is some(before)
       and rounding.is_sound()
-      and before.has_moderate_weights() {
+      and before.has_moderate_weights()
+      and (not may_restart or estimate.folded(before, limit).fits_its_range()) {
     result.terms().size >= min(before.terms.size, limit - 1)
       and terms.total_weight(result.terms()) >= before.total_weight()
   }
@@ -557,12 +574,15 @@ fn Space.finish(edit self, take outcome: Estimate?, limit: Limit) -> Form {
 
   unfolded = outcome else fail Problem.overflow
   var value = estimate.folded(unfolded, limit)
+  if may_restart { value = estimate.restrained(value) }  // After the fold, which rounds up.
+  spec last = value
   if value.error != 0.0 {
     value.terms.push(Term { unknown: @next_unknown, weight: value.error })
     value.error = 0.0
     @next_unknown += 1
   }
 
+  prove terms.total_weight(value.terms) == last.total_weight()
   Form { space_id: @id, limit, estimate: value }
 }
 
@@ -583,7 +603,7 @@ fn Space.finish_all(edit self, outcomes: [Estimate], values: [Form]) -> List<For
     invariant are_finished(forms, outcomes[..at], values, old @next_unknown, @next_unknown)
 
     spec own = @next_unknown
-    form = @finish(outcome, values[at].limit)
+    form = @finish(outcome, values[at].limit, may_restart: false)
     proof finish_step(forms, form, outcomes, values, old @next_unknown, own, @next_unknown)
     forms.push(form)
   }

@@ -144,6 +144,32 @@ test "a function keeps each of its operand's unknowns, and adds one" {
   }
 }
 
+// An input of 0 ± 4, whose range has been cut down as a certain choice can cut it.
+fn cut_down(edit space: Space, range: Range) -> Form {
+  input = space.around(0.0, 4.0)
+  Form { ..input, estimate: Estimate { ..input.estimate, range } }
+}
+
+test "a result starts again only if its weights add up to more than its range's width" {
+  var space = Space.new()
+  (fitting, outgrown) = (cut_down(edit space, span(0, 4)), cut_down(edit space, span(0, 3)))
+  expect space.shift(fitting, 1.0).terms() == fitting.terms()
+  restart = space.shift(outgrown, 1.0)
+  expect restart.center() == 2.5 and weights(restart) == [1.5] and restart.range() == span(1, 4)
+  expect restart.terms()[0].unknown > outgrown.terms()[0].unknown
+}
+
+test "a call that hands on its operand never starts again" {
+  var space = Space.new()
+  x = cut_down(edit space, span(0, 1))
+  (least, greatest) = (space.min(x, space.exactly(2.0)), space.max(space.exactly(-2.0), x))
+  for outcome in [least, greatest, space.abs(x), space.pow(x, 1), space.with_limit(x, 1)] {
+    expect outcome.center() == x.center() and outcome.terms() == x.terms()
+  }
+
+  expect weights(space.abs(cut_down(edit space, span(-1, 0)))) == [-4.0]
+}
+
 test "a fresh unknown counts toward the limit" {
   var space = Space.new(limit: 2)
   x = sum_of_inputs(edit space, [8.0, 1.0])

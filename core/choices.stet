@@ -2,26 +2,34 @@
 // follow the chord across their corner.
 part of estimate
 
-pub fn absolute(x: Estimate) -> Estimate? {
-  claim encloses(result, :absolute, x, x)
-  claim result is some(z) and z.range.high <= max(-x.range.low, x.range.high)
-  claim if result is some(z) { terms.are_drawn_from(z.terms, x.terms, []) }
+// If the choice is certain, the outcome is an operand or its negation.
+pub data Choice { outcome: Estimate?, is_certain: Bool }
 
-  if x.range.low >= 0.0 { return x }
-  if x.range.high <= 0.0 { return negation(x) }
+pub fn absolute(x: Estimate) -> Choice {
+  claim encloses(result.outcome, :absolute, x, x)
+  claim result.outcome is some(z) and z.range.high <= max(-x.range.low, x.range.high)
+  claim if result.outcome is some(z) { terms.are_drawn_from(z.terms, x.terms, []) }
+
+  if x.range.low >= 0.0 { return Choice { outcome: x, is_certain: true } }
+  if x.range.high <= 0.0 { return Choice { outcome: negation(x), is_certain: true } }
   prove -1.0 * x.range.low == -x.range.low
-  cornered(x, -1.0)
+  Choice { outcome: cornered(x, -1.0), is_certain: false }
 }
 
-pub fn minimum(x: Estimate, y: Estimate) -> Estimate? {
-  claim encloses(result, :minimum, x, y)
-  claim result is some(z) and is_within(z.range, interval.minimum(x.range, y.range))
-  claim if result is some(z) and (is_plainly_below(x, y) or is_plainly_above(x, y)) {
+pub fn minimum(x: Estimate, y: Estimate) -> Choice {
+  claim encloses(result.outcome, :minimum, x, y)
+  claim result.outcome is some(z) and is_within(z.range, interval.minimum(x.range, y.range))
+  claim if result.outcome is some(z) and (is_plainly_below(x, y) or is_plainly_above(x, y)) {
     (is_plainly_below(x, y) and keeps_all_of(z, x))
       or (is_plainly_above(x, y) and keeps_all_of(z, y))
   }
 
-  claim if result is some(z) { terms.are_drawn_from(z.terms, x.terms, y.terms) }
+  claim if is_plainly_below(x, y) or is_plainly_above(x, y) { result.is_certain }
+  claim if result.outcome is some(z) and result.is_certain {
+    keeps_all_of(z, x) or keeps_all_of(z, y)
+  }
+
+  claim if result.outcome is some(z) { terms.are_drawn_from(z.terms, x.terms, y.terms) }
 
   plain = interval.minimum(x.range, y.range)
   standing = compare(x, y)
@@ -34,18 +42,23 @@ pub fn minimum(x: Estimate, y: Estimate) -> Estimate? {
   }
 
   proof if rounding.is_sound() { choice_is_enclosed(outcome, :minimum, x, y, standing, plain) }
-  outcome
+  Choice { outcome, is_certain: standing is :never_above | :never_below }
 }
 
-pub fn maximum(x: Estimate, y: Estimate) -> Estimate? {
-  claim encloses(result, :maximum, x, y)
-  claim result is some(z) and is_within(z.range, interval.maximum(x.range, y.range))
-  claim if result is some(z) and (is_plainly_below(x, y) or is_plainly_above(x, y)) {
+pub fn maximum(x: Estimate, y: Estimate) -> Choice {
+  claim encloses(result.outcome, :maximum, x, y)
+  claim result.outcome is some(z) and is_within(z.range, interval.maximum(x.range, y.range))
+  claim if result.outcome is some(z) and (is_plainly_below(x, y) or is_plainly_above(x, y)) {
     (is_plainly_below(x, y) and keeps_all_of(z, y))
       or (is_plainly_above(x, y) and keeps_all_of(z, x))
   }
 
-  claim if result is some(z) { terms.are_drawn_from(z.terms, x.terms, y.terms) }
+  claim if is_plainly_below(x, y) or is_plainly_above(x, y) { result.is_certain }
+  claim if result.outcome is some(z) and result.is_certain {
+    keeps_all_of(z, x) or keeps_all_of(z, y)
+  }
+
+  claim if result.outcome is some(z) { terms.are_drawn_from(z.terms, x.terms, y.terms) }
 
   plain = interval.maximum(x.range, y.range)
   standing = compare(x, y)
@@ -58,7 +71,7 @@ pub fn maximum(x: Estimate, y: Estimate) -> Estimate? {
   }
 
   proof if rounding.is_sound() { choice_is_enclosed(outcome, :maximum, x, y, standing, plain) }
-  outcome
+  Choice { outcome, is_certain: standing is :never_above | :never_below }
 }
 
 // How x stands to y. If it may be on either side, the case holds the usually lesser one minus the

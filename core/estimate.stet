@@ -59,7 +59,17 @@ pub spec fn Estimate.has_moderate_weights(self) -> Bool {
 
 // Whether the weights and the error add up to no more than the range's whole width. An input's add
 // up to half of it.
-pub fn Estimate.fits_its_range(self) -> Bool { radius(@terms, @error) <= @range.width() }
+pub fn Estimate.fits_its_range(self) -> Bool {
+  claim if result and rounding.is_sound() { is_at_most(@total_weight(), 1, @range.width()) }
+
+  proof if rounding.is_sound() {
+    meaning.units_of_size(@error)
+    radius_is_enough(@terms, @error.abs())
+    meaning.units_keep_order(radius(@terms, @error.abs()), @range.width())
+  }
+
+  radius(@terms, @error.abs()) <= @range.width()
+}
 
 // An estimate that knows nothing but its range.
 pub fn of_range(range: Range) -> Estimate {
@@ -103,6 +113,19 @@ pub fn folded(take x: Estimate, limit: Int) -> Estimate {
   if not error.bound().is_finite() { return of_range(x.range) }
   proof if rounding.is_sound() { fold_holds(x, kept, error.bound()) }
   Estimate { center: x.center, terms: kept, error: error.bound(), range: x.range }
+}
+
+// Starts again from the range, if the weights don't fit it. A range that's cut down hides their
+// growth, but whatever is calculated from the value later would get all of it.
+pub fn restrained(take x: Estimate) -> Estimate {
+  claim identical(result, if x.fits_its_range() { x } else { of_range(x.range) })
+  claim if rounding.is_sound() {
+    every case: Case {
+      if x.holds(case.scenario, case.z) { result.holds(case.scenario, case.z) }
+    }
+  }
+
+  if x.fits_its_range() { x } else { of_range(x.range) }
 }
 
 pub fn sum(x: Estimate, y: Estimate) -> Estimate? {

@@ -3,6 +3,7 @@ import affine { Form, Range, Space, Term }
 import random
 import ./calculations { any_space, calculate }
 import ./exact { Exact, exact }
+import ./growth { has_outgrown }
 
 fn span(low: F64, high: F64) -> Range { Range { low, high } }
 fn is_same(a: Form, b: Form) -> Bool { a.center() == b.center() and a.terms() == b.terms() }
@@ -41,7 +42,7 @@ test "any absolute value loses nothing if it's certain, and at most w/4 if not" 
       expect size.center() == -x.center() and size.range() == span(-x.range().high, -x.range().low)
       expect size.terms() == x.terms().map(term => Term { ..term, weight: -term.weight })
     } else {
-      check_fresh_weight(size, x.range(), x, x)
+      check_fresh_weight(size, x.range(), x, x, y_sign: -1.0)
     }
   }
 }
@@ -118,20 +119,34 @@ test "any minimum or maximum loses nothing if it's certain, and at most w/4 if n
     } else if lead.high <= 0.0 {
       expect is_same(least, x) and is_same(greatest, y)
     } else {
-      check_fresh_weight(least, lead, x, y)
+      check_fresh_weight(least, lead, y, x)
       check_fresh_weight(greatest, lead, x, y)
     }
   }
 }
 
-// The fresh weight is at most a quarter of the range's width, apart from rounding.
-fn check_fresh_weight(outcome: Form, range: Range, x: Form, y: Form) {
+// The fresh weight is at most a quarter of the range's width, apart from rounding, unless the
+// weights outgrow the outcome's range. The outcome is x where `range` is above zero, and `y_sign`
+// times y below it, so its chord mixes their weights in those shares.
+fn check_fresh_weight(outcome: Form, range: Range, x: Form, y: Form, y_sign: F64 = 1.0) {
   both = reach(x).add(reach(y))
   if not both.is_at_most(F64.max_value()) { return }  // Terms that overflow may start again.
   rounding = both.mul(exact(1e-15)).add(exact(1e-322))
   quarter = exact(range.high).sub(exact(range.low)).mul(exact(0.25))
+  var weights = quarter.add(rounding)
+  for unknown in Set.of((x.terms().list() + y.terms().list()).map(term => term.unknown)) {
+    above = weight_of(x, unknown).mul(exact(range.high))
+    below = weight_of(y, unknown).mul(exact(-range.low * y_sign))
+    weights = weights.add(above.add(below).abs().div(quarter.mul(exact(4.0))))
+  }
+
+  if has_outgrown(outcome, weights) { return }
   fresh = outcome.terms().filter(term => not has_unknown(x, term) and not has_unknown(y, term))
   expect fresh.all(term => quarter.add(rounding).is_at_least(term.weight.abs()))
+}
+
+fn weight_of(form: Form, unknown: Int) -> Exact {
+  exact(form.terms().first_where(term => term.unknown == unknown)?.weight else 0.0)
 }
 
 fn has_unknown(form: Form, term: Term) -> Bool {

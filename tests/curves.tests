@@ -6,6 +6,7 @@ import ./calculations { Operation, allowed_share, any_space, calculate, true_res
 import ./enclosure { check_covers, is_in_polygon }
 import ./exact { Exact, exact, whole }
 import ./floats { any_float, edge_floats }
+import ./growth { has_outgrown }
 import ./series
 
 fn span(a: F64, b: F64) -> Range { Range { low: min(a, b), high: max(a, b) } }
@@ -288,6 +289,9 @@ fn check_shared(operation: Operation, x: Form, outcome: Form) {
   bend = largest_second_derivative(operation, range).mul(width).mul(width).mul(exact(0.125))
   roundings = if operation is :pow(n) { 4.0 + F64(n).abs() } else { 4.0 }
   bound = bend.add(size.mul(series.exp(exact(1e-15 * roundings)).sub(exact(1.0))))
+  weights = slope.abs().mul(exact(x.terms()[0].weight)).add(bound)
+  if has_outgrown(outcome, weights) and shared_weight(x, outcome) == 0.0 { return }
+
   fresh = outcome.terms().filter(term => term.unknown != x.terms()[0].unknown)
   expect fresh.all(term => bound.is_at_least(term.weight.abs()))
   if bound.add(bound).is_at_most(outcome.range().width()) {

@@ -41,6 +41,15 @@ fn total_weight(value: Form) -> Exact {
 
 fn fits_its_range(value: Form) -> Bool { total_weight(value).is_at_most(value.range().width()) }
 
+// Whether weights that add up to this much don't fit the value's range, and it has started again.
+pub fn has_outgrown(value: Form, weights: Exact) -> Bool {
+  var space = Space.new()
+  input = space.between(value.range().low, value.range().high)
+  not weights.is_at_most(value.range().width())
+    and value.center() == input.center()
+    and value.terms().map(term => term.weight) == input.terms().map(term => term.weight)
+}
+
 // Whether the value's weights add up to no more than they did before, apart from rounding.
 fn has_not_grown(value: Form, before: Form) -> Bool {
   most = total_weight(before).mul(exact(1.0 + 1e-12)).add(exact(1e-300))
