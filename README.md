@@ -147,7 +147,9 @@ It never fails by overflow, but it does less at the edges of the floats:
 - If a value's weights add up to that even without sharing, nothing is kept either, and every value starts again from its range.
 - A weight that's below about 1e-308, or below 1e-308 of its value's total, has few digits to work with. So it's shared only in part, or not at all.
 
-Two values of 128 terms take about 40 µs. The time grows with the number of unknowns that values share, times the square of the number of values: 64 values take about 30 ms, and 256 values of 512 terms about 2 s.
+Two values of 128 terms take about 40 µs. The time grows with the number of unknowns that values share, times the square of the number of values: 64 values take about 30 ms, and 256 values from 2 to 5 s.
+
+**A list of more than 256 values shares less,** to save time. It's taken in groups of 60, in order, and a fresh unknown is only shared within a group. So list the values that move together side by side. The unknowns that are kept are still chosen across the whole list, and still cancel between groups. A ring of 1,000 cells, of 54 terms each, takes about 1 s, and one of 10,000 about 11 s.
 
 ## The rule against ballooning
 **No call makes a value's weights add up to more than its range's whole width.** An input's add up to half of it. A range can be far narrower than the weights allow, as a clamp's is, and without this limit they could grow unseen from step to step, until they spilled into a later range.
@@ -212,7 +214,7 @@ The claims are on the functions in affine.stet, core/meaning.stet says what thei
 - The ranges of `exp`, `ln`, `sin`, `cos` and `pow` are within their allowances, their exact ends are exact, and an even power is never negative. The bounds on the fresh weight are only tested too, for `abs`, `min` and `max` as well, and so is a certain choice whose difference overflows.
 - An operation only fails with `:overflow` if its operands' ranges can give a result that large, with the allowance for a power. The proofs would allow the arithmetic, `exp`, `ln`, `sin`, `cos`, `pow`, `around` and `nearly` to refuse good input.
 - Of one value's terms that tie, the oldest is kept. No weight is zero or infinite.
-- Folding together ranks by the true shares, to within rounding, keeps as many unknowns as it should, and shares enough to keep a turning calculation tight. The proofs would allow it to start every value again from its range.
+- Folding together ranks by the true shares, to within rounding, keeps as many unknowns as it should, and shares enough to keep a turning calculation tight. A long list shares within its groups, and test/many_values.stet times it. The proofs would allow it to start every value again from its range.
 
 Random calculations are compared with exact fractions, which checks the main rule without the condition, and for irrational roots and the other functions to 200 bits. Short ones go from the smallest floats to the largest, with limits up to 8. Long ones have up to 400 steps, and limits up to 128. The functions are also checked alone against their series, on ranges of every size, for exponents up to the largest, and next to a wave's peaks. Random lists of up to six values are folded together, and for up to three, the fresh unknowns are checked against every value that the folded ones could have had.
 

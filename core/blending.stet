@@ -11,10 +11,20 @@ import ./meaning { Scenario, one, units }
 import ./rounding { Tally, div_down }
 import ./terms { Term }
 
+// The time to find blends grows with the cube of the number of rows. So a list that's longer than
+// this is taken in groups of neighbors.
+const most_rows_at_once = 256
+
+// Every number up to six divides this, so values that all come in pairs or threes aren't parted.
+const group_size = 60
+
 // A mix of unknowns that can be given one fresh unknown, since it always lies between -1 and 1. It
-// has a weight for each value.
-pub type Blend { pub readonly recipe: List<Term>, pub readonly weights: List<F64> }
+// has a weight for each value of its group, which begins at `first`.
+pub type Blend { pub readonly recipe: List<Term>, first: Int, weights: List<F64> }
   claim if rounding.is_sound() { terms.total_weight(@recipe) <= one() }
+
+// The weight in the value that's at this place in the whole list.
+pub fn Blend.weight_at(self, at: Size) -> F64 { @weights.get(at - @first) else 0.0 }
 
 // The same scenario, with the blends' values for the unknowns from `fresh` on. Its denominator is
 // `one()` times as large.
@@ -28,9 +38,24 @@ pub spec fn blended(scenario: Scenario, blends: [Blend], fresh: Int) -> Scenario
   }
 }
 
-// Returns at most one blend for each row, which together add up to nearly all that the rows share.
-// A row is measured against its scale, so that its units don't matter.
+// Returns at most one blend for each row, which together add up to nearly all that the rows of each
+// group share. A row is measured against its scale, so that its units don't matter.
 pub fn blends_for(rows: [List<Term>], scales: [F64]) -> List<Blend> {
+  claim result.size <= rows.size
+
+  if rows.size <= most_rows_at_once { return group_blends(rows, scales, 0) }
+  var blends = List<Blend>()
+  for first in 0..rows.size by group_size {
+    invariant blends.size <= min(first, rows.size)
+
+    end = min(first + group_size, rows.size)
+    blends.append(group_blends(rows[first..end], scales[first..end], first))
+  }
+
+  blends
+}
+
+fn group_blends(rows: [List<Term>], scales: [F64], first: Int) -> List<Blend> {
   claim result.size <= rows.size
 
   shared = shared_terms(rows)
@@ -43,7 +68,7 @@ pub fn blends_for(rows: [List<Term>], scales: [F64]) -> List<Blend> {
     if not reach.is_finite() or reach <= 0.0 { break }
     weights = List.filled_by(rows.size, at => direction[at] * reach * scales[at])
     recipe = divided(along, reach)
-    blends.push(Blend { recipe, weights })
+    blends.push(Blend { recipe, first, weights })
   }
 
   blends

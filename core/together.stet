@@ -83,7 +83,7 @@ fn Plan.one_folded(self, x: Estimate, at: Size, is_sharing: Bool) -> Estimate? {
       @accounts_for(x, shared, rest, error)
     }
 
-    weight = if is_sharing { blend.weights[at] } else { 0.0 }
+    weight = if is_sharing { blend.weight_at(at) } else { 0.0 }
     if weight == 0.0 { continue }
     if not weight.is_finite() { return none }
     term = Term { unknown: @fresh + index, weight }

@@ -130,6 +130,24 @@ test "a constant stays exact, and a value that's listed twice still cancels" {
   expect gap.has(0.0) and gap.width() < 1e-9
 }
 
+test "up to 256 values all share, and a longer list shares in groups of 60" {
+  size = each(256, 257)
+  var space = Space.new(1_000)
+  x = weighted_sum(edit space, inputs(edit space, 600), List.filled(600, 1.0))
+  places = [0, 59, 60, 240, 255]
+  zero = space.exactly(0.0)
+  values = List.filled_by(size, at => if places.has(at) { x } else { zero })
+  folded = space.fold_together(values, 2 * size)
+  expect folded.map(value => value.range()) == values.map(value => value.range())
+  for a in places {
+    for b in places {
+      is_shared = size <= 256 or a / 60 == b / 60
+      gap = space.sub(folded[a], folded[b]).range()
+      expect gap.has(0.0) and (gap.width() < 1e-9) == is_shared
+    }
+  }
+}
+
 test "values near the largest float don't overflow" {
   var space = Space.new()
   eight = inputs(edit space, 8, 2e307)
