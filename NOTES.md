@@ -9,7 +9,7 @@
 3. A value never keeps more terms than its limit.
 4. No term is folded while a smaller one is kept. When values are folded together, an unknown's size is the largest share that it has of any one value's total weight. Everywhere else it's the weight, with its sign ignored.
 5. Dividing by a range that includes zero is refused, and so is a negative power of one.
-6. Unrelated errors are never taken for the same unknown, so they never cancel. A fresh unknown is new, and never cancels against anything made before.
+6. Unrelated errors are never taken for the same unknown, so they never cancel. A fresh unknown is new, and never cancels against anything made before. Spaces that drew the same random number count as one, and this can't hold between them.
 7. After values are folded together, one choice of the fresh unknowns, each between -1 and 1, gives the true values of the whole list at once, rounding included.
 8. Values that were folded together have no more unknowns among them than the count.
 9. The range of an exponential, logarithm, sine, cosine, power, absolute value, minimum or maximum is no wider than the function reaches over its operands' ranges, beyond the allowances in README.md.

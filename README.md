@@ -4,7 +4,9 @@ Guaranteed bounds on a calculation whose inputs are only roughly known, for Stet
 Plain intervals treat each use of an input as unrelated, so their bounds balloon. Here a value is a `Form`: a center plus weighted unknowns that each lie between -1 and 1. Values that came from the same input share its unknown, so their errors can cancel. Products, reciprocals, square roots and other functions add a fresh unknown to cover curvature and rounding.
 
 ## Using it
-Add this folder to your project with `stet add PATH local/affine`. Then put the line `may use Random`, indented, below its entry in your package.stet. The package draws one random number for each `Space`, to tell spaces apart, and no result depends on it.
+Add this folder to your project with `stet add PATH local/affine`. Then put the line `may use Random`, indented, below its entry in your package.stet. The package draws one random number for each `Space`, to tell spaces apart, and no result depends on it. So runs repeat exactly without a seed.
+
+**Don't make spaces under a repeated seed.** Spaces that drew the same number count as one, since nothing can tell them apart. They accept each other's values, and take unrelated errors for the same one, so a range can miss the true result: with an input from 0 to 1 from each, the difference is `[0, 0]`. With ordinary randomness, two spaces match with a chance of 1 in 2^63. If your program seeds its `Random`, make your spaces outside that seed's reach.
 
 ```stet
 import local/affine
@@ -189,7 +191,7 @@ The rest don't need the rounding condition.
 - The text from `plus_minus` is two numbers with exactly the places that were asked for, and a sign only on a negative value. No number with those places is nearer to the middle of the range than the value, and a tie goes to the even one. The tolerance reaches both ends of the range from the value, and no smaller one does.
 
 **Refusals**
-- Every operation refuses a form from another space, and `polygon` refuses two from different spaces. Spaces are told apart by random ids, and two match with a chance of 1 in 2^63. The proofs take it that they don't, and the rules below are for forms of the right space.
+- Every operation refuses a form from another space, and `polygon` refuses two from different spaces. Spaces are told apart by random ids, and two that drew the same id count as one. The proofs take it that the ids differ, and the rules below are for forms of the right space.
 - `div`, `reciprocal` and a negative `pow` fail with `:division_by_zero` exactly when the range of the divisor or base includes zero.
 - `sqrt` fails with `:negative_root` exactly when the range goes below zero, and `ln` with `:nonpositive_logarithm` exactly when it reaches zero or below.
 - `between`, `around`, `shift` and `scale` fail with `:not_finite` exactly when they're given an infinity or a NaN. `exactly` and `nearly` refuse those too, and `around` a negative tolerance.

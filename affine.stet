@@ -99,7 +99,8 @@ pub unique type Space { id: Int, input_limit: Limit, next_unknown: Int }
   claim every method { @input_limit == old @input_limit }
   claim every pub method except [fold_together] { @next_unknown <= old @next_unknown + 1 }
 
-// Each input gets this limit, and a result gets the smaller of its operands' limits.
+// Each input gets this limit, and a result gets the smaller of its operands' limits. Spaces that
+// draw the same random number count as one, so don't make them under a repeated seed.
 pub fn Space.new(limit: Limit = default_limit) -> Space uses Random {
   claim result.input_limit == limit and result.next_unknown == 0
 

@@ -1,3 +1,5 @@
+import clock { FakeRandom }
+
 fn span(low: F64, high: F64) -> Range { Range { low, high } }
 fn weights(x: Form) -> List<F64> { x.terms().map(term => term.weight) }
 
@@ -90,6 +92,15 @@ test "so they are in a caller's test that has generated inputs" (count: u8) {
     var other = Space.new()
     expect space.sub(x, other.between(0.0, 1.0)) fails :other_space
   }
+}
+
+test "spaces that drew the same random number count as one" {
+  var space = with Random = FakeRandom { seed: 7 } { Space.new() }
+  var twin = with Random = FakeRandom { seed: 7 } { Space.new() }
+  var other = with Random = FakeRandom { seed: 8 } { Space.new() }
+  x = space.between(0.0, 1.0)
+  expect space.sub(x, twin.between(0.0, 1.0)).range() == span(0, 0)
+  expect space.sub(x, other.between(0.0, 1.0)) fails :other_space
 }
 
 fn sum_of_inputs(edit space: Space, tolerances: [F64]) -> Form {

@@ -133,3 +133,11 @@ test "a spring that follows a clamped value stays tight for 10,000 steps" {
   (p, x) = after_clamp_loop(edit space)
   expect p.range() == Range { low: -1.0, high: 1.0 } and holds(x, 0.999)
 }
+
+test "two spaces give exactly the same range for it, and refuse each other's values" {
+  var space = Space.new(), other = Space.new()
+  ((_, x), (_, other_x)) = (after_clamp_loop(edit space), after_clamp_loop(edit other))
+  expect x.range() == other_x.range()
+  expect space.sub(x, other_x) fails :other_space
+  expect other.sub(x, other_x) fails :other_space
+}
