@@ -171,7 +171,8 @@ In the last two cases, folding may still round the total up, by at most 1e-12 of
 - The guarantee carries through a calculation of any length that's made of just those calls (proofs/chaining.stet).
 - `width()` of a finite range is never below the distance between its ends.
 - Folding one value keeps as many terms as the limit allows, and gives the whole weight of the rest to the fresh unknown, unless the weights add up to over an eighth of the largest float, or the result then starts again.
-- A calculated result's weights add up to no more than its range's width, or it has the center and the total weight that a new input over that range would. That's for every call from `add` to `max` in the table, and `shift` and `scale`, except for the power 1 and a certain choice.
+- A calculated result's weights add up to no more than its range's width, or it has the center and the total weight that a new input over that range would. That's for the arithmetic, the functions, `shift` and `scale`, but not the power 1, or a choice that's one of its operands.
+- After `fold_together`, a value's weights add up to no more than its range's width, or it has at most one term that it didn't have before.
 
 That guarantee is only tested for a calculation that uses `nearly`, `exp`, `ln`, `sin`, `cos` or `pow`, or has an irrational true value, such as the root of exactly 2. Polygons, and a range's text as `[low, high]`, are only tested too.
 
@@ -211,7 +212,7 @@ The claims are on the functions in affine.stet, core/meaning.stet says what thei
 - A printed range holds all that the range does, and a printed corner is exact.
 - The numbers from `plus_minus` have no needless zeros in front.
 - `nearly` covers every number that rounds to its float.
-- The rest of the rule against ballooning: that an input's weight is within its range's width, that `fold_together` keeps to the limit, and that folding only adds rounding to weights that are handed on.
+- The rest of the rule against ballooning: that an input's weight is within its range's width, and that folding adds only rounding to weights that are handed on, or that don't share.
 - No range is wider than plain intervals would give, and some calculations of hundreds or thousands of steps stay tight. The proofs would allow a range that's far too wide, or a result that starts again and shares nothing.
 - The ranges of `exp`, `ln`, `sin`, `cos` and `pow` are within their allowances, their exact ends are exact, and an even power is never negative. The bounds on the fresh weight are only tested too, for `abs`, `min` and `max` as well, and so is a certain choice whose difference overflows.
 - An operation only fails with `:overflow` if its operands' ranges can give a result that large, with the allowance for a power. The proofs would allow the arithmetic, `exp`, `ln`, `sin`, `cos`, `pow`, `around` and `nearly` to refuse good input.

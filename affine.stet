@@ -472,6 +472,9 @@ pub fn Space.fold_together(edit self, values: [Form], count: Int) -> List<Form> 
   }
 
   claim if succeeds and are_made { enclose_together(result, values, old @next_unknown) }
+  claim if succeeds and are_made {
+    every at, form in result { form.fits_or_shares_nothing(values[at]) }
+  }
 
   unknowns = unknowns_among(values)
   proof unchanged_is_folded(values, unknowns, @next_unknown)
@@ -535,6 +538,10 @@ fn Space.finish(
   may_restart: Bool = true,
 ) -> Form {
   claim if succeeds and may_restart { result.is_restrained() }
+  claim if succeeds and not may_restart and old outcome is some(before) {
+    before.terms.size >= limit or result.has_weights_of(before)
+  }
+
   claim if succeeds and old outcome is some(before) {
     fresh_count = @next_unknown - old @next_unknown
     terms.are_largest(result.terms()[..result.terms().size - fresh_count], before.terms)
@@ -612,6 +619,12 @@ fn Space.finish_all(edit self, outcomes: [Estimate], values: [Form]) -> List<For
   forms
 }
 
+// Whether the form has the estimate's terms, and at most one more for its error.
+spec fn Form.has_weights_of(self, before: Estimate) -> Bool {
+  terms.total_weight(@terms()) == before.total_weight()
+    and every at in 0..@terms().size - 1 { terms.is_among(@terms()[at], before.terms) }
+}
+
 // Whether the form's unknowns ascend, which merging relies on, and have all been handed out. This
 // stays true as the space goes on, since its count never goes back.
 spec fn Space.has_made(self, form: Form) -> Bool {
@@ -664,6 +677,14 @@ spec fn Form.is_restrained(self) -> Bool {
   not rounding.is_sound()
     or meaning.is_at_most(terms.total_weight(@terms()), 1, @range().width())
     or (identical(@center(), center) and terms.total_weight(@terms()) == units(radius).abs())
+}
+
+// Whether the weights add up to no more than the range's whole width, or the form has only one
+// term that it didn't have `before`, which is its last.
+spec fn Form.fits_or_shares_nothing(self, before: Form) -> Bool {
+  not rounding.is_sound()
+    or meaning.is_at_most(terms.total_weight(@terms()), 1, @range().width())
+    or every at in 0..@terms().size - 1 { terms.is_among(@terms()[at], before.terms()) }
 }
 
 // Whether the form is inside the operand's range, and has its center and terms if they fit.

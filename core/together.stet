@@ -22,6 +22,7 @@ pub data Plan { kept: Set<Int>, blends: List<Blend>, fresh: Int }
 // which are numbered from `fresh`.
 pub fn folded(values: [Estimate], count: Size, fresh: Int) -> List<Estimate> {
   claim result.size == values.size
+  claim every at, outcome in result { fits_or_shares_nothing(outcome, values[at]) }
   claim any plan: Plan {
     plan.is_fit(values, count, fresh) and plan.gives_all(result, values)
   }
@@ -56,6 +57,9 @@ fn scale_of(value: Estimate) -> F64 {
 
 fn Plan.all_folded(self, values: [Estimate]) -> List<Estimate>? {
   claim if result is some(outcomes) { @gives_all(outcomes, values) }
+  claim if result is some(outcomes) {
+    every at, outcome in outcomes { fits_or_shares_nothing(outcome, values[at]) }
+  }
 
   var outcomes = List<Estimate>()
   for at, value in values {
@@ -74,9 +78,11 @@ fn Plan.all_folded(self, values: [Estimate]) -> List<Estimate>? {
 // more than the largest float.
 fn Plan.one_folded(self, x: Estimate, at: Size, is_sharing: Bool) -> Estimate? {
   claim if result is some(outcome) { @gives(outcome, x) }
+  claim if result is some(outcome) and not is_sharing { has_no_new_terms(outcome, x) }
 
   var shared = List<Term>(), rest = folded_terms(x.terms, @kept), error = x.error
   for index, blend in @blends {
+    invariant is_sharing or shared.is_empty()
     invariant shared.size <= index and terms.are_ascending(shared)
     invariant every done in shared { @fresh <= done.unknown < @fresh + index }
     invariant if rounding.is_sound() and @fresh >= 0 and error.is_finite() {
@@ -143,6 +149,16 @@ fn kept_terms(linear: [Term], kept: Set<Int>) -> List<Term> {
 
 fn folded_terms(linear: [Term], kept: Set<Int>) -> List<Term> {
   linear.filter(term => not kept.has(term.unknown))
+}
+
+pub spec fn fits_or_shares_nothing(outcome: Estimate, x: Estimate) -> Bool {
+  not rounding.is_sound()
+    or meaning.is_at_most(outcome.total_weight(), 1, outcome.range.width())
+    or has_no_new_terms(outcome, x)
+}
+
+spec fn has_no_new_terms(outcome: Estimate, x: Estimate) -> Bool {
+  every term in outcome.terms { terms.is_among(term, x.terms) }
 }
 
 // Whether the plan keeps at most `count` unknowns, which are the largest, and has at most one blend

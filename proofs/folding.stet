@@ -25,6 +25,7 @@ spec fn Form.finishes(self, outcome: Estimate, limit: Int, first: Int, end: Int)
     and identical(@range(), outcome.range)
     and (not are_issued(outcome.terms, first) or are_issued(@terms(), end))
     and (outcome.terms.size >= limit or only_adds(@terms(), outcome.terms, first, end))
+    and (outcome.terms.size >= limit or @has_weights_of(outcome))
 }
 
 spec fn only_adds(after: [Term], before: [Term], first: Int, end: Int) -> Bool {
@@ -222,6 +223,7 @@ spec fn is_right(forms: [Form], values: [Form], count: Int, fresh: Int, end: Int
       or (forms.all(form => are_issued(form.terms(), end))
         and fit(forms, count)
         and keep_largest(forms, values, fresh, end)
+        and (every at, form in forms { form.fits_or_shares_nothing(values[at]) })
         and enclose_together(forms, values, fresh)))
 }
 
@@ -237,6 +239,7 @@ proof fn fold_is_right(
 
   require fresh >= 0, first <= end <= first + values.size, is_count_allowed(values, count)
   require are_finished(forms, outcomes, values, first, end)
+  require every at, outcome in outcomes { together.fits_or_shares_nothing(outcome, estimates[at]) }
   require any plan: Plan {
     plan.is_fit(estimates, count - 2 * values.size, fresh) and plan.gives_all(outcomes, estimates)
   }
@@ -254,6 +257,7 @@ proof fn fold_is_right(
         are_issued(outcomes[at].terms, first)
           and are_issued(form.terms(), end)
           and together.keeps_just(plan.kept, form.terms(), values[at].terms(), fresh, end)
+          and form.fits_or_shares_nothing(values[at])
       } by {
         terms_are_right(plan, form, outcomes[at], values[at], first, end)
       }
@@ -276,9 +280,11 @@ proof fn terms_are_right(
   require plan.kept.size + plan.blends.size < value.limit
   require are_issued(value.terms(), plan.fresh), plan.gives(outcome, value.estimate)
   require form.finishes(outcome, value.limit, first, end)
+  require together.fits_or_shares_nothing(outcome, value.estimate)
 
   claim are_issued(outcome.terms, first) and are_issued(form.terms(), end)
   claim together.keeps_just(plan.kept, form.terms(), value.terms(), plan.fresh, end)
+  claim form.fits_or_shares_nothing(value)
 }
 
 proof fn kept_and_fresh_fit(
