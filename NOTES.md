@@ -1,7 +1,7 @@
 # Notes
 
 ## Open questions about the spec
-1. The ticket says that a written tolerance is half the range's width, and doesn't say how it's rounded. Rounded to the nearest, or even up, it can leave the true result out, since the value is rounded too: 0.25 to 0.75 would be `0 ± 0` at 0 places, and 2.25 to 3.25 would be `2.8 ± 0.5` at 1. Should the text be allowed to do that? For now rule 1 wins, and the tolerance is the least that reaches both ends from the written value: `0 ± 1` and `2.8 ± 0.6`. That's the rounded half width wherever the half width is enough, as in all the ticket's cases. The cost is that `around(25.4, 0.05)` is `25.40 ± 0.06`, since its range is a hair wider than 25.35 to 25.45.
+1. The ticket asks for a rule that stops ballooning "in any loop", and also says that no method is tight on every loop. Rule 14 stops weights from outgrowing their range in every calculation. But a range can still grow exponentially along with its weights, as in some chains of springs that are folded together at every step with a small count. Is that enough? Sharing that never adds weight would keep those chains tight, but it makes masses that swing on each other balloon, and they're what folding together is for. So for now the rule stands, and README.md gives its limit.
 
 ## Rules that must always hold
 1. The true result lies inside the reported range, rounding included, whether it's read as floats, as printed, or as a value and a tolerance.
@@ -18,6 +18,7 @@
 12. No number with that many places is nearer to the middle of the range than the written value is.
 13. No corner of a polygon passes a range by more than 1e-12 of the size of that range's larger end, or by 1e-300 if that's more.
 14. No calculated result's weights add up to more than its range's whole width. A certain choice, the power 1 and `with_limit` add no weight to their operand's, and folding together adds none beyond that width, apart from rounding.
+15. A written tolerance is the least that reaches both ends of the range from the written value.
 
 ## Other rules
 - A plain interval is worked out beside each form, and the range is what the two have in common. So it can be narrower than the center and weights suggest, and the center can lie outside it.
@@ -36,4 +37,5 @@
 - Rounding can add very short edges to a polygon, so a line usually comes out as a sliver, and not as two corners. A point has one corner.
 - A corner is printed in full, since a shorter one could cut the true pair off.
 - When values are folded together, the oldest of the unknowns that tie is kept. Shares are worked out in floats, so those that differ only by rounding may go either way.
+- Folding together puts less of the weight that sharing adds on a value whose weights are nearer to its range's width.
 - Folding an empty list gives an empty list, whatever the count. For any other, a value of another space is refused first, and then a bad count, even if the list would fit.

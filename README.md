@@ -154,14 +154,14 @@ Two values of 128 terms take about 40 µs. The time grows with the number of unk
 **A list of more than 256 values shares less,** to save time. It's taken in groups of 60, in order, and a fresh unknown is only shared within a group. So list the values that move together side by side. The unknowns that are kept are still chosen across the whole list, and still cancel between groups. A ring of 1,000 cells, of 54 terms each, takes about 1 s, and one of 10,000 about 11 s.
 
 ## The rule against ballooning
-**No call makes a value's weights add up to more than its range's whole width.** An input's add up to half of it. A range can be far narrower than the weights allow, as a clamp's is, and without this limit they could grow unseen from step to step, until they spilled into a later range.
+**No call makes a value's weights add up to more than its range's whole width.** An input's usually add up to half of it. A range can be far narrower than the weights allow, as a clamp's is, and without this limit they could grow unseen from step to step, until they spilled into a later range.
 - A calculated result whose weights would pass the limit starts again, as one fresh unknown over its range. The range stays as it was, but the result shares nothing.
 - In `fold_together`, a value whose weights would pass it gets no shared fresh unknowns, so their total stays as it was.
 - A certain `abs`, `min` or `max`, the power 1 and `with_limit` hand on their operand's weights, and add none. A certain `min` or `max` may cut the range down to less than those add up to. Then they stay as they are until something is calculated from the value.
 
-In the last two cases, folding may still round the total up, by at most 1e-12 of it plus 1e-300.
+In the last two cases, folding may still round the total up, by at most 1e-15 of it for each term.
 
-**The rule doesn't make every loop tight,** and no method does. It ties the weights to the range, and not the range to the truth. Where plain intervals balloon, a range can still grow along with its weights, since each fold and each new start loses something. That can happen in a loop that's tight without folding together, such as a chain of springs that's folded at every step with a small count. So if a range keeps growing, raise the count and the limit, or fold less often, or try the loop without folding together.
+**The rule doesn't make every loop tight,** and no method does. It ties the weights to the range, and not the range to the truth. Where plain intervals balloon, a range can still grow along with its weights, since each fold and each new start loses something. That can happen even in a loop that's tight without folding together. Some chains of up to four springs, each following the last, still grow exponentially if they're folded at every step with a count of 24 or 32, and stay tight with 64. So if a range keeps growing, raise the count and the limit, fold less often, or try the loop without folding together.
 
 ## What's proved
 **The true result of arithmetic lies inside the range,** on one condition: that a single sum, product, quotient or root of floats is rounded to the right side, and that its rounding error is measured correctly. The prover can't tie a float operation to its exact result, so this rounding condition (`is_sound` in core/rounding.stet) is only tested. Given it, these are proved, for floats of any size:
@@ -171,7 +171,7 @@ In the last two cases, folding may still round the total up, by at most 1e-12 of
 - The guarantee carries through a calculation of any length that's made of just those calls (proofs/chaining.stet).
 - `width()` of a finite range is never below the distance between its ends.
 - Folding one value keeps as many terms as the limit allows, and gives the whole weight of the rest to the fresh unknown, unless the weights add up to over an eighth of the largest float, or the result then starts again.
-- A calculated result's weights add up to no more than its range's width, or it has the center and the total weight that a new input over that range would. That's for the arithmetic, the functions, `shift` and `scale`, but not the power 1, or a choice that's one of its operands.
+- A calculated result's weights add up to no more than its range's width, or it has the center and the total weight that a new input over that range would. That's for the arithmetic, the functions, `shift` and `scale`, but not the power 1, or a choice that has an operand's weights or their negations. For `min` and `max` it's only tested if an operand has more terms than the result's limit.
 - After `fold_together`, a value's weights add up to no more than its range's width, or it has at most one term that it didn't have before.
 
 That guarantee is only tested for a calculation that uses `nearly`, `exp`, `ln`, `sin`, `cos` or `pow`, or has an irrational true value, such as the root of exactly 2. Polygons, and a range's text as `[low, high]`, are only tested too.

@@ -52,7 +52,7 @@ pub fn has_outgrown(value: Form, weights: Exact) -> Bool {
 
 // Whether the value's weights add up to no more than they did before, apart from rounding.
 fn has_not_grown(value: Form, before: Form) -> Bool {
-  most = total_weight(before).mul(exact(1.0 + 1e-12)).add(exact(1e-300))
+  most = total_weight(before).mul(exact(1.0 + 1e-15 * F64(before.terms().size)))
   total_weight(value).compare(most) <= 0
 }
 
