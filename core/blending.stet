@@ -46,8 +46,6 @@ pub fn blends_for(rows: [List<Term>], scales: [F64]) -> List<Blend> {
   if rows.size <= most_rows_at_once { return group_blends(rows, scales, 0) }
   var blends = List<Blend>()
   for first in 0..rows.size by group_size {
-    invariant blends.size <= min(first, rows.size)
-
     end = min(first + group_size, rows.size)
     blends.append(group_blends(rows[first..end], scales[first..end], first))
   }

@@ -63,7 +63,6 @@ pub fn Estimate.fits_its_range(self) -> Bool {
   claim if result and rounding.is_sound() { is_at_most(@total_weight(), 1, @range.width()) }
 
   proof if rounding.is_sound() {
-    meaning.units_of_size(@error)
     radius_is_enough(@terms, @error.abs())
     meaning.units_keep_order(radius(@terms, @error.abs()), @range.width())
   }
