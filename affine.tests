@@ -37,6 +37,36 @@ test "bad inputs are refused" {
   expect space.around(1e308, 1e308) fails :overflow
 }
 
+fn check_reads(problem: Problem, text: Str) { expect "{problem}" == text }
+
+test "each problem reads as a sentence" {
+  check_reads(:not_finite, "an input is infinite or isn't a number")
+  check_reads(:empty_range, "an input's low end is above its high end")
+  check_reads(:division_by_zero, "the divisor's range includes zero")
+  check_reads(:negative_root, "a square root's operand may be negative")
+  check_reads(:overflow, "the result's range doesn't fit in an F64")
+  check_reads(:other_space, "the values come from different spaces")
+  check_reads(
+    :bad_count,
+    "the count is below twice the number of values, or above one of their limits",
+  )
+  check_reads(:nonpositive_logarithm, "a logarithm's operand may be zero or negative")
+  check_reads(:bad_places, "the number of decimal places isn't from 0 to 100")
+}
+
+test "a call that's refused reads as its problem" {
+  var space = Space.new(), other = Space.new(), texts = List<Text>()
+  x = space.between(0.0, 1.0)
+  _ = space.div(x, x) catch problem { texts.push("{problem}") }
+  _ = space.add(x, other.exactly(1.0)) catch problem { texts.push("{problem}") }
+  _ = x.plus_minus(101) catch problem { texts.push("{problem}") }
+  expect texts == [
+    "the divisor's range includes zero",
+    "the values come from different spaces",
+    "the number of decimal places isn't from 0 to 100",
+  ]
+}
+
 test "a shared unknown cancels, and a separate one doesn't" {
   var space = Space.new()
   x = space.between(1.0, 2.0)
@@ -141,6 +171,14 @@ test "a value that was cut down stays that way, and one that was given room keep
   for outcome in [space.reciprocal(x), space.sqrt(x), space.shift(x, 0.1), space.scale(x, 0.1)] {
     expect outcome.limit == limit and outcome.terms().size == min(limit, x.terms().size + 1)
   }
+}
+
+test "the power 0 keeps a raised limit, and a product with a constant drops it" {
+  var space = Space.new(limit: 2)
+  x = space.with_limit(space.between(1.0, 2.0), 9)
+  power = space.pow(x, 0)
+  expect power.range() == span(1, 1) and power.terms().is_empty() and power.limit == 9
+  expect space.mul(x, space.nearly(0.1)).limit == 2
 }
 
 test "a function keeps each of its operand's unknowns, and adds one" {
@@ -260,6 +298,14 @@ test "a tiny divisor overflows only if the quotient does" {
   expect space.div(space.exactly(2e-323), tiny).range() == span(2, 4)
 }
 
+test "a reciprocal whose slope doesn't fit in a float starts again" {
+  var space = Space.new()
+  x = space.between(1e200, 2e200)
+  inverse = space.reciprocal(x)
+  expect inverse.terms().size == 1 and inverse.terms()[0].unknown > x.terms()[0].unknown
+  expect space.div(x, x).range() == span(0.5, 2)
+}
+
 test "a square root follows the chord, and keeps its true range" {
   var space = Space.new()
   root = space.sqrt(space.between(1.0, 9.0))
@@ -296,6 +342,11 @@ test "a polygon is cut down to the ranges" {
   var space = Space.new()
   x = space.between(0.0, 2.0)
   expect corners(x, space.mul(x, x)) == "(0, 0) (0.5, 0) (2, 3) (2, 4)"
+}
+
+test "a polygon's corners are rounded at the scale of the range's larger end" {
+  var space = Space.new()
+  expect corners(space.between(1e-20, 1.0), space.exactly(0.0)) == "(0, 0) (1, 0)"
 }
 
 test "a polygon reaches the largest floats and the smallest" {

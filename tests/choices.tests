@@ -89,6 +89,46 @@ test "a clamp keeps its true range, and still cancels" {
   expect rest.has(0.0) and rest.has(0.75) and rest.width() < 0.8
 }
 
+fn weights(x: Form) -> List<F64> { x.terms().map(term => term.weight) }
+fn unknowns(x: Form) -> List<Int> { x.terms().map(term => term.unknown) }
+
+test "a second clamp keeps the first one's unknowns, unless its weights outgrow its range" {
+  var space = Space.new()
+  y = space.max(space.between(-4.0, 4.0), space.exactly(0.0))
+  expect y.range() == span(0, 4) and y.center() == 1.0 and weights(y) == [2.0, 1.0]
+
+  wide = space.min(y, space.exactly(3.0))
+  expect wide.range() == span(0, 3) and wide.center() == 1.125
+  expect weights(wide) == [1.5, 0.75, 0.375] and unknowns(wide)[..2] == unknowns(y)
+
+  narrow = space.min(y, space.exactly(1.0))
+  expect narrow.range() == span(0, 1) and narrow.center() == 0.5 and weights(narrow) == [0.5]
+  expect unknowns(narrow)[0] > unknowns(wide)[2]
+}
+
+test "an uncertain minimum and maximum each mix both operands, and add an unknown of their own" {
+  var space = Space.new()
+  (x, y) = (space.between(0.0, 4.0), space.between(1.0, 3.0))
+  (least, greatest) = (space.min(x, y), space.max(x, y))
+  expect least.range() == span(0, 3) and least.center() == 1.25
+  expect greatest.range() == span(1, 4) and greatest.center() == 2.75
+  for chosen in [least, greatest] {
+    expect weights(chosen) == [1.0, 0.5, 0.75]
+      and unknowns(chosen)[..2] == unknowns(x) + unknowns(y)
+  }
+
+  expect unknowns(y)[0] < unknowns(least)[2] < unknowns(greatest)[2]
+}
+
+test "an uncertain minimum and maximum are folded to the smaller limit" {
+  var space = Space.new()
+  (x, y) = (space.between(0.0, 4.0), space.with_limit(space.between(1.0, 3.0), 1))
+  (least, greatest) = (space.min(x, y), space.max(x, y))
+  expect least.range() == span(0, 3) and least.center() == 1.25
+  expect greatest.range() == span(1, 4) and greatest.center() == 2.75
+  expect [least, greatest].all(chosen => chosen.limit == 1 and weights(chosen) == [2.25])
+}
+
 test "a far wider operand doesn't swamp the one that's usually chosen" {
   var space = Space.new()
   (x, wide) = (space.between(0.0, 2.0), space.between(-1e20, 1.0))

@@ -138,6 +138,16 @@ test "a sine is still shared from its trough to its peak" {
   expect space.sub(space.sin(x), space.scale(x, 1.5.sin() / 1.5)).range().width() < 0.45
 }
 
+test "the sine of a whole turn starts again, and cancels only against itself" {
+  var space = Space.new()
+  x = space.between(0.0, 7.0)
+  sine = space.sin(x)
+  expect sine.center() == 0.0 and sine.terms().map(term => term.weight) == [1.0]
+  expect sine.terms()[0].unknown > x.terms()[0].unknown
+  expect space.sub(sine, sine).range() == span(0, 0)
+  expect space.sub(sine, space.sin(x)).range() == span(-2, 2)
+}
+
 // Plain intervals give a reach that's 0.079 wide.
 test "an arm's reach is tight, and its polygon holds its tip" {
   var space = Space.new()

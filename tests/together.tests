@@ -43,6 +43,22 @@ test "the unknowns with the largest shares keep their weights, in every value" {
   expect folded.map(value => value.range()) == [x.range(), y.range()]
 }
 
+test "a list of one value keeps two unknowns fewer than the count, and the rest become one" {
+  var space = Space.new()
+  four = [1.0, 8.0, 2.0, 4.0].map(tolerance => space.around(0.0, tolerance))
+  x = weighted_sum(edit space, four, List.filled(4, 1.0))
+  newest = four[3].terms()[0].unknown
+
+  roomy = space.fold_together([x], 3)[0]
+  expect roomy.range() == Range { low: -15.0, high: 15.0 }
+  expect roomy.terms().map(term => term.weight) == [8.0, 7.0]
+  expect roomy.terms()[0] == four[1].terms()[0] and roomy.terms()[1].unknown > newest
+
+  cramped = space.fold_together([x], 2)[0]
+  expect cramped.terms().map(term => term.weight) == [15.0] and cramped.terms()[0].unknown > newest
+  expect space.fold_together([x], 1) fails :bad_count
+}
+
 test "a list that fits comes back unchanged, and so does an empty one" {
   var space = Space.new()
   Uneven { x, y, .. } = uneven(edit space)
