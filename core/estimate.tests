@@ -1,5 +1,5 @@
 import random { Rng }
-import ../tests/exact { Exact, exact }
+import ../tests/helpers/exact { Exact, exact }
 
 fn with_weights(center: F64, weights: [F64], error: F64) -> Estimate {
   linear = List.filled_by(weights.size, i => Term { unknown: i, weight: weights[i] })

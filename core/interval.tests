@@ -1,6 +1,6 @@
 import random { Rng }
-import ../tests/exact { exact }
-import ../tests/floats { any_float, edge_floats }
+import ../tests/helpers/exact { exact }
+import ../tests/helpers/floats { any_float, edge_floats }
 
 fn span(a: F64, b: F64) -> Range { Range { low: min(a, b), high: max(a, b) } }
 

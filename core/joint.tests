@@ -1,7 +1,7 @@
 import random { Rng }
 import ../tests/enclosure { is_in_polygon }
-import ../tests/exact { exact }
-import ../tests/floats { any_float }
+import ../tests/helpers/exact { exact }
+import ../tests/helpers/floats { any_float }
 import ./interval { Range }
 import ./terms { Term }
 

@@ -1,6 +1,6 @@
 import random
-import ../tests/exact { Exact, exact }
-import ../tests/floats { any_float, edge_floats }
+import ../tests/helpers/exact { Exact, exact }
+import ../tests/helpers/floats { any_float, edge_floats }
 
 // Whether the bounds hold the truth, and no floats that are closer do.
 fn is_tightest(truth: Exact, low: F64, high: F64) -> Bool {

@@ -1,8 +1,8 @@
 // The absolute value, the minimum and the maximum.
 import affine { Form, Range, Space, Term }
 import random
-import ./calculations { any_space, calculate }
-import ./exact { Exact, exact }
+import ./helpers/calculations { any_space, calculate }
+import ./helpers/exact { Exact, exact }
 import ./growth { has_outgrown }
 
 fn span(low: F64, high: F64) -> Range { Range { low, high } }

@@ -2,12 +2,14 @@
 import affine { Form, Range, Space }
 import math { pi, tau }
 import random { Rng }
-import ./calculations { Operation, allowed_share, any_space, calculate, true_result, try_apply }
+import ./helpers/calculations {
+  Operation, allowed_share, any_space, calculate, true_result, try_apply,
+}
 import ./enclosure { check_covers, is_in_polygon }
-import ./exact { Exact, exact, whole }
-import ./floats { any_float, edge_floats }
+import ./helpers/exact { Exact, exact, whole }
+import ./helpers/floats { any_float, edge_floats }
 import ./growth { has_outgrown }
-import ./series
+import ./helpers/series
 
 fn span(a: F64, b: F64) -> Range { Range { low: min(a, b), high: max(a, b) } }
 

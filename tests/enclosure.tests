@@ -1,8 +1,10 @@
 // Checks the package's promises on random calculations, against exact fractions.
 import affine { Form, Point, Term }
 import random { Rng }
-import ./calculations { Step, any_input, any_space, calculate, calculate_at_length, true_result }
-import ./exact { Exact, exact }
+import ./helpers/calculations {
+  Step, any_input, any_space, calculate, calculate_at_length, true_result,
+}
+import ./helpers/exact { Exact, exact }
 
 test "an input's range and its term both reach all that it may be" (seed: u64) {
   var rng = random.new(seed), space = any_space(edit rng)

@@ -1,8 +1,8 @@
 // Folds random lists of values together, and checks the outcome in exact fractions.
 import affine { Form, Space }
 import random { Rng }
-import ./exact { Exact, exact }
-import ./floats { any_float }
+import ./helpers/exact { Exact, exact }
+import ./helpers/floats { any_float }
 
 // `newest` is an unknown that was made just before the fold, and `next` is one from just after.
 data Fold { before: List<Form>, after: List<Form>, count: Int, newest: Int, next: Int }

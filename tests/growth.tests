@@ -1,8 +1,8 @@
 // Runs random loops, and checks the rule against ballooning in exact fractions.
 import affine { Form, Space }
 import random { Rng }
-import ./calculations { Operation, any_space, calculate, try_apply }
-import ./exact { Exact, exact }
+import ./helpers/calculations { Operation, any_space, calculate, try_apply }
+import ./helpers/exact { Exact, exact }
 
 // One line of a loop's body, which sets the value at `target`. Its operands are at x and y.
 data Line { target: Size, operation: Operation, x: Size, y: Size }

@@ -1,7 +1,7 @@
 // Long loops, whose ranges and polygons have to stay near the truth.
 import affine { Form, Point, Range, Space }
 import ./enclosure { is_in_polygon }
-import ./exact { exact }
+import ./helpers/exact { exact }
 
 // Noise is smoothed into a and again into b, which p adds up.
 data Drift { a: Form, b: Form, p: Form }

@@ -1,9 +1,9 @@
 // A range that's written as a value and a tolerance.
 import affine { Form, Space }
 import random
-import ./calculations { any_space, calculate }
-import ./exact { Exact, exact, whole, written }
-import ./floats { any_float, edge_floats }
+import ./helpers/calculations { any_space, calculate }
+import ./helpers/exact { Exact, exact, whole, written }
+import ./helpers/floats { any_float, edge_floats }
 
 fn input(low: F64, high: F64) -> Form {
   var space = Space.new()

@@ -1,9 +1,9 @@
 // What's printed is read as exact decimals, as a person would read it.
 import affine { Point, Range }
 import random
-import ./calculations { any_space, calculate }
-import ./exact { exact, written }
-import ./floats { any_float, edge_floats }
+import ./helpers/calculations { any_space, calculate }
+import ./helpers/exact { exact, written }
+import ./helpers/floats { any_float, edge_floats }
 
 // The two numbers in "[a, b]" or "(a, b)".
 fn numbers_in(text: Str) -> (Text, Text) {

@@ -2,8 +2,8 @@
 import affine { Form, Range, Space }
 import random
 import ../core/interval
-import ./calculations { Step, any_space, calculate }
-import ./exact { Exact, exact }
+import ./helpers/calculations { Step, any_space, calculate }
+import ./helpers/exact { Exact, exact }
 
 test "no range is wider than plain intervals would give" (seed: u64) {
   var rng = random.new(seed), space = any_space(edit rng)

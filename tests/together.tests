@@ -1,7 +1,7 @@
 // Examples of folding several values together.
 import affine { Form, Range, Space, Term }
 import ./enclosure { is_in_polygon }
-import ./exact { exact }
+import ./helpers/exact { exact }
 
 fn inputs(edit space: Space, count: Size, tolerance: F64 = 1.0) -> List<Form> {
   List.filled_by(count, _ => space.between(-tolerance, tolerance))
