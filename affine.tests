@@ -1,7 +1,5 @@
 import clock { FakeRandom }
-
-fn span(low: F64, high: F64) -> Range { Range { low, high } }
-fn weights(x: Form) -> List<F64> { x.terms().map(term => term.weight) }
+import ./tests/helpers/forms { span, unknowns_of, weights }
 
 test "an input is a center and one unknown" {
   var space = Space.new()
@@ -188,8 +186,8 @@ test "a function keeps each of its operand's unknowns, and adds one" {
   curves = [space.exp(x), space.ln(x), space.sin(x), space.cos(x), space.pow(x, each(-3, 2))]
   choices = [space.abs(space.sub(offset, mark)), space.min(offset, mark), space.max(offset, mark)]
   for outcome in curves.list() + choices.list() {
-    unknowns = outcome.terms().map(term => term.unknown)
-    expect unknowns.size == 4 and unknowns[..3] == x.terms().map(term => term.unknown)
+    unknowns = unknowns_of(outcome)
+    expect unknowns.size == 4 and unknowns[..3] == unknowns_of(x)
   }
 }
 

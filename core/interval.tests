@@ -1,8 +1,7 @@
 import random { Rng }
 import ../tests/helpers/exact { exact }
 import ../tests/helpers/floats { any_float, edge_floats }
-
-fn span(a: F64, b: F64) -> Range { Range { low: min(a, b), high: max(a, b) } }
+import ../tests/helpers/forms { span }
 
 expect sum(span(1, 2), negation(span(3, 5))) == span(-4, -1)
 expect product(span(-1, 2), span(-5, 3)) == span(-10, 6)

@@ -2,10 +2,10 @@
 import affine { Form, Range, Space, Term }
 import random
 import ./helpers/calculations { any_space, calculate }
-import ./helpers/exact { Exact, exact }
+import ./helpers/exact { exact }
 import ./growth { has_outgrown }
+import ./helpers/forms { reach, span, unknowns_among, unknowns_of, weight_of, weights }
 
-fn span(low: F64, high: F64) -> Range { Range { low, high } }
 fn is_same(a: Form, b: Form) -> Bool { a.center() == b.center() and a.terms() == b.terms() }
 
 test "the absolute value of a range on one side of zero is the operand, or its negation" {
@@ -68,7 +68,7 @@ test "a certain choice is folded to the other operand's limit" {
   var space = Space.new(), x = space.exactly(0.0)
   for tolerance in [1.0, 8.0, 2.0] { x = space.add(x, space.around(0.0, tolerance)) }
   least = space.min(x, space.with_limit(space.exactly(11.0), 2))
-  expect least.terms().map(term => term.weight) == [8.0, 3.0] and least.range() == x.range()
+  expect weights(least) == [8.0, 3.0] and least.range() == x.range()
 }
 
 test "a certain choice keeps within the other operand's range" {
@@ -89,9 +89,6 @@ test "a clamp keeps its true range, and still cancels" {
   expect rest.has(0.0) and rest.has(0.75) and rest.width() < 0.8
 }
 
-fn weights(x: Form) -> List<F64> { x.terms().map(term => term.weight) }
-fn unknowns(x: Form) -> List<Int> { x.terms().map(term => term.unknown) }
-
 test "a second clamp keeps the first one's unknowns, unless its weights outgrow its range" {
   var space = Space.new()
   y = space.max(space.between(-4.0, 4.0), space.exactly(0.0))
@@ -99,11 +96,11 @@ test "a second clamp keeps the first one's unknowns, unless its weights outgrow 
 
   wide = space.min(y, space.exactly(3.0))
   expect wide.range() == span(0, 3) and wide.center() == 1.125
-  expect weights(wide) == [1.5, 0.75, 0.375] and unknowns(wide)[..2] == unknowns(y)
+  expect weights(wide) == [1.5, 0.75, 0.375] and unknowns_of(wide)[..2] == unknowns_of(y)
 
   narrow = space.min(y, space.exactly(1.0))
   expect narrow.range() == span(0, 1) and narrow.center() == 0.5 and weights(narrow) == [0.5]
-  expect unknowns(narrow)[0] > unknowns(wide)[2]
+  expect unknowns_of(narrow)[0] > unknowns_of(wide)[2]
 }
 
 test "an uncertain minimum and maximum each mix both operands, and add an unknown of their own" {
@@ -114,10 +111,10 @@ test "an uncertain minimum and maximum each mix both operands, and add an unknow
   expect greatest.range() == span(1, 4) and greatest.center() == 2.75
   for chosen in [least, greatest] {
     expect weights(chosen) == [1.0, 0.5, 0.75]
-      and unknowns(chosen)[..2] == unknowns(x) + unknowns(y)
+      and unknowns_of(chosen)[..2] == unknowns_of(x) + unknowns_of(y)
   }
 
-  expect unknowns(y)[0] < unknowns(least)[2] < unknowns(greatest)[2]
+  expect unknowns_of(y)[0] < unknowns_of(least)[2] < unknowns_of(greatest)[2]
 }
 
 test "an uncertain minimum and maximum are folded to the smaller limit" {
@@ -173,28 +170,15 @@ fn check_fresh_weight(outcome: Form, range: Range, x: Form, y: Form, y_sign: F64
   if not both.is_at_most(F64.max_value()) { return }  // Terms that overflow may start again.
   rounding = both.mul(exact(1e-15)).add(exact(1e-322))
   quarter = exact(range.high).sub(exact(range.low)).mul(exact(0.25))
-  var weights = quarter.add(rounding)
-  for unknown in Set.of((x.terms().list() + y.terms().list()).map(term => term.unknown)) {
-    above = weight_of(x, unknown).mul(exact(range.high))
-    below = weight_of(y, unknown).mul(exact(-range.low * y_sign))
-    weights = weights.add(above.add(below).abs().div(quarter.mul(exact(4.0))))
+  inherited = unknowns_among([x, y])
+  var total = quarter.add(rounding)
+  for unknown in inherited {
+    above = exact(weight_of(x, unknown)).mul(exact(range.high))
+    below = exact(weight_of(y, unknown)).mul(exact(-range.low * y_sign))
+    total = total.add(above.add(below).abs().div(quarter.mul(exact(4.0))))
   }
 
-  if has_outgrown(outcome, weights) { return }
-  fresh = outcome.terms().filter(term => not has_unknown(x, term) and not has_unknown(y, term))
+  if has_outgrown(outcome, total) { return }
+  fresh = outcome.terms().filter(term => not inherited.has(term.unknown))
   expect fresh.all(term => quarter.add(rounding).is_at_least(term.weight.abs()))
-}
-
-fn weight_of(form: Form, unknown: Int) -> Exact {
-  exact(form.terms().first_where(term => term.unknown == unknown)?.weight else 0.0)
-}
-
-fn has_unknown(form: Form, term: Term) -> Bool {
-  form.terms().any(other => other.unknown == term.unknown)
-}
-
-fn reach(form: Form) -> Exact {
-  var total = exact(form.center().abs())
-  for term in form.terms() { total = total.add(exact(term.weight.abs())) }
-  total
 }

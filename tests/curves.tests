@@ -10,8 +10,7 @@ import ./helpers/exact { Exact, exact, whole }
 import ./helpers/floats { any_float, edge_floats }
 import ./growth { has_outgrown }
 import ./helpers/series
-
-fn span(a: F64, b: F64) -> Range { Range { low: min(a, b), high: max(a, b) } }
+import ./helpers/forms { span, weight_of, weights }
 
 test "an exponential's ends at 0 and 1 are exact" {
   var space = Space.new()
@@ -144,7 +143,7 @@ test "the sine of a whole turn starts again, and cancels only against itself" {
   var space = Space.new()
   x = space.between(0.0, 7.0)
   sine = space.sin(x)
-  expect sine.center() == 0.0 and sine.terms().map(term => term.weight) == [1.0]
+  expect sine.center() == 0.0 and weights(sine) == [1.0]
   expect sine.terms()[0].unknown > x.terms()[0].unknown
   expect space.sub(sine, sine).range() == span(0, 0)
   expect space.sub(sine, space.sin(x)).range() == span(-2, 2)
@@ -257,7 +256,7 @@ fn check_curve(operation: Operation, range: Range, edit rng: Rng) {
   expect least.is_at_least(outcome.range().low) and greatest.is_at_most(outcome.range().high)
 
   // The curve is farthest from its line at the ends, and where it has the line's slope.
-  slope = shared_weight(x, outcome) / (x.terms().first()?.weight else 1.0)
+  slope = x.terms().first().map(input => weight_of(outcome, input.unknown) / input.weight) else 0.0
   anywhere = range.low + rng.float() * range.width()
   for t in [range.low, range.high, anywhere].list() + places_of_slope(operation, range, slope) {
     if not range.has(t) { continue }
@@ -301,18 +300,14 @@ fn check_shared(operation: Operation, x: Form, outcome: Form) {
   bend = largest_second_derivative(operation, range).mul(width).mul(width).mul(exact(0.125))
   roundings = if operation is :pow(n) { 4.0 + F64(n).abs() } else { 4.0 }
   bound = bend.add(size.mul(series.exp(exact(1e-15 * roundings)).sub(exact(1.0))))
-  weights = slope.abs().mul(exact(x.terms()[0].weight)).add(bound)
-  if has_outgrown(outcome, weights) and shared_weight(x, outcome) == 0.0 { return }
+  input = x.terms()[0]
+  total = slope.abs().mul(exact(input.weight)).add(bound)
+  is_shared = weight_of(outcome, input.unknown) != 0.0
+  if has_outgrown(outcome, total) and not is_shared { return }
 
-  fresh = outcome.terms().filter(term => term.unknown != x.terms()[0].unknown)
+  fresh = outcome.terms().filter(term => term.unknown != input.unknown)
   expect fresh.all(term => bound.is_at_least(term.weight.abs()))
-  if bound.add(bound).is_at_most(outcome.range().width()) {
-    expect shared_weight(x, outcome) != 0.0
-  }
-}
-
-fn shared_weight(x: Form, outcome: Form) -> F64 {
-  outcome.terms().first_where(term => term.unknown == x.terms().first()?.unknown)?.weight else 0.0
+  if bound.add(bound).is_at_most(outcome.range().width()) { expect is_shared }
 }
 
 fn value_at(operation: Operation, t: F64) -> Exact { true_result(operation, exact(t), exact(t)) }

@@ -3,6 +3,7 @@ import affine { Form, Space }
 import random { Rng }
 import ./helpers/exact { Exact, exact }
 import ./helpers/floats { any_float }
+import ./helpers/forms { total_weight, unknowns_among, weight_of }
 
 // `newest` is an unknown that was made just before the fold, and `next` is one from just after.
 data Fold { before: List<Form>, after: List<Form>, count: Int, newest: Int, next: Int }
@@ -50,20 +51,6 @@ fn any_value(edit space: Space, edit rng: Rng, inputs: [Form], earlier: [Form]) 
   space.with_limit(value, rng.between(20, 40))
 }
 
-fn unknowns_among(values: [Form]) -> List<Int> {
-  Set.of(values.flat_map(value => value.terms().map(term => term.unknown))).keys().sorted()
-}
-
-fn weight_in(value: Form, unknown: Int) -> F64 {
-  value.terms().first_where(term => term.unknown == unknown)?.weight else 0.0
-}
-
-fn total_weight(value: Form) -> Exact {
-  var total = exact(0.0)
-  for term in value.terms() { total = total.add(exact(term.weight.abs())) }
-  total
-}
-
 fn Fold.kept(self) -> List<Int> { unknowns_among(@after).filter(unknown => unknown <= @newest) }
 fn Fold.fresh(self) -> List<Int> { unknowns_among(@after).filter(unknown => unknown > @newest) }
 fn Fold.lost(self) -> List<Int> { unknowns_among(@before).filter(one => not @kept().has(one)) }
@@ -91,7 +78,7 @@ test "values that are folded together keep their ranges and limits, and fit the 
     terms = value.terms()
     expect terms.all(term => term.weight.is_finite() and term.weight != 0.0)
     expect every i in 1..terms.size { terms[i - 1].unknown < terms[i].unknown }
-    expect fold.kept().all(one => weight_in(value, one) == weight_in(fold.before[at], one))
+    expect fold.kept().all(one => weight_of(value, one) == weight_of(fold.before[at], one))
     expect value.center() == fold.before[at].center() or fold.has_restarted()
   }
 
@@ -111,7 +98,7 @@ test "no unknown is folded while a smaller one is kept, or a newer one just like
     for (unknown, size) in lost {
       expect size.compare(size_and_rounding) <= 0
       expect unknown > kept
-        or fold.before.any(value => weight_in(value, unknown).abs() != weight_in(value, kept).abs())
+        or fold.before.any(value => weight_of(value, unknown).abs() != weight_of(value, kept).abs())
     }
   }
 }
@@ -121,7 +108,7 @@ fn size_of(unknown: Int, values: [Form]) -> Exact {
   var largest = exact(0.0)
   for value in values {
     if value.terms().is_empty() { continue }
-    share = exact(weight_in(value, unknown).abs()).div(total_weight(value))
+    share = exact(weight_of(value, unknown).abs()).div(total_weight(value))
     if share.compare(largest) > 0 { largest = share }
   }
 
@@ -150,7 +137,7 @@ test "one choice of the fresh unknowns makes up for what was folded, in all valu
 fn arm_of(unknown: Int, values: [Form]) -> List<Exact> {
   List.filled_by(
     3,
-    at => exact(if at < values.size { weight_in(values[at], unknown) } else { 0.0 }),
+    at => exact(if at < values.size { weight_of(values[at], unknown) } else { 0.0 }),
   )
 }
 

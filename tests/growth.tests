@@ -3,6 +3,7 @@ import affine { Form, Space }
 import random { Rng }
 import ./helpers/calculations { Operation, any_space, calculate, try_apply }
 import ./helpers/exact { Exact, exact }
+import ./helpers/forms { total_weight, weights }
 
 // One line of a loop's body, which sets the value at `target`. Its operands are at x and y.
 data Line { target: Size, operation: Operation, x: Size, y: Size }
@@ -33,21 +34,15 @@ fn any_loop(edit rng: Rng) -> Loop {
   Loop { size, body, count: 2 * size + rng.below(12), period: rng.between(1, 4) }
 }
 
-fn total_weight(value: Form) -> Exact {
-  var total = exact(0.0)
-  for term in value.terms() { total = total.add(exact(term.weight.abs())) }
-  total
-}
-
 fn fits_its_range(value: Form) -> Bool { total_weight(value).is_at_most(value.range().width()) }
 
 // Whether weights that add up to this much don't fit the value's range, and it has started again.
-pub fn has_outgrown(value: Form, weights: Exact) -> Bool {
+pub fn has_outgrown(value: Form, total: Exact) -> Bool {
   var space = Space.new()
   input = space.between(value.range().low, value.range().high)
-  not weights.is_at_most(value.range().width())
+  not total.is_at_most(value.range().width())
     and value.center() == input.center()
-    and value.terms().map(term => term.weight) == input.terms().map(term => term.weight)
+    and weights(value) == weights(input)
 }
 
 // Whether the value's weights add up to no more than they did before, apart from rounding.

@@ -4,6 +4,7 @@ import random
 import ../core/interval
 import ./helpers/calculations { Step, any_space, calculate }
 import ./helpers/exact { Exact, exact }
+import ./helpers/forms { reach, unknowns_among, weight_of }
 
 test "no range is wider than plain intervals would give" (seed: u64) {
   var rng = random.new(seed), space = any_space(edit rng)
@@ -39,8 +40,8 @@ test "a polygon passes its ranges, and the shape of its terms, only by rounding"
   for step in calculate(edit space, edit rng) {
     (x, y) = (step.outcome.form, step.x)
     (x_gap, y_gap) = (float_gap(x), float_gap(y))
-    unknowns = Set.of((x.terms().list() + y.terms().list()).map(term => term.unknown)).keys()
-    arms = unknowns.map(unknown => (weight_of(x, unknown), weight_of(y, unknown)))
+    unknowns = unknowns_among([x, y])
+    arms = unknowns.map(unknown => (exact(weight_of(x, unknown)), exact(weight_of(y, unknown))))
     corners = affine.polygon(x, y).map(corner => (exact(corner.x), exact(corner.y)))
     for (across, up) in corners {
       expect is_near_range(across, x.range(), x_gap) and is_near_range(up, y.range(), y_gap)
@@ -50,11 +51,11 @@ test "a polygon passes its ranges, and the shape of its terms, only by rounding"
     // the cuts.
     gaps = exact(F64(arms.size + 5))
     for arm in arms {
-      var reach = gaps.mul(arm.0.abs().mul(y_gap).add(arm.1.abs().mul(x_gap)))
-      for other in arms { reach = reach.add(cross(arm, other).abs()) }
+      var farthest = gaps.mul(arm.0.abs().mul(y_gap).add(arm.1.abs().mul(x_gap)))
+      for other in arms { farthest = farthest.add(cross(arm, other).abs()) }
       for (across, up) in corners {
         offset = (across.sub(exact(x.center())), up.sub(exact(y.center())))
-        expect cross(arm, offset).abs().compare(reach) <= 0
+        expect cross(arm, offset).abs().compare(farthest) <= 0
       }
     }
   }
@@ -62,13 +63,7 @@ test "a polygon passes its ranges, and the shape of its terms, only by rounding"
 
 // At least the gap between floats, as far from zero as the form reaches.
 fn float_gap(form: Form) -> Exact {
-  var reach = exact(form.center().abs())
-  for term in form.terms() { reach = reach.add(exact(term.weight.abs())) }
-  reach.mul(exact(2.0 * F64.epsilon())).add(exact(5e-324))
-}
-
-fn weight_of(form: Form, unknown: Int) -> Exact {
-  exact(form.terms().first_where(term => term.unknown == unknown)?.weight else 0.0)
+  reach(form).mul(exact(2.0 * F64.epsilon())).add(exact(5e-324))
 }
 
 fn is_near_range(x: Exact, range: Range, gap: Exact) -> Bool {

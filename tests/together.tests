@@ -1,20 +1,17 @@
 // Examples of folding several values together.
-import affine { Form, Range, Space, Term }
+import affine { Form, Space, Term }
 import ./enclosure { is_in_polygon }
 import ./helpers/exact { exact }
+import ./helpers/forms { span, unknowns_among, weights }
 
 fn inputs(edit space: Space, count: Size, tolerance: F64 = 1.0) -> List<Form> {
   List.filled_by(count, _ => space.between(-tolerance, tolerance))
 }
 
-fn weighted_sum(edit space: Space, values: [Form], weights: [F64]) -> Form {
+fn weighted_sum(edit space: Space, values: [Form], factors: [F64]) -> Form {
   var total = space.exactly(0.0)
-  for at, weight in weights { total = space.add(total, space.scale(values[at], weight)) }
+  for at, factor in factors { total = space.add(total, space.scale(values[at], factor)) }
   total
-}
-
-fn unknowns_among(values: [Form]) -> Set<Int> {
-  Set.of(values.flat_map(value => value.terms().map(term => term.unknown)))
 }
 
 // Two values that have seven inputs among them. The largest shares are c's of y, and a's of x.
@@ -50,12 +47,12 @@ test "a list of one value keeps two unknowns fewer than the count, and the rest 
   newest = four[3].terms()[0].unknown
 
   roomy = space.fold_together([x], 3)[0]
-  expect roomy.range() == Range { low: -15.0, high: 15.0 }
-  expect roomy.terms().map(term => term.weight) == [8.0, 7.0]
+  expect roomy.range() == span(-15, 15)
+  expect weights(roomy) == [8.0, 7.0]
   expect roomy.terms()[0] == four[1].terms()[0] and roomy.terms()[1].unknown > newest
 
   cramped = space.fold_together([x], 2)[0]
-  expect cramped.terms().map(term => term.weight) == [15.0] and cramped.terms()[0].unknown > newest
+  expect weights(cramped) == [15.0] and cramped.terms()[0].unknown > newest
   expect space.fold_together([x], 1) fails :bad_count
 }
 
@@ -105,15 +102,15 @@ test "what moved together still cancels" {
   x = weighted_sum(edit space, inputs(edit space, 20), List.filled(20, 1.0))
   y = space.scale(x, 2.0)
   folded = space.fold_together([x, y], 4)
-  expect folded[0].range() == Range { low: -20.0, high: 20.0 }
-  expect folded[1].range() == Range { low: -40.0, high: 40.0 }
+  expect folded[0].range() == span(-20, 20)
+  expect folded[1].range() == span(-40, 40)
   expect folded.all(value => value.limit == 128)
   gap = space.sub(space.scale(folded[0], 2.0), folded[1]).range()
   expect gap.has(0.0) and gap.width() < 1e-9
   expect [-20.0, 0.0, 20.0].all(across => polygon_has(folded, across, 2.0 * across))
 
   apart = space.sub(space.scale(space.with_limit(x, 4), 2.0), space.with_limit(y, 4))
-  expect apart.range() == Range { low: -68.0, high: 68.0 }
+  expect apart.range() == span(-68, 68)
 }
 
 test "so it does in very large or very small units, and beside a far larger unknown" {
@@ -141,7 +138,7 @@ test "a constant stays exact, and a value that's listed twice still cancels" {
   var space = Space.new()
   x = uneven(edit space).x
   folded = space.fold_together([x, space.exactly(3.0), x], 6)
-  expect folded[1].range() == Range { low: 3.0, high: 3.0 } and folded[1].terms().is_empty()
+  expect folded[1].range() == span(3, 3) and folded[1].terms().is_empty()
   gap = space.sub(folded[0], folded[2]).range()
   expect gap.has(0.0) and gap.width() < 1e-9
 }
