@@ -1,5 +1,5 @@
 import random { Rng }
-import ../tests/enclosure { is_in_polygon }
+import ../tests/helpers/covering { is_in_polygon }
 import ../tests/helpers/exact { exact }
 import ../tests/helpers/floats { any_float }
 import ./interval { Range }

@@ -1,9 +1,9 @@
 // The absolute value, the minimum and the maximum.
 import affine { Form, Range, Space, Term }
 import random
+import ./helpers/ballooning { has_outgrown }
 import ./helpers/calculations { any_space, calculate }
 import ./helpers/exact { exact }
-import ./growth { has_outgrown }
 import ./helpers/forms { reach, span, unknowns_among, unknowns_of, weight_of, weights }
 
 fn is_same(a: Form, b: Form) -> Bool { a.center() == b.center() and a.terms() == b.terms() }

@@ -2,15 +2,15 @@
 import affine { Form, Range, Space }
 import math { pi, tau }
 import random { Rng }
+import ./helpers/ballooning { has_outgrown }
 import ./helpers/calculations {
   Operation, allowed_share, any_space, calculate, true_result, try_apply,
 }
-import ./enclosure { check_covers, is_in_polygon }
+import ./helpers/covering { check_covers, is_in_polygon }
 import ./helpers/exact { Exact, exact, whole }
 import ./helpers/floats { any_float, edge_floats }
-import ./growth { has_outgrown }
-import ./helpers/series
 import ./helpers/forms { span, weight_of, weights }
+import ./helpers/series
 
 test "an exponential's ends at 0 and 1 are exact" {
   var space = Space.new()

@@ -1,9 +1,10 @@
 // Checks the package's promises on random calculations, against exact fractions.
-import affine { Form, Point, Term }
+import affine { Term }
 import random { Rng }
 import ./helpers/calculations {
   Step, any_input, any_space, calculate, calculate_at_length, true_result,
 }
+import ./helpers/covering { check_covers, is_in_polygon, is_in_range, value_at }
 import ./helpers/exact { Exact, exact }
 
 test "an input's range and its term both reach all that it may be" (seed: u64) {
@@ -131,12 +132,6 @@ fn check_terms(step: Step, unknowns: Map<Int, Exact>) {
   check_covers(step.outcome.form, true_result(step.operation, x, y), unknowns)
 }
 
-pub fn check_covers(form: Form, truth: Exact, unknowns: Map<Int, Exact>) {
-  fresh = form.terms().first_where(term => not unknowns.has(term.unknown))?.weight else 0.0
-  expect is_in_range(truth, form)
-  expect truth.sub(value_at(form, unknowns)).abs().is_at_most(fresh)
-}
-
 // Values for the operands' unknowns. If they put an operand outside its range, they're all shrunk
 // until it's at the range's end.
 fn any_unknowns(step: Step, edit rng: Rng) -> Map<Int, Exact> {
@@ -160,33 +155,4 @@ fn any_unknowns(step: Step, edit rng: Rng) -> Map<Int, Exact> {
   unknowns
 }
 
-// An unknown that has no value counts as zero.
-fn value_at(form: Form, unknowns: Map<Int, Exact>) -> Exact {
-  var total = exact(form.center())
-  for term in form.terms() {
-    if unknowns.get(term.unknown) is some(unknown) {
-      total = total.add(unknown.mul(exact(term.weight)))
-    }
-  }
-
-  total
-}
-
 fn operand_terms(step: Step) -> List<Term> { step.x.terms().list() + step.y.terms().list() }
-fn is_in_range(x: Exact, form: Form) -> Bool { x.is_between(form.range().low, form.range().high) }
-
-// The point has to be left of each edge. The box around the corners settles it for a line or a
-// point.
-pub fn is_in_polygon(x: Exact, y: Exact, corners: [Point]) -> Bool {
-  corners.any(corner => x.is_at_least(corner.x))
-    and corners.any(corner => x.is_at_most(corner.x))
-    and corners.any(corner => y.is_at_least(corner.y))
-    and corners.any(corner => y.is_at_most(corner.y))
-    and every i, corner in corners { is_left_of(x, y, corner, corners[(i + 1) % corners.size]) }
-}
-
-fn is_left_of(x: Exact, y: Exact, from: Point, to: Point) -> Bool {
-  run = exact(to.x).sub(exact(from.x))
-  rise = exact(to.y).sub(exact(from.y))
-  run.mul(y.sub(exact(from.y))).compare(rise.mul(x.sub(exact(from.x)))) >= 0
-}

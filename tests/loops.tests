@@ -1,7 +1,6 @@
 // Long loops, whose ranges and polygons have to stay near the truth.
-import affine { Form, Point, Range, Space }
-import ./enclosure { is_in_polygon }
-import ./helpers/exact { exact }
+import affine { Form, Range, Space }
+import ./helpers/covering { has_pair }
 
 // Noise is smoothed into a and again into b, which p adds up.
 data Drift { a: Form, b: Form, p: Form }
@@ -21,8 +20,6 @@ fn Drift.fold(edit self, edit space: Space, count: Int) {
   folded = space.fold_together([@a, @b, @p], count)
   self = Drift { a: folded[0], b: folded[1], p: folded[2] }
 }
-
-fn has_pair(corners: [Point], x: F64, y: F64) -> Bool { is_in_polygon(exact(x), exact(y), corners) }
 
 test "the polygon of a drift and its rate stays within their ranges" {
   var space = Space.new(), drift = Drift(edit space)

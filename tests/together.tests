@@ -1,7 +1,6 @@
 // Examples of folding several values together.
 import affine { Form, Space, Term }
-import ./enclosure { is_in_polygon }
-import ./helpers/exact { exact }
+import ./helpers/covering { has_pair }
 import ./helpers/forms { span, unknowns_among, weights }
 
 fn inputs(edit space: Space, count: Size, tolerance: F64 = 1.0) -> List<Form> {
@@ -93,10 +92,6 @@ test "each value keeps its own limit, and the ones that were passed in stay usab
   expect gap.low <= -208.0 and 208.0 <= gap.high < 300.0
 }
 
-fn polygon_has(values: [Form], x: F64, y: F64) -> Bool {
-  is_in_polygon(exact(x), exact(y), affine.polygon(values[0], values[1]))
-}
-
 test "what moved together still cancels" {
   var space = Space.new()
   x = weighted_sum(edit space, inputs(edit space, 20), List.filled(20, 1.0))
@@ -107,7 +102,8 @@ test "what moved together still cancels" {
   expect folded.all(value => value.limit == 128)
   gap = space.sub(space.scale(folded[0], 2.0), folded[1]).range()
   expect gap.has(0.0) and gap.width() < 1e-9
-  expect [-20.0, 0.0, 20.0].all(across => polygon_has(folded, across, 2.0 * across))
+  corners = affine.polygon(folded[0], folded[1])
+  expect [-20.0, 0.0, 20.0].all(across => has_pair(corners, across, 2.0 * across))
 
   apart = space.sub(space.scale(space.with_limit(x, 4), 2.0), space.with_limit(y, 4))
   expect apart.range() == span(-68, 68)
@@ -168,6 +164,7 @@ test "values near the largest float don't overflow" {
   y = weighted_sum(edit space, eight, List.filled(4, 1.0) + List.filled(4, -1.0))
   folded = space.fold_together([x, y], 4)
   expect folded.map(value => value.range()) == [x.range(), y.range()]
-  expect polygon_has(folded, 1.5e308, 0.0) and polygon_has(folded, 0.0, 1.5e308)
-  expect polygon_has(folded, 0.0, 0.0)
+  corners = affine.polygon(folded[0], folded[1])
+  expect has_pair(corners, 1.5e308, 0.0) and has_pair(corners, 0.0, 1.5e308)
+  expect has_pair(corners, 0.0, 0.0)
 }
