@@ -1,17 +1,13 @@
 import random { Rng }
+import ../tests/helpers/estimates { with_weights }
 import ../tests/helpers/exact { Exact, exact }
-
-fn with_weights(center: F64, weights: [F64], error: F64) -> Estimate {
-  linear = List.filled_by(weights.size, i => Term { unknown: i, weight: weights[i] })
-  Estimate { center, terms: linear, error, range: interval.around(center, 100.0) }
-}
 
 // The ranges are loose here, so they can't hide a bound from the terms that's a little too narrow.
 test "the bound on a product's curvature holds at every corner" (seed: u64) {
   var rng = random.new(seed)
   xs = List.filled_by(2, _ => rng.normal())
   ys = List.filled_by(2, _ => rng.normal())
-  bound = distance_product(with_weights(0.0, xs, 0.0), with_weights(0.0, ys, 0.0))
+  bound = distance_product(with_weights(xs), with_weights(ys))
   for sign in [1.0, -1.0] {
     truth = exact(xs[0]).add(exact(sign * xs[1])).mul(exact(ys[0]).add(exact(sign * ys[1])))
     expect truth.is_between(bound.low, bound.high)
@@ -33,7 +29,7 @@ test "the bound on a product's curvature is rounded outward at every step" (seed
       if both.sign() > 0 { agreeing = agreeing.add(both) } else { opposing = opposing.add(both) }
     }
 
-    bound = distance_product(with_weights(0.0, xs, 0.0), with_weights(0.0, ys, 0.0))
+    bound = distance_product(with_weights(xs), with_weights(ys))
     expect agreeing.sub(x_radius.mul(y_radius)).is_at_least(bound.low)
     expect opposing.add(x_radius.mul(y_radius)).is_at_most(bound.high)
   }
@@ -68,7 +64,7 @@ test "a curve's gap from a line is rounded outward, at each end and where it ben
 }
 
 test "an operand's own error is carried into a sum, and isn't taken for a shared one" {
-  (x, y) = (with_weights(0.0, [], 1.0), with_weights(0.0, [], 2.0))
+  (x, y) = (with_weights([], error: 1.0), with_weights([], error: 2.0))
   expect sum(x, y)?.error == 3.0 and difference(x, x)?.error == 2.0
   expect product(x, x)?.range == Range { low: -1.0, high: 1.0 }
 }
@@ -77,7 +73,7 @@ test "an operand's own error is scaled outward" (seed: u64) {
   var rng = random.new(seed)
   (factor, error) = (1.0 + rng.float(), 1.0 + rng.float())
   x = of_range(interval.point(factor))
-  y = with_weights(0.0, [], error)
+  y = with_weights([], error)
   on_line = along_line(y, factor, interval.point(0.0), y.range)
   for outcome in [product(x, y), product(y, x), on_line] {
     expect outcome is some(found) and exact(factor).mul(exact(error)).is_at_most(found.error)
@@ -85,11 +81,11 @@ test "an operand's own error is scaled outward" (seed: u64) {
 }
 
 test "terms that overflow as they're folded give way to the range" {
-  x = with_weights(0.0, [1e308, 1e308, 1e308], 0.0)
+  x = with_weights([1e308, 1e308, 1e308])
   expect folded(x, 2) == of_range(x.range)
 }
 
 test "so do terms that overflow only as their sum is rounded up" {
-  x = with_weights(0.0, [F64.max_value(), 1.0], 0.0)
+  x = with_weights([F64.max_value(), 1.0])
   expect folded(x, 1) == of_range(x.range)
 }

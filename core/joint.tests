@@ -1,9 +1,9 @@
 import random { Rng }
 import ../tests/helpers/covering { is_in_polygon }
+import ../tests/helpers/estimates { with_weights }
 import ../tests/helpers/exact { exact }
 import ../tests/helpers/floats { any_float }
 import ./interval { Range }
-import ./terms { Term }
 
 // The extent of the polygon of this value and zero, which has to be the same on either axis.
 fn extent(value: Estimate) -> Range {
@@ -13,19 +13,17 @@ fn extent(value: Estimate) -> Range {
   Range { low: across[0], high: across[across.size - 1] }
 }
 
-// The range is loose, and makes the grid's unit 1.
-fn on_unit_grid(weights: [F64], error: F64) -> Estimate {
-  linear = List.filled_by(weights.size, i => Term { unknown: i, weight: weights[i] })
-  Estimate { center: 0.0, terms: linear, error, range: interval.around(0.0, 1.0.ldexp(52)) }
-}
+// This range is loose, and makes the grid's unit 1.
+const unit_grid = interval.around(0.0, 1.0.ldexp(52))
 
 test "what's lost in moving onto the grid is rounded up, however little is over" {
-  expect extent(on_unit_grid([0.25, 0.25, 0.25, 0.25], 0.0)) == interval.around(0.0, 1.0)
-  expect extent(on_unit_grid([0.25, 0.25, 0.25, 0.25, 1e-30], 0.0)) == interval.around(0.0, 2.0)
+  quarters = List.filled(4, 0.25)
+  expect extent(with_weights(quarters, range: unit_grid)) == interval.around(0.0, 1.0)
+  expect extent(with_weights(quarters + [1e-30], range: unit_grid)) == interval.around(0.0, 2.0)
 }
 
 test "a value's own error widens its polygon" {
-  expect extent(on_unit_grid([3.0], 1.5)) == interval.around(0.0, 5.0)
+  expect extent(with_weights([3.0], error: 1.5, range: unit_grid)) == interval.around(0.0, 5.0)
 }
 
 test "an end that's too near zero to divide by the grid's unit isn't cut off" {
@@ -36,8 +34,7 @@ test "an end that's too near zero to divide by the grid's unit isn't cut off" {
 
 test "weights that are far larger than their range still give the polygon its shape" {
   weight = each(1e6, 1e17, 1e308)
-  range = Range { low: -0.75, high: 1.25 }
-  x = Estimate { center: 0.0, terms: [Term { unknown: 0, weight }], error: 0.0, range }
+  x = with_weights([weight], range: Range { low: -0.75, high: 1.25 })
   expect polygon(x, x) == [Point { x: -0.75, y: -0.75 }, Point { x: 1.25, y: 1.25 }]
 }
 
@@ -51,9 +48,8 @@ fn any_value(edit rng: Rng, unknowns: [F64]) -> (Estimate, F64) {
   // The center cancels those weights exactly, so only the last one is left.
   truth = any_size(edit rng) * F64(rng.between(-1, 1))
   weights.push(truth)
-  linear = List.filled_by(weights.size, at => Term { unknown: at, weight: weights[at] })
   range = Range { low: truth - any_size(edit rng), high: truth + any_size(edit rng) }
-  (Estimate { center, terms: linear.filter(term => term.weight != 0.0), error: 0.0, range }, truth)
+  (Estimate { ..with_weights(weights), center, range }, truth)
 }
 
 fn any_size(edit rng: Rng) -> F64 {
