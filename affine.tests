@@ -113,7 +113,7 @@ test "forms from another space are refused" {
 }
 
 // In a test with parameters, `Random.below` often gives the same small number twice.
-test "so they are in a caller's test that has generated inputs" (count: u8) {
+test "forms from another space are refused in a caller's test with generated inputs" (count: u8) {
   var space = Space.new()
   x = space.between(0.0, 1.0)
   for _ in 0..=count {
@@ -365,7 +365,7 @@ test "a printed range holds the true result" {
   expect "{seven_elevenths.range()}" == "[0.6363636363636363, 0.6363636363636365]"
 }
 
-test "so does a printed polygon" {
+test "a printed polygon holds the true pair" {
   var space = Space.new()
   power = space.scale(space.exactly(4_294_967_296.0), 4_294_967_296.0)
   expect corners(power, space.exactly(0.0)) == "(18446744073709551616, 0)"

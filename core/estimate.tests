@@ -85,7 +85,7 @@ test "terms that overflow as they're folded give way to the range" {
   expect folded(x, 2) == of_range(x.range)
 }
 
-test "so do terms that overflow only as their sum is rounded up" {
+test "terms that overflow only as their sum is rounded up give way to the range" {
   x = with_weights([F64.max_value(), 1.0])
   expect folded(x, 1) == of_range(x.range)
 }

@@ -22,7 +22,7 @@ test "shares of several values don't add up" {
   expect largest(values, 2) == [1, 2]
 }
 
-test "of those that tie, the oldest is taken, whichever value comes first" {
+test "of unknowns that tie, the oldest is taken, whichever value comes first" {
   values = [with_weights([0.0, 3.0, 0.0, 3.0]), with_weights([-1.0, 0.0, 1.0, 0.0])]
   count = each(0..=4)
   expect largest(values, count) == List.filled_by(count, unknown => unknown)

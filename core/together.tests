@@ -14,7 +14,7 @@ test "if one value's weights add up to more than the largest float, every value 
   expect folded(values, 1, 3) == [restart, restart]
 }
 
-test "if only sharing would add up to that, the largest unknowns are still kept" {
+test "if only sharing would overflow a value's weights, the largest unknowns are still kept" {
   (large, small) = (6.0.ldexp(1020), 3.0.ldexp(1020))
   x = with_weights([large, small, small, small], range: narrow)
   y = with_weights([large, small, 0.0, -small], range: narrow)

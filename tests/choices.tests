@@ -56,7 +56,7 @@ test "a minimum or maximum is one of its operands, if their difference shows whi
   expect space.min(x, space.with_limit(y, 4)).limit == 4
 }
 
-test "so it is if their difference is too large for a float" {
+test "a minimum or maximum can be certain though the difference is too large for a float" {
   var space = Space.new()
   (shared, gap) = (space.between(-1e307, 1e307), space.between(1e300, 1e308))
   (low, high) = (space.sub(shared, gap), space.add(shared, gap))

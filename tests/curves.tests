@@ -177,12 +177,12 @@ test "a curve keeps its promises between any two floats at the edges" {
   }
 }
 
-test "so it does over any range" (seed: u64) {
+test "a curve keeps its promises over any range" (seed: u64) {
   var rng = random.new(seed)
   for operation in curves { check_curve(operation, any_range(edit rng), edit rng) }
 }
 
-test "so does a sine or cosine whose ends are next to a peak, a trough or a zero" (seed: u64) {
+test "a wave keeps its promises with its ends next to a peak, a trough or a zero" (seed: u64) {
   var rng = random.new(seed)
   first = rng.between(-1 << 54, 1 << 54) >> (if rng.chance(0.5) { 52 } else { rng.below(53) })
   ends = [first, first + rng.below(6)].map(quarters => {
@@ -195,14 +195,14 @@ test "so does a sine or cosine whose ends are next to a peak, a trough or a zero
   }
 }
 
-test "so does one that just misses a peak or a trough at each end, or just takes it in" {
+test "a wave keeps its promises if each end just misses a peak or a trough, or just takes it in" {
   var rng = random.new(1)
   (operation, peak) = each((Operation.sin, pi / 2.0), (Operation.cos, 0.0))
   (before, after) = (each(-1e-5, 1e-5), each(-2e-5, 2e-5))
   check_curve(operation, span(peak + before, peak + each(pi, tau) + after), edit rng)
 }
 
-test "so does one whose angles are a few radians from one float to the next" {
+test "a wave keeps its promises where one float is a few radians from the next" {
   var rng = random.new(1)
   gap = each(1.0, 2.0, 4.0)
   low = gap.ldexp(52) + gap * F64(each(0..8))
@@ -210,7 +210,7 @@ test "so does one whose angles are a few radians from one float to the next" {
 }
 
 // The range is chosen so that the power usually fits in a float.
-test "so does a power with any exponent" (seed: u64) {
+test "a power keeps its promises with any exponent" (seed: u64) {
   var rng = random.new(seed)
   exponents = [rng.between(-20, 20), rng.between(-1_000, 1_000), -1_000, 1_000]
   large = [rng.between(-1 << 61, 1 << 61) >> rng.below(52), Int.min_value(), Int.max_value()]

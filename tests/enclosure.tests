@@ -40,7 +40,7 @@ test "a long calculation with many terms keeps every promise" (seed: u64) {
   check_long_calculation(calculate_at_length(edit space, edit rng, 120), edit rng)
 }
 
-test "so does one that goes on folding at the default limit" {
+test "a long calculation that goes on folding at the default limit keeps every promise" {
   var rng = random.new(each(1, 2)), space = affine.Space.new()
   steps = calculate_at_length(edit space, edit rng, 400)
   expect steps.count(step => step.outcome.form.terms().size == affine.default_limit) > 100

@@ -78,7 +78,7 @@ test "a count below twice the values or above any limit is refused, even if the 
   expect space.fold_together([x, space.with_limit(y, 6)], 7) fails :bad_count
 }
 
-test "a value of another space is refused first" {
+test "folding together refuses a value of another space before a bad count" {
   var space = Space.new(), other = Space.new()
   Uneven { x, y, .. } = uneven(edit space)
   stranger = other.between(0.0, 1.0)
@@ -113,7 +113,7 @@ test "what moved together still cancels" {
   expect apart.range() == span(-68, 68)
 }
 
-test "so it does in very large or very small units, and beside a far larger unknown" {
+test "what moved together still cancels in very large or small units, beside a far larger unknown" {
   var space = Space.new()
   (x_unit, y_unit) = (1.0.ldexp(each(-900, 0, 900)), 1.0.ldexp(each(-900, 0, 900)))
   sum = weighted_sum(edit space, inputs(edit space, 20), List.filled(20, 1.0))

@@ -73,7 +73,7 @@ test "a spring that's folded together stays tight for 3,000 steps, whatever its 
   expect range.has(8.82e-8) and range.has(1.71e-7) and range.width() < 2e-7
 }
 
-test "so does a point that's turned 10,000 times" {
+test "a point that's folded together stays tight for 10,000 turns" {
   var space = Space.new()
   start = [space.around(1.0, 0.01), space.around(0.0, 0.01)]
   end = carried(edit space, start, 10_000, (edit s, now) => [
@@ -86,7 +86,7 @@ test "so does a point that's turned 10,000 times" {
 }
 
 // Plain intervals end over 3,000 wide.
-test "so does a pendulum that swings for 1,000 steps" {
+test "a pendulum that's folded together stays tight for 1,000 steps" {
   var space = Space.new()
   start = [space.around(1.0, 0.001), space.around(0.0, 0.001)]
   end = carried(edit space, start, 1_000, (edit s, now) => {
@@ -98,7 +98,7 @@ test "so does a pendulum that swings for 1,000 steps" {
   expect range.has(-0.5184) and range.has(-0.5046) and range.width() < 0.016
 }
 
-test "so do two masses that pull on each other for 5,000 steps" {
+test "two masses that pull on each other stay tight for 5,000 steps, if they're folded together" {
   var space = Space.new()
   start = [1.0, 0.0, 0.0, 0.0].map(center => space.around(center, 0.01))
   end = carried(edit space, start, 5_000, (edit s, now) => {
@@ -143,7 +143,7 @@ test "the polygon of a drift and its rate stays within their ranges" {
   expect corners.all(corner => corner.x.abs() <= 1.001 and corner.y.abs() <= 9.801)
 }
 
-test "so does that of a value that has been through hundreds of choices" {
+test "the polygon of a value that has been through hundreds of choices stays within its range" {
   var space = Space.new(), x = space.between(-0.75, 1.25)
   for _ in 0..374 { x = space.min(space.add(space.abs(x), x), x) }
   expect x.range() == Range { low: -0.75, high: 1.25 }
@@ -211,7 +211,7 @@ test "a drift that's folded at every tenth step still cancels against itself" {
   expect holds(hundredth_of(edit space, drift.p), 0.297)
 }
 
-test "so does one that's folded at each of 20,000 steps" {
+test "a drift that's folded at each of 20,000 steps still cancels against itself" {
   set_time_limit(120s)
   var space = Space.new(), drift = Drift(edit space)
   for _ in 0..20_000 {
@@ -241,7 +241,7 @@ test "a spring that follows a clamped value stays tight for 10,000 steps" {
   expect p.range() == Range { low: -1.0, high: 1.0 } and holds(x, 0.999)
 }
 
-test "two spaces give exactly the same range for it, and refuse each other's values" {
+test "two spaces give exactly the same range for a long loop, and refuse each other's values" {
   var space = Space.new(), other = Space.new()
   ((_, x), (_, other_x)) = (after_clamp_loop(edit space), after_clamp_loop(edit other))
   expect x.range() == other_x.range()
@@ -278,7 +278,7 @@ fn any_loop(edit rng: Rng) -> Loop {
   Loop { size, body, count: 2 * size + rng.below(12), period: rng.between(1, 4) }
 }
 
-test "nor do they in any loop, whose values are folded together" (seed: u64) {
+test "in any loop that's folded together, no weights grow past their range's width" (seed: u64) {
   var rng = random.new(seed), space = Space.new(rng.between(24, 48))
   Loop { size, body, count, period } = any_loop(edit rng)
   var values = List.filled_by(size + 2, _ => space.around(rng.float() - 0.5, rng.float()))

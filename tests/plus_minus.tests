@@ -66,12 +66,12 @@ test "the tolerance is more than half the width where that would leave part of t
   expect input(-5e-324, 5e-324).plus_minus(3) == "0.000 ± 0.001"
 }
 
-test "a small number has no exponent" {
+test "a small value and tolerance have no exponent" {
   expect input(1.0.ldexp(-30), 3.0.ldexp(-30)).plus_minus(30)
     == "0.000000001862645149230957031250 ± 0.000000000931322574615478515625"
 }
 
-test "nor has the largest" {
+test "the largest tolerance has no exponent" {
   text = input(-F64.max_value(), F64.max_value()).plus_minus(0)
   expect text.starts_with("0 ± 17976931348623157081") and text.ends_with("4124858368")
   expect text.size == "0 ± ".size + 309
@@ -131,7 +131,7 @@ test "the value is the nearest, and the tolerance is the least that holds the ra
   }
 }
 
-test "so they are between any two floats at the edges" {
+test "the value and the tolerance are right between any two floats at the edges" {
   places = each(0, 1, 17, 100)
   for a in edge_floats() {
     for b in edge_floats() {
@@ -140,7 +140,7 @@ test "so they are between any two floats at the edges" {
   }
 }
 
-test "and where rounding carries into a new digit, at any places" {
+test "the value and the tolerance are right where rounding carries into a new digit" {
   for places in 0..=100 {
     for power in [-places, 0, 1, 15] {
       below = F64.from_decimal(1, power).nextafter(0.0)

@@ -47,7 +47,7 @@ test "a polygon's corners are printed exactly" (seed: u64) {
 }
 
 // A number gains a digit at each power of ten, and the gap between floats doubles at each of two.
-test "so are the edges of the floats, and those at and beside each power" {
+test "ends and corners are printed safely at the edges of the floats, and around each power" {
   var powers = List<F64>()
   for n in -323..=308 { powers.push(F64.from_decimal(1, n)) }
   for n in -1074..=1023 { powers.push(1.0.ldexp(n)) }
