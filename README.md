@@ -167,7 +167,7 @@ In the last two cases, folding may still round the total up, by at most 1e-15 of
 **The true result of arithmetic lies inside the range,** on one condition: that a single sum, product, quotient or root of floats is rounded to the right side, and that its rounding error is measured correctly. The prover can't tie a float operation to its exact result, so this rounding condition (`is_sound` in core/rounding.stet) is only tested. Given it, these are proved, for floats of any size:
 - An input from `between`, `around` or `exactly` covers all that it may be.
 - `add`, `sub`, `mul`, `div`, `reciprocal`, `sqrt`, `shift`, `scale`, `abs`, `min`, `max` and `with_limit` give a range that holds the true result, and a fresh unknown that covers all that the other terms miss.
-- After `fold_together`, the values still hold their true results, all at once, and earlier values are unaffected (proofs/folding.stet).
+- After `fold_together`, the values still hold their true results, all at once, and earlier values are unaffected (proofs/folding_together.stet).
 - The guarantee carries through a calculation of any length that's made of just those calls (proofs/chaining.stet).
 - `width()` of a finite range is never below the distance between its ends.
 - Folding one value keeps as many terms as the limit allows, and gives the whole weight of the rest to the fresh unknown, unless the weights add up to over an eighth of the largest float, or the result then starts again.

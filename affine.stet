@@ -11,7 +11,7 @@
 
 pub module
 
-part proofs/chaining, proofs/folding
+part proofs/chaining, proofs/folding_together
 
 import clock
 import ./core/blending

@@ -3,7 +3,7 @@
 // A plain interval is worked out beside each form, and the range is what the two have in common.
 // A form alone can be the wider one: it puts the square of [1, 3] in [0, 9], which couldn't be
 // divided by.
-part choices, proofs/estimate, proofs/product, proofs/curves, proofs/choices
+part choices, proofs/estimate, proofs/product, proofs/division_and_roots, proofs/choices
 
 import ./curve { Curve }
 import ./interval { Range }
