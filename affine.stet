@@ -15,7 +15,7 @@ part proofs/chaining, proofs/folding_together
 
 import clock
 import ./core/blending
-import ./core/estimate { Estimate }
+import ./core/estimate { Estimate, Outcome }
 import ./core/interval
 import ./core/joint
 import ./core/meaning { Case, Input, Operation, Scenario, Truths, one, units }
@@ -120,7 +120,7 @@ pub fn Space.between(edit self, low: F64, high: F64) -> Form fails Problem {
 
   if not low.is_finite() or not high.is_finite() { fail Problem.not_finite }
   if low > high { fail Problem.empty_range }
-  @finish(estimate.of_range(Range { low, high }), @input_limit)
+  @finish(:calculated(estimate.of_range(Range { low, high })), @input_limit)
 }
 
 // An input that's within `tolerance` of `center`.
@@ -135,7 +135,7 @@ pub fn Space.around(edit self, center: F64, tolerance: F64) -> Form fails Proble
   range = interval.around(center, tolerance)
   if not range.is_finite() { fail Problem.overflow }
   proof if rounding.is_sound() { estimate.tolerance_is_held(center, tolerance) }
-  @finish(Estimate { center, terms: [], error: tolerance, range }, @input_limit)
+  @finish(:calculated(Estimate { center, terms: [], error: tolerance, range }), @input_limit)
 }
 
 // A constant that's exactly this float.
@@ -167,7 +167,7 @@ pub fn Space.add(edit self, x: Form, y: Form) -> Form fails Problem {
   }
 
   @check_owns(x, y)
-  @finish(estimate.sum(x.estimate, y.estimate), min(x.limit, y.limit))
+  @finish(:calculated(estimate.sum(x.estimate, y.estimate)), min(x.limit, y.limit))
 }
 
 pub fn Space.sub(edit self, x: Form, y: Form) -> Form fails Problem {
@@ -179,7 +179,7 @@ pub fn Space.sub(edit self, x: Form, y: Form) -> Form fails Problem {
   }
 
   @check_owns(x, y)
-  @finish(estimate.difference(x.estimate, y.estimate), min(x.limit, y.limit))
+  @finish(:calculated(estimate.difference(x.estimate, y.estimate)), min(x.limit, y.limit))
 }
 
 // The fresh unknown covers curvature and rounding. A value times itself is never negative.
@@ -192,7 +192,7 @@ pub fn Space.mul(edit self, x: Form, y: Form) -> Form fails Problem {
   }
 
   @check_owns(x, y)
-  @finish(estimate.product(x.estimate, y.estimate), min(x.limit, y.limit))
+  @finish(:calculated(estimate.product(x.estimate, y.estimate)), min(x.limit, y.limit))
 }
 
 // Refuses a y whose range includes zero, even at one end.
@@ -210,7 +210,7 @@ pub fn Space.div(edit self, x: Form, y: Form) -> Form fails Problem {
 
   @check_owns(x, y)
   if y.range().has(0.0) { fail Problem.division_by_zero }
-  @finish(estimate.quotient(x.estimate, y.estimate), min(x.limit, y.limit))
+  @finish(:calculated(estimate.quotient(x.estimate, y.estimate)), min(x.limit, y.limit))
 }
 
 // 1 / x. Refuses an x whose range includes zero, even at one end.
@@ -227,7 +227,7 @@ pub fn Space.reciprocal(edit self, x: Form) -> Form fails Problem {
 
   @check_owns(x, x)
   if x.range().has(0.0) { fail Problem.division_by_zero }
-  @finish(estimate.reciprocal(x.estimate), x.limit)
+  @finish(:calculated(estimate.reciprocal(x.estimate)), x.limit)
 }
 
 // Refuses an x whose range goes below zero.
@@ -244,7 +244,7 @@ pub fn Space.sqrt(edit self, x: Form) -> Form fails Problem {
 
   @check_owns(x, x)
   if x.range().low < 0.0 { fail Problem.negative_root }
-  @finish(estimate.root(x.estimate), x.limit)
+  @finish(:calculated(estimate.root(x.estimate)), x.limit)
 }
 
 // x plus a constant.
@@ -260,7 +260,7 @@ pub fn Space.shift(edit self, x: Form, amount: F64) -> Form fails Problem {
   }
 
   @check_owns(x, x)
-  @finish(estimate.shifted(x.estimate, finite(amount)), x.limit)
+  @finish(:calculated(estimate.shifted(x.estimate, finite(amount))), x.limit)
 }
 
 // x times a constant.
@@ -276,7 +276,7 @@ pub fn Space.scale(edit self, x: Form, factor: F64) -> Form fails Problem {
   }
 
   @check_owns(x, x)
-  @finish(estimate.scaled(x.estimate, finite(factor)), x.limit)
+  @finish(:calculated(estimate.scaled(x.estimate, finite(factor))), x.limit)
 }
 
 // e to the power of x.
@@ -288,7 +288,7 @@ pub fn Space.exp(edit self, x: Form) -> Form fails Problem {
   claim (fails :other_space) == (x.space_id != @id)
 
   @check_owns(x, x)
-  @finish(estimate.curved(x.estimate, :exp), x.limit)
+  @finish(:calculated(estimate.curved(x.estimate, :exp)), x.limit)
 }
 
 // The natural logarithm. Refuses an x whose range reaches zero or below.
@@ -304,7 +304,7 @@ pub fn Space.ln(edit self, x: Form) -> Form fails Problem {
 
   @check_owns(x, x)
   if x.range().low <= 0.0 { fail Problem.nonpositive_logarithm }
-  @finish(estimate.curved(x.estimate, :ln), x.limit)
+  @finish(:calculated(estimate.curved(x.estimate, :ln)), x.limit)
 }
 
 // The sine of any angle, in radians.
@@ -316,7 +316,7 @@ pub fn Space.sin(edit self, x: Form) -> Form fails Problem {
   claim (fails :other_space) == (x.space_id != @id)
 
   @check_owns(x, x)
-  @finish(estimate.curved(x.estimate, :sin), x.limit)
+  @finish(:calculated(estimate.curved(x.estimate, :sin)), x.limit)
 }
 
 // The cosine of any angle, in radians.
@@ -328,7 +328,7 @@ pub fn Space.cos(edit self, x: Form) -> Form fails Problem {
   claim (fails :other_space) == (x.space_id != @id)
 
   @check_owns(x, x)
-  @finish(estimate.curved(x.estimate, :cos), x.limit)
+  @finish(:calculated(estimate.curved(x.estimate, :cos)), x.limit)
 }
 
 // x to a whole power. The power 0 is exactly 1, and the power 1 is x. A negative power refuses an x
@@ -351,7 +351,7 @@ pub fn Space.pow(edit self, x: Form, exponent: Int) -> Form fails Problem {
 
   @check_owns(x, x)
   if exponent < 0 and x.range().has(0.0) { fail Problem.division_by_zero }
-  @finish(estimate.power(x.estimate, exponent), x.limit, may_restart: exponent != 1)
+  @finish(estimate.power(x.estimate, exponent), x.limit)
 }
 
 // |x|. If x's range doesn't cross zero, that's exactly x or its negation.
@@ -372,8 +372,7 @@ pub fn Space.abs(edit self, x: Form) -> Form fails Problem {
   }
 
   @check_owns(x, x)
-  choice = estimate.absolute(x.estimate)
-  @finish(choice.outcome, x.limit, may_restart: not choice.is_certain)
+  @finish(estimate.absolute(x.estimate), x.limit)
 }
 
 // The lesser of x and y. If their ranges or their difference show which that is, the result has its
@@ -401,8 +400,7 @@ pub fn Space.min(edit self, x: Form, y: Form) -> Form fails Problem {
   }
 
   @check_owns(x, y)
-  choice = estimate.minimum(x.estimate, y.estimate)
-  @finish(choice.outcome, min(x.limit, y.limit), may_restart: not choice.is_certain)
+  @finish(estimate.minimum(x.estimate, y.estimate), min(x.limit, y.limit))
 }
 
 // The greater of x and y, in the same way.
@@ -429,8 +427,7 @@ pub fn Space.max(edit self, x: Form, y: Form) -> Form fails Problem {
   }
 
   @check_owns(x, y)
-  choice = estimate.maximum(x.estimate, y.estimate)
-  @finish(choice.outcome, min(x.limit, y.limit), may_restart: not choice.is_certain)
+  @finish(estimate.maximum(x.estimate, y.estimate), min(x.limit, y.limit))
 }
 
 // The same value with another limit. If it has too many terms, the smallest are folded into one
@@ -444,7 +441,7 @@ pub fn Space.with_limit(edit self, x: Form, limit: Limit) -> Form fails Problem 
   }
 
   @check_owns(x, x)
-  @finish(x.estimate, limit, may_restart: false)
+  @finish(:handed_on(x.estimate), limit)
 }
 
 // The same values, with at most `count` different unknowns among them. Each keeps its range and its
@@ -529,20 +526,14 @@ fn Space.check_owns(self, x: Form, y: Form) {
   if x.space_id != @id or y.space_id != @id { fail Problem.other_space }
 }
 
-// Makes a form from an estimate, by giving its error a fresh unknown. If its weights have outgrown
-// its range it starts again, unless the call has to keep them.
-fn Space.finish(
-  edit self,
-  take outcome: Estimate?,
-  limit: Limit,
-  may_restart: Bool = true,
-) -> Form {
-  claim if succeeds and may_restart { result.is_restrained() }
-  claim if succeeds and not may_restart and old outcome is some(before) {
+// Makes a form from an outcome, by holding it to the limit and giving its error a fresh unknown.
+fn Space.finish(edit self, take outcome: Outcome, limit: Limit) -> Form {
+  claim if succeeds and old outcome is :calculated(_) { result.is_restrained() }
+  claim if succeeds and old outcome is :handed_on(before) {
     before.terms.size >= limit or result.has_weights_of(before)
   }
 
-  claim if succeeds and old outcome is some(before) {
+  claim if succeeds and (old outcome).estimate() is some(before) {
     fresh_count = @next_unknown - old @next_unknown
     terms.are_largest(result.terms()[..result.terms().size - fresh_count], before.terms)
   }
@@ -552,7 +543,7 @@ fn Space.finish(
   }
 
   claim if succeeds
-      and old outcome is some(before)
+      and (old outcome).estimate() is some(before)
       and are_issued(before.terms, old @next_unknown) {
     @has_made(result) and every term in result.terms() {
       terms.has_unknown(before.terms, term.unknown) or term.unknown == old @next_unknown
@@ -561,16 +552,16 @@ fn Space.finish(
 
   // No more terms are folded than have to be, and their weight goes to the fresh unknown.
   claim if succeeds
-      and old outcome is some(before)
+      and (old outcome).estimate() is some(before)
       and rounding.is_sound()
       and before.has_moderate_weights()
-      and (not may_restart or estimate.folded(before, limit).fits_its_range()) {
+      and (old outcome is :handed_on(_) or estimate.folded(before, limit).fits_its_range()) {
     result.terms().size >= min(before.terms.size, limit - 1)
       and terms.total_weight(result.terms()) >= before.total_weight()
   }
 
   claim if succeeds
-      and old outcome is some(before)
+      and (old outcome).estimate() is some(before)
       and rounding.is_sound()
       and are_issued(before.terms, old @next_unknown) {
     every case: Case {
@@ -580,9 +571,7 @@ fn Space.finish(
     }
   }
 
-  unfolded = outcome else fail Problem.overflow
-  var value = estimate.folded(unfolded, limit)
-  if may_restart { value = estimate.restrained(value) }  // After the fold, which rounds up.
+  var value = estimate.limited(outcome, limit) else fail Problem.overflow
   spec last = value
   if value.error != 0.0 {
     value.terms.push(Term { unknown: @next_unknown, weight: value.error })
@@ -611,7 +600,7 @@ fn Space.finish_all(edit self, outcomes: [Estimate], values: [Form]) -> List<For
     invariant are_finished(forms, outcomes[..at], values, old @next_unknown, @next_unknown)
 
     spec own = @next_unknown
-    form = @finish(outcome, values[at].limit, may_restart: false)
+    form = @finish(:handed_on(outcome), values[at].limit)
     proof finish_step(forms, form, outcomes, values, old @next_unknown, own, @next_unknown)
     forms.push(form)
   }

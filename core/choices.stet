@@ -1,77 +1,74 @@
-// Operations that choose one of two values. They're exact if the choice is certain. Otherwise they
-// follow the chord across their corner.
+// Operations that choose one of two values. If the choice is certain, they hand on an operand or
+// its negation. Otherwise they follow the chord across their corner.
 part of estimate
 
-// If the choice is certain, the outcome is an operand or its negation.
-pub data Choice { outcome: Estimate?, is_certain: Bool }
+pub fn absolute(x: Estimate) -> Outcome {
+  claim encloses(result.estimate(), :absolute, x, x)
+  claim result.estimate() is some(z) and z.range.high <= max(-x.range.low, x.range.high)
+  claim if result.estimate() is some(z) { terms.are_drawn_from(z.terms, x.terms, []) }
 
-pub fn absolute(x: Estimate) -> Choice {
-  claim encloses(result.outcome, :absolute, x, x)
-  claim result.outcome is some(z) and z.range.high <= max(-x.range.low, x.range.high)
-  claim if result.outcome is some(z) { terms.are_drawn_from(z.terms, x.terms, []) }
-
-  if x.range.low >= 0.0 { return Choice { outcome: x, is_certain: true } }
-  if x.range.high <= 0.0 { return Choice { outcome: negation(x), is_certain: true } }
+  if x.range.low >= 0.0 { return :handed_on(x) }
+  if x.range.high <= 0.0 { return :handed_on(negation(x)) }
   prove -1.0 * x.range.low == -x.range.low
-  Choice { outcome: cornered(x, -1.0), is_certain: false }
+  :calculated(cornered(x, -1.0))
 }
 
-pub fn minimum(x: Estimate, y: Estimate) -> Choice {
-  claim encloses(result.outcome, :minimum, x, y)
-  claim result.outcome is some(z) and is_within(z.range, interval.minimum(x.range, y.range))
-  claim if result.outcome is some(z) and (is_plainly_below(x, y) or is_plainly_above(x, y)) {
+pub fn minimum(x: Estimate, y: Estimate) -> Outcome {
+  claim encloses(result.estimate(), :minimum, x, y)
+  claim result.estimate() is some(z) and is_within(z.range, interval.minimum(x.range, y.range))
+  claim if result.estimate() is some(z) and (is_plainly_below(x, y) or is_plainly_above(x, y)) {
     (is_plainly_below(x, y) and keeps_all_of(z, x))
       or (is_plainly_above(x, y) and keeps_all_of(z, y))
   }
 
-  claim if is_plainly_below(x, y) or is_plainly_above(x, y) { result.is_certain }
-  claim if result.outcome is some(z) and result.is_certain {
-    keeps_all_of(z, x) or keeps_all_of(z, y)
-  }
-
-  claim if result.outcome is some(z) { terms.are_drawn_from(z.terms, x.terms, y.terms) }
+  claim if is_plainly_below(x, y) or is_plainly_above(x, y) { result is :handed_on(_) }
+  claim if result is :handed_on(z) { keeps_all_of(z, x) or keeps_all_of(z, y) }
+  claim if result.estimate() is some(z) { terms.are_drawn_from(z.terms, x.terms, y.terms) }
 
   plain = interval.minimum(x.range, y.range)
   standing = compare(x, y)
-  outcome: Estimate? = match standing {
-    :never_above => narrowed(x, plain)
-    :never_below => narrowed(y, plain)
-    :usually_below(lead) => corrected(x, -1.0, lead, plain)
-    :usually_above(lead) => corrected(y, -1.0, lead, plain)
-    :too_far_apart => of_range(plain)
+  outcome: Outcome = match standing {
+    :never_above => :handed_on(narrowed(x, plain))
+    :never_below => :handed_on(narrowed(y, plain))
+    :usually_below(lead) => :calculated(corrected(x, -1.0, lead, plain))
+    :usually_above(lead) => :calculated(corrected(y, -1.0, lead, plain))
+    :too_far_apart => :calculated(of_range(plain))
   }
 
-  proof if rounding.is_sound() { choice_is_enclosed(outcome, :minimum, x, y, standing, plain) }
-  Choice { outcome, is_certain: standing is :never_above | :never_below }
+  proof if rounding.is_sound() {
+    choice_is_enclosed(outcome.estimate(), :minimum, x, y, standing, plain)
+  }
+
+  outcome
 }
 
-pub fn maximum(x: Estimate, y: Estimate) -> Choice {
-  claim encloses(result.outcome, :maximum, x, y)
-  claim result.outcome is some(z) and is_within(z.range, interval.maximum(x.range, y.range))
-  claim if result.outcome is some(z) and (is_plainly_below(x, y) or is_plainly_above(x, y)) {
+pub fn maximum(x: Estimate, y: Estimate) -> Outcome {
+  claim encloses(result.estimate(), :maximum, x, y)
+  claim result.estimate() is some(z) and is_within(z.range, interval.maximum(x.range, y.range))
+  claim if result.estimate() is some(z) and (is_plainly_below(x, y) or is_plainly_above(x, y)) {
     (is_plainly_below(x, y) and keeps_all_of(z, y))
       or (is_plainly_above(x, y) and keeps_all_of(z, x))
   }
 
-  claim if is_plainly_below(x, y) or is_plainly_above(x, y) { result.is_certain }
-  claim if result.outcome is some(z) and result.is_certain {
-    keeps_all_of(z, x) or keeps_all_of(z, y)
-  }
-
-  claim if result.outcome is some(z) { terms.are_drawn_from(z.terms, x.terms, y.terms) }
+  claim if is_plainly_below(x, y) or is_plainly_above(x, y) { result is :handed_on(_) }
+  claim if result is :handed_on(z) { keeps_all_of(z, x) or keeps_all_of(z, y) }
+  claim if result.estimate() is some(z) { terms.are_drawn_from(z.terms, x.terms, y.terms) }
 
   plain = interval.maximum(x.range, y.range)
   standing = compare(x, y)
-  outcome: Estimate? = match standing {
-    :never_above => narrowed(y, plain)
-    :never_below => narrowed(x, plain)
-    :usually_below(lead) => corrected(y, 1.0, lead, plain)
-    :usually_above(lead) => corrected(x, 1.0, lead, plain)
-    :too_far_apart => of_range(plain)
+  outcome: Outcome = match standing {
+    :never_above => :handed_on(narrowed(y, plain))
+    :never_below => :handed_on(narrowed(x, plain))
+    :usually_below(lead) => :calculated(corrected(y, 1.0, lead, plain))
+    :usually_above(lead) => :calculated(corrected(x, 1.0, lead, plain))
+    :too_far_apart => :calculated(of_range(plain))
   }
 
-  proof if rounding.is_sound() { choice_is_enclosed(outcome, :maximum, x, y, standing, plain) }
-  Choice { outcome, is_certain: standing is :never_above | :never_below }
+  proof if rounding.is_sound() {
+    choice_is_enclosed(outcome.estimate(), :maximum, x, y, standing, plain)
+  }
+
+  outcome
 }
 
 // How x stands to y. If it may be on either side, the case holds the usually lesser one minus the

@@ -3,7 +3,8 @@
 // A plain interval is worked out beside each form, and the range is what the two have in common.
 // A form alone can be the wider one: it puts the square of [1, 3] in [0, 9], which couldn't be
 // divided by.
-part choices, proofs/estimate, proofs/product, proofs/division_and_roots, proofs/choices
+part choices, restarting
+part proofs/estimate, proofs/product, proofs/division_and_roots, proofs/choices
 
 import ./curve { Curve }
 import ./interval { Range }
@@ -55,76 +56,6 @@ pub spec fn Estimate.total_weight(self) -> Int { terms.total_weight(@terms) + un
 
 pub spec fn Estimate.has_moderate_weights(self) -> Bool {
   terms.are_finite(@terms) and rounding.is_moderate(@total_weight())
-}
-
-// Whether the weights and the error add up to no more than the range's whole width. An input's add
-// up to half of it.
-pub fn Estimate.fits_its_range(self) -> Bool {
-  claim if result and rounding.is_sound() { is_at_most(@total_weight(), 1, @range.width()) }
-
-  proof if rounding.is_sound() {
-    radius_is_enough(@terms, @error.abs())
-    meaning.units_keep_order(radius(@terms, @error.abs()), @range.width())
-  }
-
-  radius(@terms, @error.abs()) <= @range.width()
-}
-
-// An estimate that knows nothing but its range.
-pub fn of_range(range: Range) -> Estimate {
-  claim if rounding.is_sound() {
-    every case: Case {
-      if range.holds(case.z, case.scenario.denominator) { result.holds(case.scenario, case.z) }
-    }
-  }
-
-  proof if rounding.is_sound() { range_is_reached(range) }
-  (center, error) = interval.center_and_radius(range)
-  Estimate { center, terms: [], error, range }
-}
-
-// Folds the smallest terms into the error, until they and the error fit in `limit` terms.
-pub fn folded(take x: Estimate, limit: Int) -> Estimate {
-  require limit >= 1
-
-  claim result.terms.size + Int(result.error != 0.0) <= limit
-  claim terms.are_largest(result.terms, (old x).terms)
-  claim terms.are_drawn_from(result.terms, (old x).terms, [])
-  claim identical(result.range, (old x).range)
-
-  // No more is folded than has to be, unless the sum of the weights is near the largest float.
-  claim if x.terms.size + Int(x.error != 0.0) <= limit {
-    identical(result, x)
-  } else if rounding.is_sound() and x.has_moderate_weights() {
-    result.terms.size == limit - 1 and result.total_weight() >= x.total_weight()
-  }
-
-  claim if rounding.is_sound() {
-    every case: Case {
-      if x.holds(case.scenario, case.z) { result.holds(case.scenario, case.z) }
-    }
-  }
-
-  if x.terms.size + Int(x.error != 0.0) <= limit { return x }
-  var error = Tally()
-  error.add(x.error)
-  kept = terms.keep_largest(x.terms, limit - 1, edit error)
-  if not error.bound().is_finite() { return of_range(x.range) }
-  proof if rounding.is_sound() { fold_holds(x, kept, error.bound()) }
-  Estimate { center: x.center, terms: kept, error: error.bound(), range: x.range }
-}
-
-// Starts again from the range, if the weights don't fit it. A range that's cut down hides their
-// growth, but whatever is calculated from the value later would get all of it.
-pub fn restrained(take x: Estimate) -> Estimate {
-  claim identical(result, if x.fits_its_range() { x } else { of_range(x.range) })
-  claim if rounding.is_sound() {
-    every case: Case {
-      if x.holds(case.scenario, case.z) { result.holds(case.scenario, case.z) }
-    }
-  }
-
-  if x.fits_its_range() { x } else { of_range(x.range) }
 }
 
 pub fn sum(x: Estimate, y: Estimate) -> Estimate? {
@@ -262,13 +193,13 @@ fn root_gap(range: Range, s: F64) -> Range {
   }
 }
 
-pub fn power(x: Estimate, exponent: Int) -> Estimate? {
+pub fn power(x: Estimate, exponent: Int) -> Outcome {
   require exponent >= 0 or not x.range.has(0.0)
 
   match exponent {
-    0 => of_range(interval.point(1.0))
-    1 => x
-    else => curved(x, :power(exponent))
+    0 => :calculated(of_range(interval.point(1.0)))
+    1 => :handed_on(x)
+    else => :calculated(curved(x, :power(exponent)))
   }
 }
 
@@ -417,38 +348,4 @@ spec fn is_near(case: Case, center: F64, linear: [Term], error: F64) -> Bool {
   not center.is_finite()
     or not error.is_finite()
     or (case.z - d * units(center) - terms.value(linear, case.scenario)).abs() <= d * units(error)
-}
-
-// Makes one estimate from an affine form and a plain interval that both hold the true value.
-// Either of them may have overflowed.
-fn tightened(center: F64, take linear: List<Term>, error: F64, plain: Range) -> Estimate? {
-  claim if plain.is_finite() { result is some(z) and is_within(z.range, plain) }
-  claim if result is some(z) and rounding.is_sound() {
-    every case: Case {
-      if plain.holds(case.z, case.scenario.denominator) and is_near(case, center, linear, error) {
-        z.holds(case.scenario, case.z)
-      }
-    }
-  }
-
-  proof if rounding.is_sound() { reach_holds(center, linear, error) }
-  reach = radius(linear, error)
-  proof rounding.sum_overflows_outward(center, reach)
-  proof rounding.sum_overflows_outward(center, -reach)
-  is_form_finite = center.is_finite() and reach.is_finite()
-  range = if is_form_finite {
-    interval.intersection(plain, interval.around(center, reach))
-  } else {
-    plain
-  }
-
-  if not range.is_finite() { return none }
-
-  // A form whose error alone is as wide as the range would only feed larger errors from here on.
-  restart = of_range(range)
-  if is_form_finite and error < restart.error {
-    Estimate { center, terms: linear, error, range }
-  } else {
-    restart
-  }
 }
