@@ -15,7 +15,7 @@ part proofs/chaining, proofs/folding_together
 
 import clock
 import ./core/blending
-import ./core/estimate { Estimate, Outcome }
+import ./core/estimate { Estimate, Extreme, Outcome }
 import ./core/interval
 import ./core/joint
 import ./core/meaning { Case, Input, Operation, Scenario, Truths, one, units }
@@ -400,7 +400,7 @@ pub fn Space.min(edit self, x: Form, y: Form) -> Form fails Problem {
   }
 
   @check_owns(x, y)
-  @finish(estimate.minimum(x.estimate, y.estimate), min(x.limit, y.limit))
+  @finish(Extreme.minimum.of(x.estimate, y.estimate), min(x.limit, y.limit))
 }
 
 // The greater of x and y, in the same way.
@@ -427,7 +427,7 @@ pub fn Space.max(edit self, x: Form, y: Form) -> Form fails Problem {
   }
 
   @check_owns(x, y)
-  @finish(estimate.maximum(x.estimate, y.estimate), min(x.limit, y.limit))
+  @finish(Extreme.maximum.of(x.estimate, y.estimate), min(x.limit, y.limit))
 }
 
 // The same value with another limit. If it has too many terms, the smallest are folded into one

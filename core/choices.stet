@@ -13,62 +13,62 @@ pub fn absolute(x: Estimate) -> Outcome {
   :calculated(cornered(x, -1.0))
 }
 
-pub fn minimum(x: Estimate, y: Estimate) -> Outcome {
-  claim encloses(result.estimate(), :minimum, x, y)
-  claim result.estimate() is some(z) and is_within(z.range, interval.minimum(x.range, y.range))
-  claim if result.estimate() is some(z) and (is_plainly_below(x, y) or is_plainly_above(x, y)) {
-    (is_plainly_below(x, y) and keeps_all_of(z, x))
-      or (is_plainly_above(x, y) and keeps_all_of(z, y))
+// Which of two values is wanted. Where the other one wins, it moves the result in this direction.
+pub table Extreme | sign: F64 {
+  minimum         | -1.0
+  maximum         | 1.0
+}
+
+// The minimum or the maximum of x and y. It's inline so that neither call has to ask which.
+pub inline fn Extreme.of(self, x: Estimate, y: Estimate) -> Outcome {
+  claim encloses(result.estimate(), @operation(), x, y)
+  claim result.estimate() is some(z) and is_within(z.range, @over(x.range, y.range))
+  claim if is_plainly_below(x, y) or is_plainly_above(x, y) {
+    (if_below, if_above) = if self is :minimum { (x, y) } else { (y, x) }
+    result is :handed_on(z)
+      and ((is_plainly_below(x, y) and keeps_all_of(z, if_below))
+        or (is_plainly_above(x, y) and keeps_all_of(z, if_above)))
   }
 
-  claim if is_plainly_below(x, y) or is_plainly_above(x, y) { result is :handed_on(_) }
   claim if result is :handed_on(z) { keeps_all_of(z, x) or keeps_all_of(z, y) }
   claim if result.estimate() is some(z) { terms.are_drawn_from(z.terms, x.terms, y.terms) }
 
-  plain = interval.minimum(x.range, y.range)
+  plain = @over(x.range, y.range)
   standing = compare(x, y)
   outcome: Outcome = match standing {
-    :never_above => :handed_on(narrowed(x, plain))
-    :never_below => :handed_on(narrowed(y, plain))
-    :usually_below(lead) => :calculated(corrected(x, -1.0, lead, plain))
-    :usually_above(lead) => :calculated(corrected(y, -1.0, lead, plain))
+    :never_above => :handed_on(narrowed(@pick(x, y), plain))
+    :never_below => :handed_on(narrowed(@pick(y, x), plain))
+    :usually_below(lead) => :calculated(corrected(@pick(x, y), @sign, lead, plain))
+    :usually_above(lead) => :calculated(corrected(@pick(y, x), @sign, lead, plain))
     :too_far_apart => :calculated(of_range(plain))
   }
 
   proof if rounding.is_sound() {
-    choice_is_enclosed(outcome.estimate(), :minimum, x, y, standing, plain)
+    choice_is_enclosed(outcome.estimate(), @operation(), x, y, standing, plain)
   }
 
   outcome
 }
 
-pub fn maximum(x: Estimate, y: Estimate) -> Outcome {
-  claim encloses(result.estimate(), :maximum, x, y)
-  claim result.estimate() is some(z) and is_within(z.range, interval.maximum(x.range, y.range))
-  claim if result.estimate() is some(z) and (is_plainly_below(x, y) or is_plainly_above(x, y)) {
-    (is_plainly_below(x, y) and keeps_all_of(z, y))
-      or (is_plainly_above(x, y) and keeps_all_of(z, x))
+fn Extreme.pick(self, lesser: Estimate, greater: Estimate) -> read Estimate {
+  match self {
+    :minimum => lesser
+    :maximum => greater
   }
+}
 
-  claim if is_plainly_below(x, y) or is_plainly_above(x, y) { result is :handed_on(_) }
-  claim if result is :handed_on(z) { keeps_all_of(z, x) or keeps_all_of(z, y) }
-  claim if result.estimate() is some(z) { terms.are_drawn_from(z.terms, x.terms, y.terms) }
-
-  plain = interval.maximum(x.range, y.range)
-  standing = compare(x, y)
-  outcome: Outcome = match standing {
-    :never_above => :handed_on(narrowed(y, plain))
-    :never_below => :handed_on(narrowed(x, plain))
-    :usually_below(lead) => :calculated(corrected(y, 1.0, lead, plain))
-    :usually_above(lead) => :calculated(corrected(x, 1.0, lead, plain))
-    :too_far_apart => :calculated(of_range(plain))
+fn Extreme.over(self, x: Range, y: Range) -> Range {
+  match self {
+    :minimum => interval.minimum(x, y)
+    :maximum => interval.maximum(x, y)
   }
+}
 
-  proof if rounding.is_sound() {
-    choice_is_enclosed(outcome.estimate(), :maximum, x, y, standing, plain)
+spec fn Extreme.operation(self) -> Operation {
+  match self {
+    :minimum => :minimum
+    :maximum => :maximum
   }
-
-  outcome
 }
 
 // How x stands to y. If it may be on either side, the case holds the usually lesser one minus the

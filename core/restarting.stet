@@ -29,7 +29,8 @@ pub spec fn Outcome.estimate(self) -> Estimate? {
   }
 }
 
-// The outcome with room for its error in `limit` terms, or none if its range overflowed.
+// The outcome with room for its error in `limit` terms, or none if its range overflowed. It's
+// inline because most callers know which case they have.
 pub inline fn limited(take outcome: Outcome, limit: Int) -> Estimate? {
   require limit >= 1
 
