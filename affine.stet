@@ -8,10 +8,12 @@
 //     x = space.between(1.0, 2.0)
 //     y = space.between(10.0, 20.0)
 //     space.sub(space.add(x, y), y).range()  // [1, 2], where plain intervals give [-9, 12]
+//
+// The spec functions that the claims use are in specs/, and the lemmas are in proofs/.
 
 pub module
 
-part proofs/chaining, proofs/folding_together
+part finishing, specs/forms, specs/folding_together, proofs/chaining, proofs/folding_together
 
 import clock
 import ./core/blending
@@ -104,7 +106,7 @@ pub unique type Space { id: Int, input_limit: Limit, next_unknown: Int }
 pub fn Space.new(limit: Limit = default_limit) -> Space uses Random {
   claim result.input_limit == limit and result.next_unknown == 0
 
-  // The id is random because a package has no global counter. It has no effect on any result.
+  // The id is random because a package has no global counter. It's only compared with other ids.
   Space { id: clock.random_id(Int.max_value()), input_limit: limit, next_unknown: 0 }
 }
 
@@ -524,230 +526,4 @@ fn unknowns_among(forms: [Form]) -> Set<Int> {
 
 fn Space.check_owns(self, x: Form, y: Form) {
   if x.space_id != @id or y.space_id != @id { fail Problem.other_space }
-}
-
-// Makes a form from an outcome, by holding it to the limit and giving its error a fresh unknown.
-fn Space.finish(edit self, take outcome: Outcome, limit: Limit) -> Form {
-  claim if succeeds and old outcome is :calculated(_) { result.is_restrained() }
-  claim if succeeds and old outcome is :handed_on(before) {
-    before.terms.size >= limit or result.has_weights_of(before)
-  }
-
-  claim if succeeds and (old outcome).estimate() is some(before) {
-    fresh_count = @next_unknown - old @next_unknown
-    terms.are_largest(result.terms()[..result.terms().size - fresh_count], before.terms)
-  }
-
-  claim if succeeds and @next_unknown != old @next_unknown {
-    @next_unknown == old @next_unknown + 1 and result.terms().last()?.unknown == old @next_unknown
-  }
-
-  claim if succeeds
-      and (old outcome).estimate() is some(before)
-      and are_issued(before.terms, old @next_unknown) {
-    @has_made(result) and every term in result.terms() {
-      terms.has_unknown(before.terms, term.unknown) or term.unknown == old @next_unknown
-    }
-  }
-
-  // No more terms are folded than have to be, and their weight goes to the fresh unknown.
-  claim if succeeds
-      and (old outcome).estimate() is some(before)
-      and rounding.is_sound()
-      and before.has_moderate_weights()
-      and (old outcome is :handed_on(_) or estimate.folded(before, limit).fits_its_range()) {
-    result.terms().size >= min(before.terms.size, limit - 1)
-      and terms.total_weight(result.terms()) >= before.total_weight()
-  }
-
-  claim if succeeds
-      and (old outcome).estimate() is some(before)
-      and rounding.is_sound()
-      and are_issued(before.terms, old @next_unknown) {
-    every case: Case {
-      if before.holds(case.scenario, case.z) {
-        result.covers(case.scenario, case.z, old @next_unknown)
-      }
-    }
-  }
-
-  var value = estimate.limited(outcome, limit) else fail Problem.overflow
-  spec last = value
-  if value.error != 0.0 {
-    value.terms.push(Term { unknown: @next_unknown, weight: value.error })
-    value.error = 0.0
-    @next_unknown += 1
-  }
-
-  prove terms.total_weight(value.terms) == last.total_weight()
-  Form { space_id: @id, limit, estimate: value }
-}
-
-// Finishes each outcome, with the limit of the value that it came from.
-fn Space.finish_all(edit self, outcomes: [Estimate], values: [Form]) -> List<Form> {
-  require outcomes.size == values.size
-
-  claim succeeds and @next_unknown <= old @next_unknown + outcomes.size
-  claim if succeeds { result.all(form => form.space_id == @id) }
-  claim if succeeds {
-    are_finished(result, outcomes, values, old @next_unknown, @next_unknown)
-  }
-
-  proof nothing_is_finished(values, @next_unknown)
-  var forms = List<Form>()
-  for at, outcome in outcomes {
-    // The forms so far can all be true at once, and each new one is settled after them.
-    invariant are_finished(forms, outcomes[..at], values, old @next_unknown, @next_unknown)
-
-    spec own = @next_unknown
-    form = @finish(:handed_on(outcome), values[at].limit)
-    proof finish_step(forms, form, outcomes, values, old @next_unknown, own, @next_unknown)
-    forms.push(form)
-  }
-
-  forms
-}
-
-// Whether the form has the estimate's terms, and at most one more for its error.
-spec fn Form.has_weights_of(self, before: Estimate) -> Bool {
-  terms.total_weight(@terms()) == before.total_weight()
-    and every at in 0..@terms().size - 1 { terms.is_among(@terms()[at], before.terms) }
-}
-
-// Whether the form's unknowns ascend, which merging relies on, and have all been handed out. This
-// stays true as the space goes on, since its count never goes back.
-spec fn Space.has_made(self, form: Form) -> Bool {
-  form.space_id == @id and are_issued(form.terms(), @next_unknown)
-}
-
-spec fn are_issued(linear: [Term], next_unknown: Int) -> Bool {
-  terms.are_ascending(linear) and every term in linear { term.unknown < next_unknown }
-}
-
-// Whether the form shares no unknown with any that the space had made `before`.
-spec fn Space.is_new_input(self, form: Form, before: Space) -> Bool {
-  @has_made(form) and every term in form.terms() { term.unknown == before.next_unknown }
-}
-
-// Whether each of the form's unknowns is x's or y's, or else one that no form had `before`.
-spec fn Space.is_derived(self, form: Form, x: Form, y: Form, before: Space) -> Bool {
-  if not before.has_made(x) or not before.has_made(y) { return true }
-  @has_made(form) and every term in form.terms() {
-    terms.has_unknown(x.terms(), term.unknown)
-      or terms.has_unknown(y.terms(), term.unknown)
-      or term.unknown == before.next_unknown
-  }
-}
-
-// Whether the form covers the operation's true result, whatever x and y truly are. Its fresh
-// unknown is the one that was next `before` the operation.
-spec fn Form.encloses(self, operation: Operation, x: Form, y: Form, before: Space) -> Bool {
-  if not rounding.is_sound() or not before.has_made(x) or not before.has_made(y) { return true }
-  every case: Case {
-    if x.equals_in(case.scenario, case.x)
-        and y.equals_in(case.scenario, case.y)
-        and case.follows(operation) {
-      @covers(case.scenario, case.z, before.next_unknown)
-    }
-  }
-}
-
-// Whether the form covers all that the input may truly be.
-spec fn Form.encloses_input(self, input: Input, before: Space) -> Bool {
-  not rounding.is_sound() or every case: Case {
-    if case.is_allowed_by(input) { @covers(case.scenario, case.z, before.next_unknown) }
-  }
-}
-
-// Whether the weights add up to no more than the range's whole width, or the form is just what a
-// new input with that range would be.
-spec fn Form.is_restrained(self) -> Bool {
-  (center, radius) = interval.center_and_radius(@range())
-  not rounding.is_sound()
-    or meaning.is_at_most(terms.total_weight(@terms()), 1, @range().width())
-    or (identical(@center(), center) and terms.total_weight(@terms()) == units(radius).abs())
-}
-
-// Whether the weights add up to no more than the range's whole width, or the form has only one
-// term that it didn't have `before`, which is its last.
-spec fn Form.fits_or_shares_nothing(self, before: Form) -> Bool {
-  not rounding.is_sound()
-    or meaning.is_at_most(terms.total_weight(@terms()), 1, @range().width())
-    or every at in 0..@terms().size - 1 { terms.is_among(@terms()[at], before.terms()) }
-}
-
-// Whether the form is inside the operand's range, and has its center and terms if they fit.
-spec fn Form.keeps_all_of(self, operand: Form) -> Bool {
-  is_whole = identical(@center(), operand.center()) and identical(@terms(), operand.terms())
-  estimate.is_within(@range(), operand.range()) and (is_whole or operand.terms().size > @limit)
-}
-
-spec fn is_count_allowed(values: [Form], count: Int) -> Bool {
-  count >= 2 * values.size and every value in values { count <= value.limit }
-}
-
-spec fn keep_ranges_and_limits(forms: [Form], values: [Form]) -> Bool {
-  forms.size == values.size and every at, form in forms {
-    form.limit == values[at].limit and identical(form.range(), values[at].range())
-  }
-}
-
-// Whether the forms have at most `count` unknowns among them.
-spec fn fit(forms: [Form], count: Int) -> Bool {
-  every unknowns: Set<Int> {
-    if every unknown in unknowns {
-      any form in forms { terms.has_unknown(form.terms(), unknown) }
-    } {
-      unknowns.size <= count
-    }
-  }
-}
-
-// Whether the forms all keep the same unknowns of their values, which are the largest, with their
-// weights as they were. Any others have to be in fresh..end.
-spec fn keep_largest(forms: [Form], values: [Form], fresh: Int, end: Int) -> Bool {
-  any kept: Set<Int> { keep_just(kept, forms, values, fresh, end) }
-}
-
-spec fn keep_just(kept: Set<Int>, forms: [Form], values: [Form], fresh: Int, end: Int) -> Bool {
-  forms.size == values.size
-    and ranking.are_largest(kept, values.map(value => value.estimate))
-    and every at, form in forms {
-      together.keeps_just(kept, form.terms(), values[at].terms(), fresh, end)
-    }
-}
-
-// Whether one choice of the unknowns from `fresh` on makes every form equal to its value, whatever
-// the values truly are. The earlier unknowns stay as they were.
-spec fn enclose_together(forms: [Form], values: [Form], fresh: Int) -> Bool {
-  not rounding.is_sound() or every truths: Truths {
-    if every at, value in values { value.equals_in(truths.scenario, truths.at(at)) } {
-      can_equal(forms, truths, fresh)
-    }
-  }
-}
-
-spec fn can_equal(forms: [Form], truths: Truths, fresh: Int) -> Bool {
-  any settled: Settled { settled.makes_equal(forms, truths, fresh) }
-}
-
-spec fn Settled.makes_equal(self, forms: [Form], truths: Truths, fresh: Int) -> Bool {
-  @scenario.continues(truths.scenario, @k, fresh)
-    and every at, form in forms { form.equals_in(@scenario, @k * truths.at(at)) }
-}
-
-// Whether this numerator is in the form's range, and is what its center and terms add up to.
-spec fn Form.equals_in(self, scenario: Scenario, n: Int) -> Bool {
-  d = scenario.denominator
-  @range().holds(n, d) and n == d * units(@center()) + terms.value(@terms(), scenario)
-}
-
-// Whether this numerator is in the form's range, and some value of the unknown `fresh` makes the
-// form equal to it, when the other unknowns are as the scenario says.
-spec fn Form.covers(self, scenario: Scenario, n: Int, fresh: Int) -> Bool {
-  (all, d) = (@terms(), scenario.denominator)
-  others = if all.last()?.unknown == fresh { all[..all.size - 1] } else { all }
-  fresh_weight = terms.total_weight(all) - terms.total_weight(others)
-  @range().holds(n, d)
-    and (n - d * units(@center()) - terms.value(others, scenario)).abs() <= d * fresh_weight
 }

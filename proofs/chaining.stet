@@ -4,9 +4,6 @@
 // its result covers its own. This turns that back into what the next operation assumes.
 part of affine
 
-// A scenario over a denominator that's k times as large.
-spec data Settled { scenario: Scenario, k: Int }
-
 // Gives the fresh unknown the value that makes the form equal to this numerator.
 spec fn Form.settled(self, scenario: Scenario, n: Int, fresh: Int) -> Settled {
   require fresh >= 0
