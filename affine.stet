@@ -463,8 +463,8 @@ pub fn Space.fold_together(edit self, values: [Form], count: Int) -> List<Form> 
   }
 
   claim if succeeds { keep_ranges_and_limits(result, values) }
-  claim if succeeds and fit(values, count) { identical(result, values) }
-  claim if succeeds and are_made { result.is_empty() or fit(result, count) }
+  claim if succeeds and are_within_count(values, count) { identical(result, values) }
+  claim if succeeds and are_made { result.is_empty() or are_within_count(result, count) }
   claim if succeeds and are_made { result.all(form => @has_made(form)) }
   claim if succeeds and are_made {
     keep_largest(result, values, old @next_unknown, @next_unknown)
@@ -477,7 +477,7 @@ pub fn Space.fold_together(edit self, values: [Form], count: Int) -> List<Form> 
 
   unknowns = unknowns_among(values)
   proof unchanged_is_folded(values, unknowns, @next_unknown)
-  proof few_unknowns_fit(values, unknowns, count)
+  proof few_are_within_count(values, unknowns, count)
   if values.is_empty() { return [] }
   for value in values { @check_owns(value, value) }
   if count < 2 * values.size or values.any(value => count > value.limit) { fail Problem.bad_count }
@@ -488,7 +488,7 @@ pub fn Space.fold_together(edit self, values: [Form], count: Int) -> List<Form> 
   outcomes = together.folded(estimates, count - 2 * values.size, @next_unknown)
   @next_unknown += values.size
   forms = @finish_all(outcomes, values)
-  proof fold_is_right(forms, outcomes, values, count, old @next_unknown, @next_unknown)
+  proof fold_meets_claims(forms, outcomes, values, count, old @next_unknown, @next_unknown)
   forms
 }
 

@@ -115,22 +115,23 @@ fn add_multiple(edit sum: List<Term>, factor: F64, row: [Term]) {
 
 // Rounds toward zero, so that weights that are divided by their total add up to no more than 1.
 fn divided(row: [Term], total: F64) -> List<Term> {
-  spec is_fit = rounding.is_sound() and terms.are_finite(row) and total.is_finite() and total > 0.0
+  spec can_divide =
+    rounding.is_sound() and terms.are_finite(row) and total.is_finite() and total > 0.0
 
-  claim if is_fit {
+  claim if can_divide {
     terms.total_weight(result) * units(total) <= terms.total_weight(row) * one()
   }
 
   var shares = List<Term>()
   for at, term in row {
-    invariant if is_fit {
+    invariant if can_divide {
       terms.total_weight(shares) * units(total) <= terms.total_weight(row[..at]) * one()
     }
 
     size = div_down(term.weight.abs(), total)
     if size > 0.0 {
       share = Term { ..term, weight: if term.weight < 0.0 { -size } else { size } }
-      proof if is_fit { share_is_no_larger(shares, share, row, at, total) }
+      proof if can_divide { share_is_no_larger(shares, share, row, at, total) }
       shares.push(share)
     }
   }

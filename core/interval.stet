@@ -31,6 +31,11 @@ pub fn Range.width(self) -> F64 {
   add_up(@high, -@low)
 }
 
+// Whether weights that add up to this many units are no more than the range's whole width.
+pub spec fn Range.has_room_for(self, total_weight: Int) -> Bool {
+  is_at_most(total_weight, 1, @width())
+}
+
 pub fn point(x: F64) -> Range { Range { low: x, high: x } }
 
 pub fn around(center: F64, radius: F64) -> Range {

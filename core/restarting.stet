@@ -119,7 +119,7 @@ fn restrained(take x: Estimate) -> Estimate {
 // Whether the weights and the error add up to no more than the range's whole width. An input's add
 // up to half of it.
 pub fn Estimate.fits_its_range(self) -> Bool {
-  claim if result and rounding.is_sound() { is_at_most(@total_weight(), 1, @range.width()) }
+  claim if result and rounding.is_sound() { @range.has_room_for(@total_weight()) }
 
   proof if rounding.is_sound() {
     radius_is_enough(@terms, @error.abs())

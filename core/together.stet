@@ -24,7 +24,7 @@ pub fn folded(values: [Estimate], count: Size, fresh: Int) -> List<Estimate> {
   claim result.size == values.size
   claim every at, outcome in result { fits_or_shares_nothing(outcome, values[at]) }
   claim any plan: Plan {
-    plan.is_fit(values, count, fresh) and plan.gives_all(result, values)
+    plan.is_valid_for(values, count, fresh) and plan.gives_all(result, values)
   }
 
   if values.all(value => terms.radius(value.terms).is_finite()) {
@@ -37,7 +37,7 @@ pub fn folded(values: [Estimate], count: Size, fresh: Int) -> List<Estimate> {
   // They all start again, or an unknown would be kept in one value and folded in another.
   restarts = values.map(value => estimate.of_range(value.range))
   spec nothing = Plan { kept: Set(), blends: [], fresh }
-  prove nothing.is_fit(values, count, fresh)
+  prove nothing.is_valid_for(values, count, fresh)
   prove every at, value in values { nothing.gives(restarts[at], value) } by {
     restart_is_given(nothing, restarts[at], value)
   }
@@ -153,7 +153,7 @@ fn folded_terms(linear: [Term], kept: Set<Int>) -> List<Term> {
 
 pub spec fn fits_or_shares_nothing(outcome: Estimate, x: Estimate) -> Bool {
   not rounding.is_sound()
-    or meaning.is_at_most(outcome.total_weight(), 1, outcome.range.width())
+    or outcome.range.has_room_for(outcome.total_weight())
     or has_no_new_terms(outcome, x)
 }
 
@@ -163,7 +163,7 @@ spec fn has_no_new_terms(outcome: Estimate, x: Estimate) -> Bool {
 
 // Whether the plan keeps at most `count` unknowns, which are the largest, and has at most one blend
 // for each value.
-pub spec fn Plan.is_fit(self, values: [Estimate], count: Int, fresh: Int) -> Bool {
+pub spec fn Plan.is_valid_for(self, values: [Estimate], count: Int, fresh: Int) -> Bool {
   @kept.size <= count
     and ranking.are_largest(@kept, values)
     and @blends.size <= values.size
@@ -184,7 +184,7 @@ pub spec fn Plan.gives(self, outcome: Estimate, x: Estimate) -> Bool {
 }
 
 pub spec fn Plan.gives_terms(self, after: [Term], before: [Term]) -> Bool {
-  keeps_just(@kept, after, before, @fresh, @fresh + @blends.size)
+  has_just_kept_and_fresh(@kept, after, before, @fresh, @fresh + @blends.size)
     and (not @is_after(before)
       or (terms.are_ascending(after) and after.size <= @kept.size + @blends.size))
 }
@@ -196,7 +196,7 @@ pub spec fn Plan.is_after(self, linear: [Term]) -> Bool {
 
 // Whether `after` has the kept terms of `before` as they were, and no others but those whose
 // unknowns are in fresh..end.
-pub spec fn keeps_just(
+pub spec fn has_just_kept_and_fresh(
   kept: Set<Int>,
   after: [Term],
   before: [Term],

@@ -191,7 +191,7 @@ proof fn unchanged_is_folded(values: [Form], kept: Set<Int>, fresh: Int) {
 
   claim keep_largest(values, values, fresh, fresh) and enclose_together(values, values, fresh)
 
-  prove keep_just(kept, values, values, fresh, fresh)
+  prove is_largest_and_kept(kept, values, values, fresh, fresh)
   prove every truths: Truths {
     if every at, value in values { value.equals_in(truths.scenario, truths.at(at)) } {
       can_equal(values, truths, fresh)
@@ -201,12 +201,12 @@ proof fn unchanged_is_folded(values: [Form], kept: Set<Int>, fresh: Int) {
   }
 }
 
-proof fn few_unknowns_fit(forms: [Form], all: Set<Int>, count: Int) {
+proof fn few_are_within_count(forms: [Form], all: Set<Int>, count: Int) {
   require every form in forms {
     every term in form.terms() { all.has(term.unknown) }
   }
 
-  claim if all.size <= count { fit(forms, count) }
+  claim if all.size <= count { are_within_count(forms, count) }
 
   prove every unknowns: Set<Int> {
     if every unknown in unknowns {
@@ -217,17 +217,18 @@ proof fn few_unknowns_fit(forms: [Form], all: Set<Int>, count: Int) {
   }
 }
 
-spec fn is_right(forms: [Form], values: [Form], count: Int, fresh: Int, end: Int) -> Bool {
+// Whether the forms are all that `fold_together` claims of its result, for a list that it folds.
+spec fn meet_fold_claims(forms: [Form], values: [Form], count: Int, fresh: Int, end: Int) -> Bool {
   keep_ranges_and_limits(forms, values)
     and (not values.all(value => are_issued(value.terms(), fresh))
       or (forms.all(form => are_issued(form.terms(), end))
-        and fit(forms, count)
+        and are_within_count(forms, count)
         and keep_largest(forms, values, fresh, end)
         and (every at, form in forms { form.fits_or_shares_nothing(values[at]) })
         and enclose_together(forms, values, fresh)))
 }
 
-proof fn fold_is_right(
+proof fn fold_meets_claims(
   forms: [Form],
   outcomes: [Estimate],
   values: [Form],
@@ -241,34 +242,41 @@ proof fn fold_is_right(
   require are_finished(forms, outcomes, values, first, end)
   require every at, outcome in outcomes { together.fits_or_shares_nothing(outcome, estimates[at]) }
   require any plan: Plan {
-    plan.is_fit(estimates, count - 2 * values.size, fresh) and plan.gives_all(outcomes, estimates)
+    plan.is_valid_for(estimates, count - 2 * values.size, fresh)
+      and plan.gives_all(outcomes, estimates)
   }
 
-  claim is_right(forms, values, count, fresh, end)
+  claim meet_fold_claims(forms, values, count, fresh, end)
 
   prove every plan: Plan {
-    if plan.is_fit(estimates, count - 2 * values.size, fresh)
+    if plan.is_valid_for(estimates, count - 2 * values.size, fresh)
         and plan.gives_all(outcomes, estimates) {
-      is_right(forms, values, count, fresh, end)
+      meet_fold_claims(forms, values, count, fresh, end)
     }
   } by {
     if values.all(value => are_issued(value.terms(), fresh)) {
       prove every at, form in forms {
         are_issued(outcomes[at].terms, first)
           and are_issued(form.terms(), end)
-          and together.keeps_just(plan.kept, form.terms(), values[at].terms(), fresh, end)
+          and together.has_just_kept_and_fresh(
+            plan.kept,
+            form.terms(),
+            values[at].terms(),
+            fresh,
+            end,
+          )
           and form.fits_or_shares_nothing(values[at])
       } by {
-        terms_are_right(plan, form, outcomes[at], values[at], first, end)
+        terms_meet_claims(plan, form, outcomes[at], values[at], first, end)
       }
 
-      kept_and_fresh_fit(plan.kept, forms, values, count, fresh, end)
+      kept_and_fresh_are_within_count(plan.kept, forms, values, count, fresh, end)
       if rounding.is_sound() { all_are_true_at_once(plan, forms, outcomes, values, first) }
     }
   }
 }
 
-proof fn terms_are_right(
+proof fn terms_meet_claims(
   plan: Plan,
   form: Form,
   outcome: Estimate,
@@ -283,11 +291,11 @@ proof fn terms_are_right(
   require together.fits_or_shares_nothing(outcome, value.estimate)
 
   claim are_issued(outcome.terms, first) and are_issued(form.terms(), end)
-  claim together.keeps_just(plan.kept, form.terms(), value.terms(), plan.fresh, end)
+  claim together.has_just_kept_and_fresh(plan.kept, form.terms(), value.terms(), plan.fresh, end)
   claim form.fits_or_shares_nothing(value)
 }
 
-proof fn kept_and_fresh_fit(
+proof fn kept_and_fresh_are_within_count(
   kept: Set<Int>,
   forms: [Form],
   values: [Form],
@@ -295,9 +303,11 @@ proof fn kept_and_fresh_fit(
   fresh: Int,
   end: Int,
 ) {
-  require keep_just(kept, forms, values, fresh, end), fresh <= end, kept.size + end - fresh <= count
+  require is_largest_and_kept(kept, forms, values, fresh, end),
+    fresh <= end,
+    kept.size + end - fresh <= count
 
-  claim fit(forms, count)
+  claim are_within_count(forms, count)
 
   prove every unknowns: Set<Int> {
     if every unknown in unknowns {

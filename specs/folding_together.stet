@@ -12,7 +12,7 @@ spec fn keep_ranges_and_limits(forms: [Form], values: [Form]) -> Bool {
 }
 
 // Whether the forms have at most `count` unknowns among them.
-spec fn fit(forms: [Form], count: Int) -> Bool {
+spec fn are_within_count(forms: [Form], count: Int) -> Bool {
   every unknowns: Set<Int> {
     if every unknown in unknowns {
       any form in forms { terms.has_unknown(form.terms(), unknown) }
@@ -25,22 +25,29 @@ spec fn fit(forms: [Form], count: Int) -> Bool {
 // Whether the forms all keep the same unknowns of their values, which are the largest, with their
 // weights as they were. Any others have to be in fresh..end.
 spec fn keep_largest(forms: [Form], values: [Form], fresh: Int, end: Int) -> Bool {
-  any kept: Set<Int> { keep_just(kept, forms, values, fresh, end) }
+  any kept: Set<Int> { is_largest_and_kept(kept, forms, values, fresh, end) }
 }
 
-spec fn keep_just(kept: Set<Int>, forms: [Form], values: [Form], fresh: Int, end: Int) -> Bool {
+// The same, for one choice of the unknowns that are kept.
+spec fn is_largest_and_kept(
+  kept: Set<Int>,
+  forms: [Form],
+  values: [Form],
+  fresh: Int,
+  end: Int,
+) -> Bool {
   forms.size == values.size
     and ranking.are_largest(kept, values.map(value => value.estimate))
     and every at, form in forms {
-      together.keeps_just(kept, form.terms(), values[at].terms(), fresh, end)
+      together.has_just_kept_and_fresh(kept, form.terms(), values[at].terms(), fresh, end)
     }
 }
 
-// Whether the weights add up to no more than the range's whole width, or the form has only one
-// term that it didn't have `before`, which is its last.
+// Whether the range has room for the weights, or the form has only one term that it didn't have
+// `before`, which is its last.
 spec fn Form.fits_or_shares_nothing(self, before: Form) -> Bool {
   not rounding.is_sound()
-    or meaning.is_at_most(terms.total_weight(@terms()), 1, @range().width())
+    or @range().has_room_for(terms.total_weight(@terms()))
     or every at in 0..@terms().size - 1 { terms.is_among(@terms()[at], before.terms()) }
 }
 

@@ -62,12 +62,12 @@ spec fn Space.is_derived(self, form: Form, x: Form, y: Form, before: Space) -> B
   }
 }
 
-// Whether the weights add up to no more than the range's whole width, or the form is just what a
-// new input with that range would be.
+// Whether the range has room for the weights, or the form is just what a new input with that range
+// would be.
 spec fn Form.is_restrained(self) -> Bool {
   (center, radius) = interval.center_and_radius(@range())
   not rounding.is_sound()
-    or meaning.is_at_most(terms.total_weight(@terms()), 1, @range().width())
+    or @range().has_room_for(terms.total_weight(@terms()))
     or (identical(@center(), center) and terms.total_weight(@terms()) == units(radius).abs())
 }
 
