@@ -64,32 +64,30 @@ fn Plan.all_folded(self, values: [Estimate]) -> List<Estimate>? {
   var outcomes = List<Estimate>()
   for at, value in values {
     // What sharing adds to a value's weights would compound from fold to fold, if it had no limit.
-    if @one_folded(value, at, is_sharing: true) is some(outcome) and outcome.fits_its_range() {
+    if @folded_sharing(value, at) is some(outcome) and outcome.fits_its_range() {
       outcomes.push(outcome)
     } else {
-      outcomes.push(try @one_folded(value, at, is_sharing: false))
+      outcomes.push(try @folded_alone(value))
     }
   }
 
   outcomes
 }
 
-// Folds the value that's at this place in the list. Returns none if its weights would add up to
-// more than the largest float.
-fn Plan.one_folded(self, x: Estimate, at: Size, is_sharing: Bool) -> Estimate? {
+// Folds the value that's at this place in the list into the blends, and its own error takes what
+// they miss. Returns none if its weights would add up to more than the largest float.
+fn Plan.folded_sharing(self, x: Estimate, at: Size) -> Estimate? {
   claim if result is some(outcome) { @gives(outcome, x) }
-  claim if result is some(outcome) and not is_sharing { has_no_new_terms(outcome, x) }
 
   var shared = List<Term>(), rest = folded_terms(x.terms, @kept), error = x.error
   for index, blend in @blends {
-    invariant is_sharing or shared.is_empty()
     invariant shared.size <= index and terms.are_ascending(shared)
     invariant every done in shared { @fresh <= done.unknown < @fresh + index }
     invariant if rounding.is_sound() and @fresh >= 0 and error.is_finite() {
       @accounts_for(x, shared, rest, error)
     }
 
-    weight = if is_sharing { blend.weight_at(at) } else { 0.0 }
+    weight = blend.weight_at(at)
     if weight == 0.0 { continue }
     if not weight.is_finite() { return none }
     term = Term { unknown: @fresh + index, weight }
@@ -102,15 +100,35 @@ fn Plan.one_folded(self, x: Estimate, at: Size, is_sharing: Bool) -> Estimate? {
     shared.push(term)
   }
 
+  @assembled(x, shared, rest, error)
+}
+
+// The same, but the value shares nothing, and its own error takes all that's folded.
+fn Plan.folded_alone(self, x: Estimate) -> Estimate? {
+  claim if result is some(outcome) { @gives(outcome, x) and has_no_new_terms(outcome, x) }
+
+  @assembled(x, [], folded_terms(x.terms, @kept), x.error)
+}
+
+// Puts x's kept terms and the shared ones together, with an error that covers `rest` and `error`.
+fn Plan.assembled(self, x: Estimate, shared: [Term], rest: [Term], error: F64) -> Estimate? {
+  proved require shared.size <= @blends.size, terms.are_ascending(shared)
+  proved require every term in shared { @fresh <= term.unknown < @fresh + @blends.size }
+  proved require if rounding.is_sound() and @fresh >= 0 and error.is_finite() {
+    @accounts_for(x, shared, rest, error)
+  }
+
+  claim if result is some(outcome) { @gives(outcome, x) }
+  claim if result is some(outcome) and shared.is_empty() { has_no_new_terms(outcome, x) }
+
   proof kept_and_shared(self, x.terms, shared)
-  spec blend_terms = shared
   linear = kept_terms(x.terms, @kept) + shared
   own = add_up(terms.radius(rest), error)
   if not own.is_finite() or not add_up(terms.radius(linear), own).is_finite() { return none }
   outcome = Estimate { center: x.center, terms: linear, error: own, range: x.range }
   proof if rounding.is_sound() and @is_after(x.terms) {
     rounding.finite_sum_is_enough(terms.radius(rest), error)
-    rest_is_covered(self, x, blend_terms, rest, error, outcome)
+    rest_is_covered(self, x, shared, rest, error, outcome)
   }
 
   outcome
