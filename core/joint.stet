@@ -10,6 +10,11 @@ import ./printing
 import ./rounding { Tally, div_down, div_up }
 import ./terms
 
+// A cut may leave a corner up to one unit outside its range, and refining multiplies that. This
+// many bits of it, on top of the range's own 53, stay under the grid's limit of 2^60. The whole way
+// from the coarsest unit to the finest can be over 2,000 bits, so it may take several cuts.
+const most_bits_per_refining = 52
+
 pub data Point { x: F64, y: F64 }
 
 // A corner can't tell which way is outward, so it isn't rounded at all.
@@ -30,6 +35,9 @@ pub fn polygon(x: Estimate, y: Estimate) -> List<Point> {
 
   // Weights may be far larger than their range, and then the grid is too coarse to cut at its ends.
   // Each cut leaves smaller numbers, which fit on a finer one.
+  //
+  // The loop ends once neither unit changes. Each starts no finer than floats are at its range's
+  // larger end, and takes full steps toward that until it's there, which is 40 steps at most.
   var corners = grid.zonotope(center, arms)
   loop {
     low = Spot { x: across.floor(x.range.low), y: up.floor(y.range.low) }
@@ -55,11 +63,11 @@ fn axis_for(value: Estimate) -> Axis {
   Axis { unit: float_gap(max(reach, larger_end(value.range))), error }
 }
 
-// Makes the unit as fine as floats are at the range's larger end, or 2^52 times finer if that's
-// less. Returns how many new units make an old one.
+// Makes the unit as fine as floats are at the range's larger end, or as near to that as one step
+// may go. Returns how many new units make an old one.
 fn Axis.refine(edit self, range: Range) -> Int {
   coarse = @unit
-  @unit = max(float_gap(larger_end(range)), coarse.ldexp(-52))
+  @unit = max(float_gap(larger_end(range)), coarse.ldexp(-most_bits_per_refining))
   Int(coarse / @unit)
 }
 

@@ -51,8 +51,16 @@ pub fn folded(values: [Estimate], count: Size, fresh: Int) -> List<Estimate> {
 fn scale_of(value: Estimate) -> F64 {
   (total, width) = (terms.radius(value.terms), value.range.width())
   if 2.0 * total <= width { return total }
+
+  // The room falls from 1 to 0 as the total goes from half the width to all of it. If the scale
+  // only fell as fast as that, each fold could take the same part of what's left, and soon use it
+  // up. With the square, a spring that follows a drift stops sharing about a tenth as often.
   room = max((width - total) / total, least_room)
-  max(total * room * room, min(total, F64.smallest_normal()))
+  shrunk = total * room * room
+
+  // Weights are divided by their scale, so shrinking mustn't underflow and leave it with few digits
+  // or none. A total that's already that small stays as it is.
+  max(shrunk, min(total, F64.smallest_normal()))
 }
 
 fn Plan.all_folded(self, values: [Estimate]) -> List<Estimate>? {
