@@ -20,7 +20,6 @@
 - Any operation starts again if its terms overflow. That, and whether its own error is as wide as its range, are judged before folding, and rule 11 after it.
 - A reciprocal of numbers beyond about 1e154, or below 1e-154, may start again, since its slope doesn't fit in a float. So division by such numbers may be no tighter than plain intervals.
 - A value times itself is a square, and is never negative.
-- The range of two values' difference can make the choice of their minimum or maximum certain even if it's too large for a float, so that `sub` would fail.
 - A polygon's corners are rounded at the scale of each range's larger end, so an end at 1e-20 becomes 0 if the other is 1. Its slanting edges are rounded at the scale of the values' centers and weights.
 - Rounding can add very short edges to a polygon, so a line usually comes out as a sliver, and not as two corners. A point has one corner.
 - When values are folded together, shares that differ only by rounding may be ranked either way.
