@@ -37,7 +37,6 @@ pub fn folded(values: [Estimate], count: Size, fresh: Int) -> List<Estimate> {
   // They all start again, or an unknown would be kept in one value and folded in another.
   restarts = values.map(value => estimate.of_range(value.range))
   spec nothing = Plan { kept: Set(), blends: [], fresh }
-  prove nothing.is_valid_for(values, count, fresh)
   prove every at, value in values { nothing.gives(restarts[at], value) } by {
     restart_is_given(nothing, restarts[at], value)
   }

@@ -169,12 +169,6 @@ proof fn settling_continues(form: Form, scenario: Scenario, n: Int, own: Int) {
 
   next = form.settled(scenario, n, own)
   claim next.scenario.continues(scenario, next.k, own)
-
-  prove every unknown: Int {
-    if unknown < own {
-      next.scenario.unknown(unknown) == next.k * scenario.unknown(unknown)
-    }
-  }
 }
 
 proof fn continuing_twice(scenario: Scenario, later: Settled, first: Int, last: Settled, own: Int) {

@@ -34,9 +34,9 @@ proof fn line_is_near(
     bent = one() * case.z - s * case.x - d * one() * units(offset)
     prove bent.abs() <= d * one() * units(gap_error).abs()
     miss = case.z - d * units(center) - terms.value(linear, scenario)
+    p = terms.value(x.terms, scenario)
 
     // What's missed is the bend, the center's rounding, x's own error and the terms' rounding.
-    p = terms.value(x.terms, scenario)
     prove one() * miss
       == bent
         + d * center_miss
@@ -78,7 +78,6 @@ proof fn reciprocal_gap_holds(sizes: Range, s: F64, t: Int, z: Int, d: Int) {
   claim gap.holds(one() * z + units(s) * t, d * one())
 
   prove t > 0
-  prove z > 0
   twice_root_is_below(s, one() * z, units(s) * t, d * one())
   (low, high) = (units(sizes.low), units(sizes.high))
   (at_low, at_high) = (
@@ -313,7 +312,6 @@ proof fn quotient_is_enclosed(
       second = Case { scenario: finer, x: k * case.x, y: inverted, z: k * case.z }
       prove second.follows(:product)
       meaning.same_fraction(case.z, d, second.z, finer.denominator, plain.low, plain.high)
-      prove z.holds(second.scenario, second.z)
     }
   }
 }

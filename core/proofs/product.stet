@@ -228,16 +228,12 @@ proof fn terms_limit_distances(
         one(),
         add_up(reach, opposing),
       )
-      prove is_at_most(-both, d * d * one(), add_up(reach, -agreeing))
       prove is_at_least(both, d * d * one(), by_terms.low)
-      prove is_at_most(both, d * d * one(), by_terms.high)
     } else {
       rounding.sum_stays_lost(radii, error.bound())
-      prove not reach.is_finite() and not (reach < 0.0)
       rounding.sum_stays_lost(reach, -agreeing)
       rounding.sum_stays_lost(reach, opposing)
       prove not by_terms.low.is_finite() and not (by_terms.low > 0.0)
-      prove not by_terms.high.is_finite() and not (by_terms.high < 0.0)
     }
   }
 }
@@ -245,9 +241,7 @@ proof fn terms_limit_distances(
 proof fn one_value_is_equal(case: Case, x: Estimate, y: Estimate) {
   require x.holds(case.scenario, case.x), y.holds(case.scenario, case.y)
 
-  claim if is_one_value(x, y) { case.x == case.y and units(x.center) == units(y.center) } by {
-    meaning.equal_units(x.center, y.center)
-  }
+  claim if is_one_value(x, y) { case.x == case.y and units(x.center) == units(y.center) }
 }
 
 proof fn multiply_holds(x: Range, y: Range, is_square: Bool, m: Int, n: Int, d: Int) {
